@@ -1,0 +1,67 @@
+// Converts the amounts that distributors state into minor units of the label's currency.
+import messages
+
+pub type Currency = Text
+  where it.size == 3 and it.bytes.all(letter => letter is 'A'..='Z'),
+    "must be three capital letters, such as USD"
+
+// An amount as a distributor states it. Streaming income comes in fractions of a cent.
+pub type Amount = Decimal(8)
+
+// What one unit of another currency is worth in the label's.
+pub type Rate = Decimal(12) where it > 0
+
+// An Amount has 8 decimal places and a Rate has 12.
+const product_places = 20
+
+// Returns `amount * rate` in the minor units of a currency that has this many decimal places, or
+// none if that doesn't fit in an Int.
+pub fn convert(amount: Amount, rate: Rate, places: messages.Decimals) -> Int? {
+  // The exact value is `exact / unit` minor units.
+  spec exact = amount.units * rate.units
+  spec unit = power_of_ten(product_places - places)
+
+  // It's never off by more than half a unit, and a tie goes to the even neighbor.
+  claim if result is some(minor) { -unit <= 2 * (minor * unit - exact) <= unit }
+  claim if result is some(minor) and (2 * (minor * unit - exact)).abs() == unit { minor % 2 == 0 }
+
+  // Income never turns into a debt, nor a debt into income.
+  claim if result is some(minor) {
+    if amount >= 0 { minor >= 0 } else { minor <= 0 }
+  }
+
+  // Nothing that fits is refused.
+  claim if Int.min_value() * unit <= exact <= Int.max_value() * unit { result is not none }
+
+  product = i128(amount.units) * rate.units
+  Int.of(product.div_round(minor_unit(places), :half_even) else never)
+}
+
+// Returns how many of the product's smallest steps make one minor unit.
+fn minor_unit(places: messages.Decimals) -> i128 {
+  claim result == power_of_ten(product_places - places)
+
+  var unit: i128 = 1
+  for done in 0..product_places - places {
+    invariant unit == power_of_ten(done)
+
+    unit *= 10
+  }
+
+  unit
+}
+
+spec fn power_of_ten(exponent: Int) -> Int {
+  claim result >= 1
+
+  if exponent <= 0 { 1 } else { 10 * power_of_ten(exponent - 1) }
+}
+
+// Writes minor units as a decimal number, so that 1250 is 12.50 in USD and 1250 in JPY.
+pub fn format(minor: i128, currency: Currency) -> Text {
+  places = messages.decimal_places(currency)
+  sign = if minor < 0 { "-" } else { "" }
+  digits = minor.text().trim_prefix("-").pad_start(places + 1, '0')
+  point = digits.size - places
+  if places == 0 { "{sign}{digits}" } else { "{sign}{digits[..point]}.{digits[point..]}" }
+}
