@@ -1,0 +1,129 @@
+// Matches the lines that this run fetched with the ones that the last run saw.
+import ./money { Amount, Currency }
+import ./period { Period }
+
+// What a line is matched by.
+pub data Subject { distributor: Text, period: Period, recording: Text }
+
+// A line item. `amount` and `currency` are as the distributor stated them, and `minor` is their
+// value in minor units of the label's currency.
+pub data Line { subject: Subject, currency: Currency, amount: Amount, minor: Int }
+
+Subject is Ordered
+Line is Ordered
+
+// All the lines about one subject, from this run and from the last.
+pub data Entry { subject: Subject, fetched: List<Line>, earlier: List<Line> }
+
+pub type Category = restated | duplicated | new | missing | matched
+
+pub fn total(lines: [Line]) -> i128 {
+  claim result == lines.sum(line => line.minor)
+
+  lines.sum(line => i128(line.minor))
+}
+
+// Returns how much more this run was told than the last, in minor units.
+pub fn Entry.change(self) -> i128 {
+  claim result == @fetched.sum(line => line.minor) - @earlier.sum(line => line.minor)
+
+  total(@fetched) - total(@earlier)
+}
+
+pub fn Entry.category(self) -> Category {
+  // Nothing that needs the accountant's attention is passed as a match.
+  claim if result is :matched {
+    @fetched.size == 1
+      and @earlier.size > 0
+      and @fetched[0].minor == @earlier.sum(line => line.minor)
+  }
+
+  // A repeated line is always called a duplicate, and there are no false alarms.
+  claim (result is :duplicated) == (@fetched.size > 1)
+  claim if result is :restated { @change() != 0 }
+
+  if @fetched.size > 1 { return :duplicated }
+  if @fetched.is_empty() { return :missing }
+  if @earlier.is_empty() { return :new }
+  if @change() == 0 { :matched } else { :restated }
+}
+
+// Returns an entry for each subject that either run has, in order of subject.
+pub fn match_lines(fetched: [Line], earlier: [Line]) -> List<Entry> {
+  // No line is lost, repeated or made up.
+  claim is_permutation(result.flat_map(entry => entry.fetched), fetched)
+  claim is_permutation(result.flat_map(entry => entry.earlier), earlier)
+
+  // Two lines are in the same entry exactly when they have the same subject.
+  claim every entry in result { is_on_subject(entry) }
+  claim every i in 1..result.size { result[i - 1].subject < result[i].subject }
+
+  merge(fetched.sorted(), earlier.sorted())
+}
+
+spec fn is_on_subject(entry: Entry) -> Bool {
+  entry.fetched.all(line => line.subject == entry.subject)
+    and entry.earlier.all(line => line.subject == entry.subject)
+}
+
+spec fn is_by_subject(lines: [Line]) -> Bool {
+  every i in 1..lines.size { lines[i - 1].subject <= lines[i].subject }
+}
+
+fn merge(fetched: [Line], earlier: [Line]) -> List<Entry> {
+  proved require is_by_subject(fetched), is_by_subject(earlier)
+  claim result.flat_map(entry => entry.fetched) == fetched
+  claim result.flat_map(entry => entry.earlier) == earlier
+  claim every entry in result { is_on_subject(entry) }
+  claim every i in 1..result.size { result[i - 1].subject < result[i].subject }
+
+  var entries = List<Entry>(), next_fetched = 0, next_earlier = 0
+  while first_subject(fetched[next_fetched..], earlier[next_earlier..]) is some(subject) {
+    invariant entries.flat_map(entry => entry.fetched) == fetched[..next_fetched]
+    invariant entries.flat_map(entry => entry.earlier) == earlier[..next_earlier]
+    invariant if entries.last() is some(last) and next_fetched < fetched.size {
+      last.subject < fetched[next_fetched].subject
+    }
+
+    invariant if entries.last() is some(last) and next_earlier < earlier.size {
+      last.subject < earlier[next_earlier].subject
+    }
+
+    fetched_end = run_end(fetched, next_fetched, subject)
+    earlier_end = run_end(earlier, next_earlier, subject)
+    entries.push(Entry {
+      subject,
+      fetched: copy fetched[next_fetched..fetched_end],
+      earlier: copy earlier[next_earlier..earlier_end],
+    })
+
+    next_fetched = fetched_end
+    next_earlier = earlier_end
+  }
+
+  entries
+}
+
+// Returns the lowest subject in two sorted lists.
+fn first_subject(fetched: [Line], earlier: [Line]) -> Subject? {
+  if fetched.is_empty() { return earlier.first()?.subject }
+  if earlier.is_empty() or fetched[0].subject < earlier[0].subject { return fetched[0].subject }
+  earlier[0].subject
+}
+
+// Returns where the lines about `subject` that begin at `start` end.
+fn run_end(lines: [Line], start: Int, subject: Subject) -> Int {
+  var end = start
+  while end < lines.size and lines[end].subject == subject { end += 1 }
+  end
+}
+
+pub proof fn arrival_order_is_ignored(one_order: [Line], another: [Line], earlier: [Line]) {
+  require is_permutation(one_order, another)
+
+  claim match_lines(one_order, earlier) == match_lines(another, earlier)
+
+  permutation_transitive(one_order.sorted(), one_order, another)
+  permutation_transitive(one_order.sorted(), another, another.sorted())
+  permutation_sorted(one_order.sorted(), another.sorted(), (a, b) => a < b)
+}

@@ -1,0 +1,47 @@
+// There are few choices for each field, so that generated lines often share a subject.
+type Few = Int where 1 <= it <= 2
+type Cents = Int where -1 <= it <= 2
+data Draft { distributor: Few, quarter: Few, recording: Few, cents: Cents }
+
+fn Draft.line(self) -> Line {
+  period = Period { year: 2026, quarter: @quarter }
+  subject = Subject { distributor: "d{@distributor}", period, recording: "r{@recording}" }
+  Line { subject, currency: "EUR", amount: Amount.units(@cents * 1_000_000), minor: @cents }
+}
+
+fn lines_of(amounts: [Cents]) -> List<Line> {
+  amounts.map(cents => Draft { distributor: 1, quarter: 1, recording: 1, cents }.line())
+}
+
+fn outcome(fetched: List<Cents>, earlier: List<Cents>) -> Text {
+  [entry] = match_lines(lines_of(fetched), lines_of(earlier)) else panic("there's one subject")
+  "{entry.category()} {entry.change()}"
+}
+
+test outcome {
+  [2], [2]       => "matched 0"
+  [2], [-1]      => "restated 3"
+  [2], []        => "new 2"
+  [0], []        => "new 0"
+  [], [2]        => "missing -2"
+  [2, 2], []     => "duplicated 4"
+  [1, 2], [2, 1] => "duplicated 0"
+
+  // A duplicate that the distributor has withdrawn changes what's owed.
+  [2], [2, 2]    => "restated -2"
+  [2], [1, 1]    => "matched 0"
+}
+
+test "matches a slow model" (fetched_drafts: List<Draft>, earlier_drafts: List<Draft>) {
+  fetched = fetched_drafts.map(draft => draft.line())
+  earlier = earlier_drafts.map(draft => draft.line())
+  subjects = Set.of((fetched + earlier).map(line => line.subject)).keys().sorted()
+  expected = subjects.map(subject => Entry {
+    subject,
+    fetched: fetched.filter(line => line.subject == subject).sorted(),
+    earlier: earlier.filter(line => line.subject == subject).sorted(),
+  })
+
+  expect match_lines(fetched, earlier) == expected
+  expect match_lines(fetched.reversed(), earlier.reversed()) == expected
+}
