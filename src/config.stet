@@ -1,0 +1,45 @@
+// The accountant's config file: the label's currency, the exchange rates and the distributors.
+import json { Json }
+import rate_limit
+import system { Setting }
+import ./money { Currency, Rate }
+import ./period { Period }
+
+pub data Config {
+  currency: Currency,
+  rates: Map<Period, Map<Currency, Rate>> = Map(),
+  distributors: List<Distributor>,
+}
+  where not distributors.is_empty(), "there are no distributors",
+    Set.of(distributors.map(each => each.name)).size == distributors.size,
+    "two distributors have the same name",
+    Set.of(distributors.map(each => "{each.url}")).size == distributors.size,
+    "two distributors have the same url",
+    rates.all((_, by_currency) => not by_currency.has(currency)),
+    "the label's own currency can't have a rate"
+
+pub Config is Json
+
+pub data Distributor { name: Name, url: Setting, limit: Limit }
+
+// A name is also part of a file's name, on a disk that may ignore case.
+pub type Name = Text
+  where 1 <= it.size <= 100 and it.bytes.all(byte => byte is 'a'..='z' | '0'..='9' | '-' | '_'),
+    "must be 1 to 100 lower-case letters, digits, hyphens or underscores"
+
+// At most `requests` in any window of `seconds`.
+pub data Limit { requests: RequestCount, seconds: WindowSeconds }
+
+// These bounds are the most that rate_limit supports.
+pub type RequestCount = Int where 1 <= it <= 0x7fff_ffff
+pub type WindowSeconds = Int where 1 <= it <= 31_622_400
+
+pub fn Limit.window_limit(self) -> rate_limit.WindowLimit {
+  rate_limit.WindowLimit { n: @requests, per: 1s * @seconds }
+}
+
+// Returns what one unit of `currency` was worth in the label's currency during `period`.
+pub fn Config.rate(self, period: Period, currency: Currency) -> Rate? {
+  if currency == @currency { return 1 }
+  try (try @rates.get(period)).get(currency)
+}
