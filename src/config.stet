@@ -30,9 +30,9 @@ pub type Name = Text
 // At most `requests` in any window of `seconds`.
 pub data Limit { requests: RequestCount, seconds: WindowSeconds }
 
-// These bounds are the most that rate_limit supports.
+// rate_limit supports this many requests, and a window of up to a year.
 pub type RequestCount = Int where 1 <= it <= 0x7fff_ffff
-pub type WindowSeconds = Int where 1 <= it <= 31_622_400
+pub type WindowSeconds = Int where 1 <= it <= 365 * 24 * 60 * 60
 
 pub fn Limit.window_limit(self) -> rate_limit.WindowLimit {
   rate_limit.WindowLimit { n: @requests, per: 1s * @seconds }

@@ -1,14 +1,21 @@
 // Fetches the distributors' statements, a page at a time.
+import backoff
 import json { Json }
+import rate_limit
 import system
 import tasks
 import web
 import ./money { Amount, Currency }
+import ./pacing { Pacer }
 import ./period { Period }
 
 const request_timeout = 60s
 
-pub data Source { name: Text, site: web.Site }
+// How many of each one page may meet before the run gives up.
+const max_back_offs = 20
+const max_faults = 5
+
+pub data Source { name: Text, site: web.Site, limit: rate_limit.WindowLimit }
 
 // `items` is none if the distributor has no statement for the period.
 pub data Statement { distributor: Text, period: Period, items: List<Item>? }
@@ -47,10 +54,14 @@ pub fn fetch_statements(sources: [Source], periods: [Period]) -> List<Statement>
 }
 
 // Makes the requests to one distributor, one at a time.
-type Fetcher { name: Text, api: web.Client }
+type Fetcher { name: Text, api: web.Client, pacer: Pacer }
 
 fn Fetcher.new(source: Source) -> Fetcher {
-  Fetcher { name: source.name, api: web.Client { site: source.site, timeout: request_timeout } }
+  // If a reused connection turns out to be closed, the client sends the request again by itself,
+  // and the pacer wouldn't count that one.
+  network = web.Network { reuse: :never }
+  api = web.Client { site: source.site, timeout: request_timeout, network }
+  Fetcher { name: source.name, api, pacer: Pacer.new(source.limit, Clock.monotonic()) }
 }
 
 fn Fetcher.items(edit self, period: Period) -> List<Item>? {
@@ -93,11 +104,61 @@ fn Fetcher.page(edit self, period: Period, number: Int) -> Page? {
 
 data NoAnswer { reason: Text }
 
+// Asks until there's an answer that asking again wouldn't improve.
 fn Fetcher.get(edit self, path: Url) -> web.Response {
-  match take @api.send(path, web.Request { max_body: system.no_limit }) {
-    :response(response) => response
-    other => fail NoAnswer { reason: other.describe() }
+  var back_offs = 0, faults = 0
+  loop {
+    sent = @send_in_turn(path)
+    setback = setback_in(sent) else {
+      :response(response) = sent else fail NoAnswer { reason: sent.describe() }
+      return response
+    }
+
+    if setback.is_back_off { back_offs += 1 } else { faults += 1 }
+    wait = max(setback.asked_wait, backoff.delay_after(back_offs + faults, 1s, 60s))
+    @pacer.pause(wait, Clock.monotonic())
+    if back_offs == max_back_offs or faults == max_faults {
+      fail NoAnswer { reason: "gave up after {back_offs + faults} tries: {setback.reason}" }
+    }
+
+    Log.line("{@name}: {system.unquoted_line(setback.reason)}, so waiting {wait}")
   }
+}
+
+// A reason to ask again later. `is_back_off` means that the distributor said so itself.
+data Setback { reason: Text, is_back_off: Bool = false, asked_wait: Duration = 0s }
+
+fn setback_in(sent: web.SendResult) -> Setback? {
+  match sent {
+    :response(response) if response.status is 408 | 429 | 500..=599 => {
+      asked = response.retry_after(Clock.now())
+      Setback {
+        reason: "it answered {response.status}",
+        is_back_off: response.status == 429 or asked is not none,
+        asked_wait: asked else 0s,
+      }
+    }
+    :response(response) if response.status == 200 and response.truncated => {
+      Setback { reason: "the page broke off" }
+    }
+    :not_sent(cause) if cause.is_lasting() => none
+    :not_sent(_) | :truncated(_, _) | :lost(_) | :timed_out => Setback { reason: sent.describe() }
+    :response(_) | :too_large(_, _) | :invalid(_) | :canceled(_) => none
+  }
+}
+
+// Every request goes through here.
+fn Fetcher.send_in_turn(edit self, path: Url) -> web.SendResult {
+  loop {
+    delay = @pacer.delay(Clock.monotonic())
+    if delay <= 0s { break }
+    :woke = tasks.sleep(delay) else return :canceled(none)
+  }
+
+  // With `truncate_body`, a back-off's headers are seen even if its body breaks off.
+  sent = @api.send(path, web.Request { max_body: system.no_limit, truncate_body: true })
+  @pacer.count_request(Clock.monotonic())
+  sent
 }
 
 fn Fetcher.failure(self, period: Period, page: Int, reason: Str) -> FetchFailure {

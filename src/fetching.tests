@@ -7,6 +7,7 @@ with fake_net, Http = client.new_pool(quiet: true)
 
 const north = 81
 const south = 82
+const generous = rate_limit.WindowLimit { n: 1000, per: 1s }
 const quarter = Period { year: 2026, quarter: 1 }
 
 // A request that reached a server. `index` counts that server's requests from 0.
@@ -20,10 +21,10 @@ fn Run.times(self, server: Int) -> List<Int> {
 }
 
 // Fetches one quarter from both servers, which respond as `script` says.
-fn fetch(script: fn(Arrival) -> List<Step>) -> Run {
+fn fetch(limit: rate_limit.WindowLimit = generous, script: fn(Arrival) -> List<Step>) -> Run {
   sources = [
-    Source { name: "north", site: web.site("http://north:81") },
-    Source { name: "south", site: web.site("http://south:82") },
+    Source { name: "north", site: web.site("http://north:81"), limit },
+    Source { name: "south", site: web.site("http://south:82"), limit },
   ]
   var arrivals = List<Arrival>()
   run = with_peers(
@@ -109,4 +110,105 @@ test "a page that doesn't belong, or can't be read exactly, is refused" {
   })
 
   expect run.outcome.starts_with("north, 2026-Q1, page 2: ") and run.outcome.contains(reason)
+}
+
+// ## Limits and back-offs
+
+fn back_off(code: Int, retry_after: Str, length: Int = 0) -> List<Step> {
+  head = "HTTP/1.1 {code} Wait\r\nretry-after: {retry_after}\r\ncontent-length: {length}\r\n\r\n"
+  [test_peers.send(10, head), Step { action: :close }]
+}
+
+fn expect_within_limit(times: [Int], limit: rate_limit.WindowLimit) {
+  for start in times {
+    expect times.count(time => start <= time <= start + limit.per.ms()) <= limit.n
+  }
+}
+
+test "the whole limit is used, and no more" {
+  limit = rate_limit.WindowLimit { n: 3, per: 10s }
+  run = fetch(limit, arrival => serve(arrival, 7))
+  expect run.outcome == "north 1,2,3,4,5,6,7; south 1,2,3,4,5,6,7"
+  for server in [north, south] {
+    expect run.times(server).map(time => time / 1000) == [0, 0, 0, 10, 10, 10, 20]
+  }
+}
+
+test "a back-off delays the distributor that asked for it, and no other" {
+  (code, length) = each((429, 0), (503, 0), (429, 99))  // The last one's body breaks off.
+  run = fetch(arrival => {
+    if arrival.server == north and arrival.index == 1 { return back_off(code, "300", length) }
+    serve(arrival, 3)
+  })
+
+  expect run.outcome == "north 1,2,3; south 1,2,3"
+  expect run.times(north).map(time => time / 1000) == [0, 0, 300, 300]
+  expect run.times(south).map(time => time / 10) == [0, 1, 2]  // Each page takes 10 ms.
+}
+
+test "a back-off with no usable time gets longer waits each time" {
+  retry_after = each("", "0", "soon", "-5", "Sun, 06 Nov 1960 08:49:37 GMT")
+  run = fetch(arrival => if arrival.index < 3 {
+    back_off(429, retry_after)
+  } else {
+    serve(arrival, 1)
+  })
+
+  expect run.times(north).map(time => time / 1000) == [0, 1, 3, 7]
+}
+
+test "a distributor that never recovers ends the run" {
+  (code, tries) = each((429, 20), (500, 5))
+  run = fetch(arrival => if arrival.server == north { status(code) } else { serve(arrival, 1) })
+  expect run.outcome == "north, 2026-Q1, page 1: gave up after {tries} tries: it answered {code}"
+  expect run.times(north).size == tries
+}
+
+type Behavior = prompt | slow | keeps_open | backs_off | errs | hangs_up | hangs | breaks_off
+type SmallLimit = Int where 1 <= it <= 3
+
+fn Behavior.steps(self, arrival: Arrival) -> List<Step> {
+  body = page_body(arrival.page, 4)
+  head = "HTTP/1.1 200 OK\r\ncontent-length: {body.size}\r\n\r\n"
+  match self {
+    :prompt => serve(arrival, 4)
+    :slow => serve(arrival, 4, 7000)
+    :keeps_open => [test_peers.send(10, "{head}{body}")]
+    :backs_off => back_off(429, "45")
+    :errs => status(500)
+    :hangs_up => [Step { action: :close }]
+    :hangs => []
+    :breaks_off => [test_peers.send(10, "{head}{body[..20]}"), Step { action: :close }]
+  }
+}
+
+fn expect_polite(behaviors: [Behavior], requests: Int) {
+  limit = rate_limit.WindowLimit { n: requests, per: 30s }
+  run = fetch(limit, arrival => {
+    behavior = if arrival.server == north { behaviors.get(arrival.index) } else { none }
+    (behavior else :prompt).steps(arrival)
+  })
+
+  times = run.times(north)
+  expect_within_limit(times, limit)
+  expect_within_limit(run.times(south), limit)
+  for i in 1..times.size {
+    if behaviors.get(i - 1) == :backs_off { expect times[i] - times[i - 1] >= 45_000 }
+  }
+
+  if run.outcome != "north 1,2,3,4; south 1,2,3,4" {
+    expect run.outcome.contains("gave up")
+    expect behaviors.count(behavior => behavior is not :prompt | :slow | :keeps_open) >= 5
+  }
+}
+
+test "whatever a server does, its limit and its back-offs hold" (
+  behaviors: List<Behavior>,
+  requests: SmallLimit,
+) {
+  expect_polite(behaviors, requests)
+}
+
+test "a request that's dropped on a kept connection isn't resent out of turn" {
+  expect_polite([:keeps_open, :hangs_up], 2)
 }
