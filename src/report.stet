@@ -1,0 +1,99 @@
+// Lays out the report: a summary, and then a table for each category.
+import unicode
+import ./matching { Category, Entry, Line }
+import ./money { Currency }
+import ./period { Period }
+
+pub data Report {
+  first: Period,
+  last: Period,
+  currency: Currency,
+  entries: List<Entry>,
+  absent: List<(Text, Period)>,  // the distributors and periods that have no statement
+}
+
+table title(category: Category) -> Str {
+  :restated   => "Restated"
+  :duplicated => "Duplicated"
+  :new        => "New since the last run"
+  :missing    => "Missing from this run"
+  :matched    => "Matched"
+}
+
+pub fn Report.render(self) -> Text {
+  var text = "Royalty reconciliation for {@first} to {@last}, in {@currency}\n\n{@summary()}"
+  if not @absent.is_empty() { text.add("\nNo statement, so not compared\n") }
+  for (distributor, period) in @absent { text.add("{distributor} {period}\n") }
+
+  for category in Category.all {
+    entries = @section(category)
+    if not entries.is_empty() { text.add("\n{title(category)}\n{@details(entries)}") }
+  }
+
+  text
+}
+
+fn Report.section(self, category: Category) -> List<Entry> {
+  @entries.filter(entry => entry.category() == category)
+}
+
+fn Report.summary(self) -> Text {
+  var rows: List<List<Text>> = [["", "Lines before", "Lines now", "Before", "Now", "Change"]]
+  for category in Category.all { rows.push(@summary_row(title(category), @section(category))) }
+  rows.push(@summary_row("Total", @entries))
+  unicode.format_table(rows, [:left, :right, :right, :right, :right, :right])
+}
+
+fn Report.summary_row(self, name: Str, entries: [Entry]) -> List<Text> {
+  before = entries.sum(entry => matching.total(entry.earlier))
+  now = entries.sum(entry => matching.total(entry.fetched))
+  [
+    name,
+    "{entries.sum(entry => entry.earlier.size)}",
+    "{entries.sum(entry => entry.fetched.size)}",
+    money.format(before, @currency),
+    money.format(now, @currency),
+    @signed(now - before),
+  ]
+}
+
+// Each line of either run has a cell of its own. An entry's change is on its last row.
+fn Report.details(self, entries: [Entry]) -> Text {
+  var rows: List<List<Text>> = [
+    [
+      "Distributor", "Period", "Recording", "Stated before", "Stated now", "Before", "Now",
+      "Change",
+    ],
+  ]
+  for entry in entries {
+    height = max(entry.earlier.size, entry.fetched.size)
+    for row in 0..height {
+      rows.push([
+        entry.subject.distributor,
+        "{entry.subject.period}",
+        entry.subject.recording,
+        stated(entry.earlier.get(row)),
+        stated(entry.fetched.get(row)),
+        @converted(entry.earlier.get(row)),
+        @converted(entry.fetched.get(row)),
+        if row == height - 1 { @signed(entry.change()) } else { "" },
+      ])
+    }
+  }
+
+  unicode.format_table(rows, [:left, :left, :left, :right, :right, :right, :right, :right])
+}
+
+fn stated(cell: read Line?) -> Text {
+  line = cell else return "-"
+  "{line.amount.text().without_trailing_zeros()} {line.currency}"
+}
+
+fn Report.converted(self, cell: read Line?) -> Text {
+  line = cell else return "-"
+  money.format(line.minor, @currency)
+}
+
+fn Report.signed(self, change: i128) -> Text {
+  "{if change > 0 { "+" } else { "" }}{money.format(change, @currency)}"
+}
