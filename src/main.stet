@@ -1,4 +1,4 @@
-// reconcile FIRST LAST [--config FILE]
+// reconcile FIRST LAST [--config FILE] [--data FOLDER]
 import cli
 import client
 import error
@@ -7,8 +7,9 @@ import settings
 import system
 import web
 import ./config { Config }
-import ./fetching { Source }
-import ./matching
+import ./fetching { Source, Statement }
+import ./history
+import ./matching { Line }
 import ./period { Period }
 import ./report { Report }
 import ./valuing
@@ -18,9 +19,10 @@ data Options {
   first: Period,
   last: Period,
   config: cli.File?,  // the currency, rates and distributors (default: reconcile.json)
+  data: cli.File?,    // the folder that remembers the last run (default: reconcile-data)
 } where first <= last, "FIRST is after LAST"
 
-Options is cli.Cli { first as "FIRST", last as "LAST" }
+Options is cli.Cli { first as "FIRST", last as "LAST", data as "--data FOLDER" }
 
 table Cause   | exit_code: u8 {
   distributor | 1
@@ -49,34 +51,57 @@ fn source_for(distributor: config.Distributor) -> Source {
   Source { name: distributor.name, site, limit: distributor.limit.window_limit() }
 }
 
-fn run(options: Options) {
-  label = load_config() catch e { fail Failure { cause: :setup, message: "{e}" } }
-  sources = label.distributors.map(distributor => source_for(distributor))
-
-  statements = fetching.fetch_statements(sources, options.first.through(options.last)) catch e {
+fn fetch(sources: [Source], periods: [Period], label: Config) -> (List<Statement>, List<Line>) {
+  statements = fetching.fetch_statements(sources, periods) catch e {
     fail Failure { cause: :distributor, message: "{e}" }
   }
 
-  fetched = valuing.value_statements(statements, label) catch e {
+  lines = valuing.value_statements(statements, label) catch e {
     fail Failure { cause: if e is :no_rates(_) { :setup } else { :distributor }, message: "{e}" }
   }
 
-  absent = statements.filter_map(each => if each.items is none {
-    (each.distributor, each.period)
-  } else {
-    none
-  })
+  (statements, lines)
+}
+
+fn run(options: Options) {
+  // A run is only remembered once its whole report has been printed.
+  claim before history.History.save(_, _) { io.write_stdout returned _ }
+
+  label = load_config() catch e { fail Failure { cause: :setup, message: "{e}" } }
+  sources = label.distributors.map(distributor => source_for(distributor))
+
+  // Runs take turns, so that each one is compared with the one before it.
+  folder: Path = options.data?.path() else "reconcile-data"
+  io.make_folders(folder)
+  _lock = io.lock("{folder}/")
+  var remembered = history.load(folder, label.currency) catch history.LoadFailure(e) {
+    fail Failure { cause: if e is :damaged(_) { :local_io } else { :setup }, message: "{e}" }
+  }
+
+  (statements, fetched) = fetch(sources, options.first.through(options.last), label)
+  var issued = history.Scope(), absent = List<(Text, Period)>()
+  for statement in statements {
+    name = (statement.distributor, statement.period)
+    if statement.items is none { absent.push(name) } else { issued.add(name) }
+  }
 
   outcome = Report {
     first: options.first,
     last: options.last,
     currency: label.currency,
-    entries: matching.match_lines(fetched, []),
+    entries: matching.match_lines(fetched, remembered.replace(issued, fetched)),
     absent: absent.sorted(),
   }
 
   io.write_stdout(outcome.render()) catch e {
     fail Failure { cause: :local_io, message: "the report is incomplete: {e.text()}" }
+  }
+
+  remembered.save(folder) catch e {
+    fail Failure {
+      cause: :local_io,
+      message: "the report is whole, but saving this run failed: {e.text()}",
+    }
   }
 }
 
@@ -85,7 +110,12 @@ fn main() -> u8 {
 
   // Fetching reports its own setbacks, by the distributor's name.
   with Http = client.new_pool(quiet: true) {
-    run(options) catch failure {
+    run(options) catch e {
+      failure = match e {
+        Failure(failure) => failure
+        io.Error(reason) => Failure { cause: :local_io, message: reason.text() }
+      }
+
       return io.report(
         failure.cause.exit_code,
         "reconcile: {system.unquoted_line(failure.message)}",

@@ -1,7 +1,9 @@
 // These tests run the real main on a simulated machine.
 import json
+import tasks
 import server/scenarios {
-  FakeResponse, PeerRequest, Peers, peer_address, read_file, run_command, write_file,
+  set_peer, start_command, FakeResponse, PeerRequest, Peers, peer_address, read_file, run_command,
+  write_file,
 }
 import ./fetching { Item }
 import ./money { Amount }
@@ -139,6 +141,157 @@ test "a recording's code can't forge a row" {
     publish("north 2026-Q1", ["A\nMatched\n\u{1b}[2J 1 EUR"])
     text = report_for("2026-Q1 2026-Q1")
     expect not has_row(text, "Matched") and not text.contains("\u{1b}")
+  })
+}
+
+test "a second run puts each line in its category" {
+  with_tool(() => {
+    publish("north 2026-Q1", ["A 10 USD", "B 10 USD", "C 1 EUR", "D 2 EUR", "E 9 EUR"])
+    _ = report_for("2026-Q1 2026-Q1")
+    publish("north 2026-Q1", ["F 3 EUR", "C 1 EUR", "B 7.5 USD", "A 10 USD", "C 1 EUR", "E 10 USD"])
+    publish("south 2026-Q1", [])
+    expect report_for("2026-Q1 2026-Q1") == """
+      Royalty reconciliation for 2026-Q1 to 2026-Q1, in EUR
+
+                              Lines before  Lines now  Before    Now  Change
+      Restated                           1          1    9.00   6.75   -2.25
+      Duplicated                         1          2    1.00   2.00   +1.00
+      New since the last run             0          1    0.00   3.00   +3.00
+      Missing from this run              1          0    2.00   0.00   -2.00
+      Matched                            2          2   18.00  18.00    0.00
+      Total                              5          6   30.00  29.75   -0.25
+
+      Restated
+      Distributor  Period   Recording  Stated before  Stated now  Before   Now  Change
+      north        2026-Q1  B                 10 USD     7.5 USD    9.00  6.75   -2.25
+
+      Duplicated
+      Distributor  Period   Recording  Stated before  Stated now  Before   Now  Change
+      north        2026-Q1  C                  1 EUR       1 EUR    1.00  1.00
+      north        2026-Q1  C                      -       1 EUR       -  1.00   +1.00
+
+      New since the last run
+      Distributor  Period   Recording  Stated before  Stated now  Before   Now  Change
+      north        2026-Q1  F                      -       3 EUR       -  3.00   +3.00
+
+      Missing from this run
+      Distributor  Period   Recording  Stated before  Stated now  Before  Now  Change
+      north        2026-Q1  D                  2 EUR           -    2.00    -   -2.00
+
+      Matched
+      Distributor  Period   Recording  Stated before  Stated now  Before   Now  Change
+      north        2026-Q1  A                 10 USD      10 USD    9.00  9.00    0.00
+      north        2026-Q1  E                  9 EUR      10 USD    9.00  9.00    0.00
+
+      """
+  })
+}
+
+test "the report is the same whichever page a line is on, and whoever answers first" {
+  with_tool(() => {
+    lines: List<Str> = ["A 1 EUR", "B 2 USD", "A 1.001 EUR", "A 0.9 EUR", "A 1 USD"]
+    for name in ["north", "south"] { publish("{name} 2026-Q1", lines) }
+    Peers.delays_ms["north"] = 900
+    expected = report_for("2026-Q1 2026-Q2 --data one")
+
+    turn = each(1..5)
+    for name in ["north", "south"] {
+      publish("{name} 2026-Q1", lines[turn..].reversed() + lines[..turn])
+    }
+
+    Peers.delays_ms["south"] = 5000
+    expect report_for("2026-Q1 2026-Q2 --data another") == expected
+  })
+}
+
+// ## Remembering the last run
+
+const restated_row = "north 2026-Q1 A 1 EUR 3 EUR 1.00 3.00 +2.00"
+
+// Runs once, and then has north restate its line.
+fn with_restatement(scene: fn()) {
+  with_tool(() => {
+    publish("north 2026-Q1", ["A 1 EUR"])
+    _ = report_for("2026-Q1 2026-Q1")
+    publish("north 2026-Q1", ["A 3 EUR"])
+    scene()
+  })
+}
+
+test "a restatement is reported once" {
+  with_restatement(() => {
+    expect has_row(report_for("2026-Q1 2026-Q1"), restated_row)
+    expect has_row(report_for("2026-Q1 2026-Q1"), "Matched 1 1 3.00 3.00 0.00")
+  })
+}
+
+test "a run for other quarters forgets nothing" {
+  with_restatement(() => {
+    publish("north 2026-Q2", ["A 5 EUR"])
+    expect has_row(report_for("2026-Q2 2026-Q2"), "Total 0 1 0.00 5.00 +5.00")
+    expect has_row(report_for("2026-Q1 2026-Q2"), restated_row)
+  })
+}
+
+test "a statement that's taken down is remembered, and one that's emptied is missing" {
+  with_restatement(() => {
+    _ = Peers.statements.swap_remove("north 2026-Q1")
+    expect has_row(report_for("2026-Q1 2026-Q1"), "north 2026-Q1")
+    publish("north 2026-Q1", [])
+    expect has_row(report_for("2026-Q1 2026-Q1"), "Missing from this run 1 0 1.00 0.00 -1.00")
+  })
+}
+
+test "a corrected rate restates its lines" {
+  with_tool(() => {
+    publish("north 2026-Q1", ["A 10 USD"])
+    _ = report_for("2026-Q1 2026-Q1")
+    edit_config("0.9", "0.95")
+    expect has_row(report_for("2026-Q1 2026-Q1"), "north 2026-Q1 A 10 USD 10 USD 9.00 9.50 +0.50")
+  })
+}
+
+test "a run that another distributor spoils doesn't use up a restatement" {
+  with_restatement(() => {
+    set_peer("south", :status(401))
+    expect_failure("2026-Q1 2026-Q1", 1, "south, 2026-Q1, page 1: it answered 401")
+    set_peer("south", :ok)
+    expect has_row(report_for("2026-Q1 2026-Q1"), restated_row)
+  })
+}
+
+test "nor does a run whose report nobody reads" {
+  with_restatement(() => {
+    process = start_command("2026-Q1 2026-Q1")
+    process.close_output()
+    expect process.wait_for_exit(1h) == 3
+    expect has_row(report_for("2026-Q1 2026-Q1"), restated_row)
+  })
+}
+
+test "whatever fails, a restatement is reported" {
+  with_restatement(() => {
+    troubled = simulate(() => run_command("2026-Q1 2026-Q1"))
+    after = report_for("2026-Q1 2026-Q1")
+    expect has_row(troubled.stdout, restated_row) or has_row(after, restated_row)
+  })
+}
+
+test "of two runs at once, exactly one reports a restatement" {
+  with_restatement(() => {
+    reports = simulate(only: [], () => tasks.map_index(2, _ => report_for("2026-Q1 2026-Q1")))
+    expect reports.count(text => has_row(text, restated_row)) == 1
+  })
+}
+
+test "a last run that can't be compared with is refused, and kept" {
+  with_restatement(() => {
+    edit_config(`"EUR"`, `"GBP"`)
+    expect_failure("2026-Q1 2026-Q1", 2, "the last run was in EUR")
+
+    write_file("reconcile-data/last-run.json", "[")
+    expect_failure("2026-Q1 2026-Q1", 3, "last-run.json is damaged")
+    expect read_file("reconcile-data/last-run.json") == "["
   })
 }
 

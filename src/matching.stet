@@ -1,4 +1,5 @@
 // Matches the lines that this run fetched with the ones that the last run saw.
+import json { Json }
 import ./money { Amount, Currency }
 import ./period { Period }
 
@@ -11,6 +12,7 @@ pub data Line { subject: Subject, currency: Currency, amount: Amount, minor: Int
 
 Subject is Ordered
 Line is Ordered
+pub Line is Json
 
 // All the lines about one subject, from this run and from the last.
 pub data Entry { subject: Subject, fetched: List<Line>, earlier: List<Line> }

@@ -1,0 +1,55 @@
+// Remembers each statement's lines as they were when it was last reported.
+import io
+import json { Json }
+import ./matching { Line }
+import ./money { Currency }
+import ./period { Period }
+
+pub data History { currency: Currency, lines: List<Line> }
+pub History is Json { is_saved = true }
+
+// Statements, each named by its distributor and period.
+pub type Scope = Set<(Text, Period)>
+
+fn is_in(line: Line, scope: Scope) -> Bool {
+  scope.has((line.subject.distributor, line.subject.period))
+}
+
+// Puts `fetched` in place of the lines of the statements in `scope`, and returns the lines that it
+// replaced.
+pub fn History.replace(edit self, scope: Scope, fetched: [Line]) -> List<Line> {
+  // A line that was remembered is either handed back for comparison or still remembered.
+  claim every line in (old self).lines { result.has(line) or @lines.has(line) }
+
+  // All that was fetched is remembered.
+  claim every line in fetched { @lines.has(line) }
+
+  replaced = @lines.filter(line => is_in(line, scope))
+  @lines.retain(line => not is_in(line, scope))
+  @lines.extend(fetched)
+  replaced
+}
+
+pub type LoadFailure = damaged(Text) | other_currency(Currency)
+
+pub LoadFailure is Shown {
+  fn text(self) -> Text {
+    match self {
+      :damaged(reason) => "last-run.json is damaged: {reason}"
+      :other_currency(currency) => "the last run was in {currency}, so use another --data folder"
+    }
+  }
+}
+
+// Only a file that isn't there counts as a first run.
+pub fn load(folder: Path, currency: Currency) -> History {
+  contents = io.read("{folder}/last-run.json") catch io.Error { reason: :missing, .. } {
+    return History { currency, lines: [] }
+  }
+
+  saved = json.decode_saved<History>(contents) catch e { fail LoadFailure.damaged("{e}") }
+  if saved.currency != currency { fail LoadFailure.other_currency(saved.currency) }
+  saved
+}
+
+pub fn History.save(self, folder: Path) { io.save("{folder}/last-run.json", json.encode(self)) }
