@@ -1,21 +1,24 @@
 // Fetches the distributors' statements, a page at a time.
 import backoff
+import io
 import json { Json }
 import rate_limit
 import system
 import tasks
 import web
 import ./money { Amount, Currency }
-import ./pacing { Pacer }
+import ./pacing { Pacer, Usage }
 import ./period { Period }
 
 const request_timeout = 60s
+const long_wait = 5s  // The user is told of any wait that's this long.
 
 // How many of each one page may meet before the run gives up.
 const max_back_offs = 20
 const max_faults = 5
 
-pub data Source { name: Text, site: web.Site, limit: rate_limit.WindowLimit }
+// `usage_file` carries the distributor's recent requests and back-off from one run to the next.
+pub data Source { name: Text, site: web.Site, limit: rate_limit.WindowLimit, usage_file: Path }
 
 // `items` is none if the distributor has no statement for the period.
 pub data Statement { distributor: Text, period: Period, items: List<Item>? }
@@ -36,6 +39,8 @@ pub FetchFailure is Shown {
   fn text(self) -> Text { "{@distributor}, {@period}, page {@page}: {@reason}" }
 }
 
+pub data DamagedUsage { message: Text }
+
 // Returns every source's statement for every period. Each source has a task of its own, so that
 // one's waits don't hold up another.
 pub fn fetch_statements(sources: [Source], periods: [Period]) -> List<Statement> {
@@ -54,14 +59,27 @@ pub fn fetch_statements(sources: [Source], periods: [Period]) -> List<Statement>
 }
 
 // Makes the requests to one distributor, one at a time.
-type Fetcher { name: Text, api: web.Client, pacer: Pacer }
+type Fetcher { name: Text, api: web.Client, pacer: Pacer, usage_file: Path }
 
 fn Fetcher.new(source: Source) -> Fetcher {
   // If a reused connection turns out to be closed, the client sends the request again by itself,
   // and the pacer wouldn't count that one.
   network = web.Network { reuse: :never }
   api = web.Client { site: source.site, timeout: request_timeout, network }
-  Fetcher { name: source.name, api, pacer: Pacer.new(source.limit, Clock.monotonic()) }
+  usage = load_usage(source.usage_file)
+  pacer = Pacer.new(source.limit, usage, Clock.now(), Clock.monotonic())
+  Fetcher { name: source.name, api, pacer, usage_file: source.usage_file }
+}
+
+fn load_usage(file: Path) -> Usage {
+  contents = io.read(file) catch io.Error { reason: :missing, .. } { return Usage {} }
+  json.decode_saved<Usage>(contents) catch e {
+    fail DamagedUsage { message: "{file} is damaged: {e}" }
+  }
+}
+
+fn Fetcher.save_usage(self, next_ends_by: Moment? = none) {
+  io.save(@usage_file, json.encode(@pacer.usage(Clock.now(), Clock.monotonic(), next_ends_by)))
 }
 
 fn Fetcher.items(edit self, period: Period) -> List<Item>? {
@@ -110,6 +128,7 @@ fn Fetcher.get(edit self, path: Url) -> web.Response {
   loop {
     sent = @send_in_turn(path)
     setback = setback_in(sent) else {
+      @save_usage()
       :response(response) = sent else fail NoAnswer { reason: sent.describe() }
       return response
     }
@@ -117,11 +136,12 @@ fn Fetcher.get(edit self, path: Url) -> web.Response {
     if setback.is_back_off { back_offs += 1 } else { faults += 1 }
     wait = max(setback.asked_wait, backoff.delay_after(back_offs + faults, 1s, 60s))
     @pacer.pause(wait, Clock.monotonic())
+    @save_usage()
     if back_offs == max_back_offs or faults == max_faults {
       fail NoAnswer { reason: "gave up after {back_offs + faults} tries: {setback.reason}" }
     }
 
-    Log.line("{@name}: {system.unquoted_line(setback.reason)}, so waiting {wait}")
+    Log.line("{@name}: {system.unquoted_line(setback.reason)}, and will be asked again")
   }
 }
 
@@ -152,8 +172,15 @@ fn Fetcher.send_in_turn(edit self, path: Url) -> web.SendResult {
   loop {
     delay = @pacer.delay(Clock.monotonic())
     if delay <= 0s { break }
+    if delay >= long_wait {
+      Log.line("{@name}: the next request is in {delay.ms().ceil_div(1000)}s")
+    }
+
     :woke = tasks.sleep(delay) else return :canceled(none)
   }
+
+  // The request is saved before it's sent, so that it counts even if this run is killed.
+  @save_usage(next_ends_by: Clock.now() + request_timeout)
 
   // With `truncate_body`, a back-off's headers are seen even if its body breaks off.
   sent = @api.send(path, web.Request { max_body: system.no_limit, truncate_body: true })

@@ -1,9 +1,11 @@
 // These tests fetch from scripted servers, on a simulated network and clock.
 import client
 import fake_net
+import sim
+import system { FakeDisk }
 import test_peers { Step, with_peers }
 
-with fake_net, Http = client.new_pool(quiet: true)
+with fake_net, Http = client.new_pool(quiet: true), Fs, Disk, FileInfo, FileControl = FakeDisk.new()
 
 const north = 81
 const south = 82
@@ -23,8 +25,8 @@ fn Run.times(self, server: Int) -> List<Int> {
 // Fetches one quarter from both servers, which respond as `script` says.
 fn fetch(limit: rate_limit.WindowLimit = generous, script: fn(Arrival) -> List<Step>) -> Run {
   sources = [
-    Source { name: "north", site: web.site("http://north:81"), limit },
-    Source { name: "south", site: web.site("http://south:82"), limit },
+    Source { name: "north", site: web.site("http://north:81"), limit, usage_file: "north.json" },
+    Source { name: "south", site: web.site("http://south:82"), limit, usage_file: "south.json" },
   ]
   var arrivals = List<Arrival>()
   run = with_peers(
@@ -135,6 +137,7 @@ test "the whole limit is used, and no more" {
 }
 
 test "a back-off delays the distributor that asked for it, and no other" {
+  sim.set_max_delay(0ms)  // The fake disk takes no time, so that the times below are exact.
   (code, length) = each((429, 0), (503, 0), (429, 99))  // The last one's body breaks off.
   run = fetch(arrival => {
     if arrival.server == north and arrival.index == 1 { return back_off(code, "300", length) }

@@ -38,7 +38,7 @@ fn load_config() -> Config {
   })
 }
 
-fn source_for(distributor: config.Distributor) -> Source {
+fn source_for(distributor: config.Distributor, folder: Path) -> Source {
   invalid = Failure {
     cause: :setup,
     message: "{distributor.name}'s url isn't an http or https address",
@@ -48,12 +48,21 @@ fn source_for(distributor: config.Distributor) -> Source {
     fail invalid
   }
 
-  Source { name: distributor.name, site, limit: distributor.limit.window_limit() }
+  Source {
+    name: distributor.name,
+    site,
+    limit: distributor.limit.window_limit(),
+    usage_file: "{folder}/usage-{distributor.name}.json",
+  }
 }
 
 fn fetch(sources: [Source], periods: [Period], label: Config) -> (List<Statement>, List<Line>) {
   statements = fetching.fetch_statements(sources, periods) catch e {
-    fail Failure { cause: :distributor, message: "{e}" }
+    fail match e {
+      fetching.FetchFailure(failure) => Failure { cause: :distributor, message: "{failure}" }
+      fetching.DamagedUsage(damage) => Failure { cause: :local_io, message: damage.message }
+      io.Error(reason) => Failure { cause: :local_io, message: reason.text() }
+    }
   }
 
   lines = valuing.value_statements(statements, label) catch e {
@@ -68,10 +77,10 @@ fn run(options: Options) {
   claim before history.History.save(_, _) { io.write_stdout returned _ }
 
   label = load_config() catch e { fail Failure { cause: :setup, message: "{e}" } }
-  sources = label.distributors.map(distributor => source_for(distributor))
-
-  // Runs take turns, so that each one is compared with the one before it.
   folder: Path = options.data?.path() else "reconcile-data"
+  sources = label.distributors.map(distributor => source_for(distributor, folder))
+
+  // Runs take turns, so that each knows of the lines and the requests of the one before it.
   io.make_folders(folder)
   _lock = io.lock("{folder}/")
   var remembered = history.load(folder, label.currency) catch history.LoadFailure(e) {

@@ -2,8 +2,8 @@
 import json
 import tasks
 import server/scenarios {
-  set_peer, start_command, FakeResponse, PeerRequest, Peers, peer_address, read_file, run_command,
-  write_file,
+  set_peer, set_peer_deadline, wait, start_command, FakeResponse, PeerRequest, Peers, peer_address,
+  read_file, run_command, write_file,
 }
 import ./fetching { Item }
 import ./money { Amount }
@@ -16,10 +16,19 @@ with scenarios
 shared type Distributors {
   statements: Map<Text, List<Item>> = Map(),
   delays_ms: Map<Text, Int> = Map(),
+  north_arrivals: List<Moment> = [],
+  north_retry_after: Text? = none,  // for its next response only
 }
 
 Distributors is Peers {
   fn respond(edit self, request: PeerRequest) -> FakeResponse {
+    if request.peer == "north" {
+      @north_arrivals.push(request.at)
+      if @north_retry_after.take() is some(seconds) {
+        return FakeResponse { status: 429, headers: [("retry-after", seconds)] }
+      }
+    }
+
     ["GET", "statements", period] = request.route else panic("{request.route}")
     page = request.query["page"].to_int() else panic("{request.query}")
     items = @statements.get("{request.peer} {period}") else return FakeResponse { status: 404 }
@@ -292,6 +301,67 @@ test "a last run that can't be compared with is refused, and kept" {
     write_file("reconcile-data/last-run.json", "[")
     expect_failure("2026-Q1 2026-Q1", 3, "last-run.json is damaged")
     expect read_file("reconcile-data/last-run.json") == "["
+  })
+}
+
+// ## Limits across runs
+
+// North allows 3 requests a minute.
+fn expect_north_within_limit() {
+  arrivals = Peers.north_arrivals
+  for start in arrivals { expect arrivals.count(at => start <= at <= start + 60s) <= 3 }
+}
+
+fn north_seconds() -> List<Int> {
+  Peers.north_arrivals.map(at => (at - Peers.north_arrivals[0]).seconds())
+}
+
+test "a run counts the requests of the runs before it, and waits no longer than it must" {
+  with_tool(() => {
+    for _ in 0..2 {
+      _ = report_for("2026-Q1 2026-Q2")
+      wait(20s)
+    }
+
+    _ = report_for("2026-Q1 2026-Q2")
+    expect north_seconds() == [0, 0, 20, 60, 80, 120]
+  })
+}
+
+test "runs at once share the limit" {
+  with_tool(() => {
+    _ = simulate(only: [], () => tasks.map_index(3, _ => report_for("2026-Q1 2026-Q2")))
+    expect Peers.north_arrivals.size == 6
+    expect_north_within_limit()
+  })
+}
+
+test "whatever fails, the next run keeps to the limit" {
+  with_tool(() => {
+    set_peer_deadline("north", 0s)
+    _ = simulate(() => run_command("2026-Q1 2026-Q3"))
+    _ = report_for("2026-Q1 2026-Q3")
+    expect_north_within_limit()
+  })
+}
+
+test "a back-off outlasts the run that was given it" {
+  with_tool(() => {
+    Peers.north_retry_after = "600"
+    process = start_command("2026-Q1 2026-Q1")
+    wait(100s)
+    process.signal(:kill)
+    run = run_command("2026-Q1 2026-Q1")
+    expect run.exit_code == 0 and run.stderr.contains("the next request is in")
+    expect north_seconds() == [0, 600]
+  })
+}
+
+test "a damaged record of requests is refused" {
+  with_tool(() => {
+    write_file("reconcile-data/usage-north.json", "[")
+    expect_failure("2026-Q1 2026-Q1", 3, "usage-north.json is damaged")
+    expect Peers.north_arrivals.is_empty()
   })
 }
 
