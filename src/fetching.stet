@@ -169,6 +169,13 @@ fn setback_in(sent: web.SendResult) -> Setback? {
 
 // Every request goes through here.
 fn Fetcher.send_in_turn(edit self, path: Url) -> web.SendResult {
+  // A request is only sent once the pacer has allowed it, and it's always counted.
+  claim before web.Client.send(_, _, _) { last pacing.Pacer.delay returned wait and wait <= 0s }
+  claim web.Client.send.calls.size <= 1
+  claim if succeeds {
+    pacing.Pacer.count_request.calls.size == web.Client.send.calls.size
+  }
+
   loop {
     delay = @pacer.delay(Clock.monotonic())
     if delay <= 0s { break }

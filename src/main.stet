@@ -32,6 +32,9 @@ table Cause   | exit_code: u8 {
 
 data Failure { cause: Cause, message: Text }
 
+// No request goes around the pacer.
+claim never uses web.Http.send except [fetching.Fetcher.send_in_turn]
+
 fn load_config() -> Config {
   settings.load(() => {
     settings.read_json<Config>(cli.given<Options>().config?.path() else "reconcile.json")

@@ -97,3 +97,9 @@ fn Report.converted(self, cell: read Line?) -> Text {
 fn Report.signed(self, change: i128) -> Text {
   "{if change > 0 { "+" } else { "" }}{money.format(change, @currency)}"
 }
+
+// Every entry is in exactly one of the report's sections.
+pub proof fn sections_share_out_the_entries(report: Report, entry: Entry, category: Category) {
+  claim report.section(category).count_of(entry)
+    == if category == entry.category() { report.entries.count_of(entry) } else { 0 }
+}

@@ -24,10 +24,20 @@ pub ValuingFailure is Shown {
 
 // Returns a line for each item of each statement.
 pub fn value_statements(statements: [Statement], label: Config) -> List<Line> {
+  claim if succeeds {
+    result.size == statements.sum(statement => item_count(statement))
+  }
+
   // Fetching again can be slow, so every rate that's lacking is named at once.
   var lines = List<Line>(), needed = Set<(Period, Text)>()
-  for statement in statements {
-    for item in statement.items else continue {
+  for at, statement in statements {
+    invariant if needed.is_empty() { lines.size == statements[..at].sum(each => item_count(each)) }
+
+    for done, item in statement.items else continue {
+      invariant if needed.is_empty() {
+        lines.size == statements[..at].sum(each => item_count(each)) + done
+      }
+
       if label.rate(statement.period, item.currency) is some(rate) {
         lines.push(value_item(statement, item, rate, label.currency))
       } else {
@@ -38,6 +48,10 @@ pub fn value_statements(statements: [Statement], label: Config) -> List<Line> {
 
   if not needed.is_empty() { fail ValuingFailure.no_rates(needed.keys().sorted()) }
   lines
+}
+
+spec fn item_count(statement: Statement) -> Int {
+  if statement.items is some(items) { items.size } else { 0 }
 }
 
 fn value_item(statement: Statement, item: Item, rate: money.Rate, into: money.Currency) -> Line {
