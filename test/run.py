@@ -1,0 +1,145 @@
+#!/usr/bin/env python3
+"""Runs the built program, $PROGRAM, against real servers in real time. It starts in an empty folder.
+
+The report is compared with a model that uses exact fractions. LINE_COUNT sets the input's size.
+"""
+
+import json
+import os
+import random
+import subprocess
+import threading
+import time
+from collections import defaultdict
+from fractions import Fraction
+from http.server import BaseHTTPRequestHandler, ThreadingHTTPServer
+
+LINE_COUNT = int(os.environ.get("LINE_COUNT", 60_000))
+PAGES = 6
+PERIODS = ["2025-Q4", "2026-Q1"]
+LIMITS = {"north": 5, "south": 8, "west": 1000}  # requests in a second
+RATES = {"2025-Q4": {"USD": "0.5", "JPY": "0.006123"}, "2026-Q1": {"USD": "0.921", "JPY": "0.0059"}}
+BACK_OFF_SECONDS = 2
+
+rng = random.Random(1)
+statements = {}
+arrivals = defaultdict(list)
+
+
+class Distributor(BaseHTTPRequestHandler):
+    def do_GET(self):
+        path, page = self.path.split("?page=")
+        _, name, _, period = path.split("/")
+        arrivals[name].append(time.monotonic())
+        if name == "north" and len(arrivals[name]) == 2:
+            return self.respond(429, b"", {"Retry-After": BACK_OFF_SECONDS})
+
+        lines = ",".join(
+            f'{{"recording":"{recording}","amount":{amount},"currency":"{currency}"}}'
+            for recording, amount, currency in statements[name, period][int(page) - 1 :: PAGES]
+        )
+        body = f'{{"period":"{period}","page":{page},"pages":{PAGES},"lines":[{lines}]}}'
+        self.respond(200, body.encode(), {})
+
+    def respond(self, status, body, headers):
+        self.send_response(status)
+        for name, value in {"Content-Length": len(body), **headers}.items():
+            self.send_header(name, str(value))
+        self.end_headers()
+        self.wfile.write(body)
+
+    def log_message(self, *_):
+        pass
+
+
+def random_line():
+    recording = f"GBAAA{rng.randrange(LINE_COUNT // 2):07}"
+    return recording, f"{rng.randrange(-1000, 99_000) / 1000:.3f}", rng.choice(["EUR", "USD", "JPY"])
+
+
+def cents_by_subject():
+    cents = defaultdict(list)
+    for (name, period), lines in statements.items():
+        for recording, amount, currency in lines:
+            exact = Fraction(amount) * Fraction(RATES[period].get(currency, 1)) * 100
+            cents[name, period, recording].append(round(exact))  # Python rounds ties to even.
+    return dict(cents)
+
+
+def category(before, now):
+    if len(now) > 1:
+        return "Duplicated"
+    if not now:
+        return "Missing from this run"
+    if not before:
+        return "New since the last run"
+    return "Matched" if sum(before) == sum(now) else "Restated"
+
+
+def expected_rows(earlier, fetched):
+    rows = {}
+    for subject in earlier.keys() | fetched.keys():
+        before, now = sorted(earlier.get(subject, [])), sorted(fetched.get(subject, []))
+        rows[category(before, now), *subject] = (before, now, [sum(now) - sum(before)])
+    return rows
+
+
+def reported_rows(report):
+    rows = defaultdict(lambda: ([], [], []))
+    for section in report.split("\n\n")[2:]:
+        title, _heading, *lines = section.splitlines()
+        for line in lines:
+            words = [word for word in line.split() if word not in ("EUR", "USD", "JPY")]
+            for column, cell in zip(rows[title, *words[:3]], words[5:]):
+                if cell != "-":
+                    column.append(int(cell.replace(".", "")))
+    return {key: tuple(map(sorted, columns)) for key, columns in rows.items()}
+
+
+def reconcile():
+    started = time.monotonic()
+    run = subprocess.run([os.environ["PROGRAM"], *PERIODS], capture_output=True, text=True, timeout=300)
+    assert run.returncode == 0, run.stderr
+    print(f"a run took {time.monotonic() - started:.1f} s")
+    return run.stdout
+
+
+server = ThreadingHTTPServer(("127.0.0.1", 0), Distributor)
+threading.Thread(target=server.serve_forever, daemon=True).start()
+with open("reconcile.json", "w") as file:
+    json.dump(
+        {
+            "currency": "EUR",
+            "rates": {period: {code: float(rate) for code, rate in rates.items()} for period, rates in RATES.items()},
+            "distributors": [
+                {
+                    "name": name,
+                    "url": f"http://127.0.0.1:{server.server_port}/{name}",
+                    "limit": {"requests": limit, "seconds": 1},
+                }
+                for name, limit in LIMITS.items()
+            ],
+        },
+        file,
+    )
+
+for name in LIMITS:
+    for period in PERIODS:
+        statements[name, period] = [random_line() for _ in range(LINE_COUNT // len(LIMITS) // len(PERIODS))]
+first = cents_by_subject()
+first_report = reconcile()
+
+for lines in statements.values():
+    lines[::10] = [random_line() for _ in lines[::10]]
+    rng.shuffle(lines)
+second_report = reconcile()
+
+assert reported_rows(first_report) == expected_rows({}, first)
+expected = expected_rows(first, cents_by_subject())
+assert len({title for title, *_ in expected}) == 5, "the input should reach every category"
+assert reported_rows(second_report) == expected
+
+for name, limit in LIMITS.items():
+    times = arrivals[name]
+    assert all(late - early > 1 for early, late in zip(times, times[limit:])), f"{name} was sent too many"
+assert arrivals["north"][2] - arrivals["north"][1] >= BACK_OFF_SECONDS
