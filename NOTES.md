@@ -13,3 +13,16 @@
 4. No distributor is sent more requests in any window than its limit, even counting retries and earlier runs.
 5. A distributor that asks for a back-off gets it, and no other distributor is delayed.
 6. I never miss a restatement: a run that doesn't print its whole report isn't remembered as the last run.
+
+## Other rules
+- "The last run" is kept for each statement. A run leaves alone what's remembered of other quarters, and of distributors that are no longer in the config. Renaming a distributor makes its lines new.
+- A statement that isn't there is listed as not compared, and its remembered lines are kept. Only a statement that's served can have missing lines.
+- If the last run had duplicates, this run's line is compared with their total. So withdrawing a duplicate shows as a restatement.
+- Each line is rounded by itself, and totals add up the rounded lines.
+- An ISRC matches with or without hyphens, and in either case. Any other recording code has to match exactly, apart from spaces around it.
+- A currency that ISO 4217 doesn't list has two decimal places. Changing the label's currency needs a new `--data` folder.
+- There's no partial report. The run fails if a page can't be had or read, a statement's `revision` or number of pages changes while it's read, or a rate is lacking.
+- A distributor is sent one request at a time, which has 60 seconds to finish. Redirects aren't followed.
+- After a back-off, a 408, a 5xx or a broken connection, the wait is 1 second, doubling up to 60, or `Retry-After` if that's longer. A `Retry-After` of over a day counts as a day. One page is given up after 20 back-offs or 5 other such faults.
+- An earlier run's requests all count as if they were made when its last one ended, so a run may wait a little longer than it had to.
+- A run waits for any other that's using the same `--data` folder. Runs with different folders don't know of each other's requests.
