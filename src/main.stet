@@ -77,7 +77,11 @@ fn fetch(sources: [Source], periods: [Period], label: Config) -> (List<Statement
 
 fn run(options: Options) {
   // A run is only remembered once its whole report has been printed.
-  claim before history.History.save(_, _) { io.write_stdout returned _ }
+  claim before history.History.save(_, _) {
+    any Report.render(_) returned text {
+      any io.write_stdout(printed) returned _ { printed == text.bytes }
+    }
+  }
 
   label = load_config() catch e { fail Failure { cause: :setup, message: "{e}" } }
   folder: Path = options.data?.path() else "reconcile-data"

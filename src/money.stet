@@ -17,9 +17,9 @@ const product_places = 20
 // Returns `amount * rate` in the minor units of a currency that has this many decimal places, or
 // none if that doesn't fit in an Int.
 pub fn convert(amount: Amount, rate: Rate, places: messages.Decimals) -> Int? {
-  // The exact value is `exact / unit` minor units.
+  // The exact value is `exact / unit` minor units, since the factors have 8 and 12 decimal places.
   spec exact = amount.units * rate.units
-  spec unit = power_of_ten(product_places - places)
+  spec unit = power_of_ten(8 + 12 - places)
 
   // It's never off by more than half a unit, and a tie goes to the even neighbor.
   claim if result is some(minor) { -unit <= 2 * (minor * unit - exact) <= unit }
