@@ -81,6 +81,7 @@ fn merge(fetched: [Line], earlier: [Line]) -> List<Entry> {
 
   var entries = List<Entry>(), next_fetched = 0, next_earlier = 0
   while first_subject(fetched[next_fetched..], earlier[next_earlier..]) is some(subject) {
+    // The entries hold the lines that have been passed, and those that remain have later subjects.
     invariant entries.flat_map(entry => entry.fetched) == fetched[..next_fetched]
     invariant entries.flat_map(entry => entry.earlier) == earlier[..next_earlier]
     invariant if entries.last() is some(last) and next_fetched < fetched.size {
