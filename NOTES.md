@@ -24,5 +24,5 @@
 - There's no partial report. The run fails if a page can't be had or read, a statement's `revision` or number of pages changes while it's read, or a rate is lacking.
 - A distributor is sent one request at a time, which has 60 seconds to finish. Redirects aren't followed.
 - After a back-off, a 408, a 5xx or a broken connection, the wait is 1 second, doubling up to 60, or `Retry-After` if that's longer. A `Retry-After` of over a day counts as a day. One page is given up after 20 back-offs or 5 other such faults.
-- An earlier run's requests all count as if they were made when its last one ended, so a run may wait a little longer than it had to.
+- An earlier run's requests all count as if they were made when its last one ended, so a run may wait longer than it had to, by up to a window. Setting the date doesn't shorten that wait, unless the machine is restarted too.
 - A run waits for any other that's using the same `--data` folder. Runs with different folders don't know of each other's requests.

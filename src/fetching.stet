@@ -5,9 +5,10 @@ import json { Json }
 import rate_limit
 import system
 import tasks
+import unix
 import web
 import ./money { Amount, Currency }
-import ./pacing { Pacer, Usage }
+import ./pacing { Pacer, Stamp, Usage }
 import ./period { Period }
 
 const request_timeout = 60s
@@ -67,19 +68,29 @@ fn Fetcher.new(source: Source) -> Fetcher {
   network = web.Network { reuse: :never }
   api = web.Client { site: source.site, timeout: request_timeout, network }
   usage = load_usage(source.usage_file)
-  pacer = Pacer.new(source.limit, usage, Clock.now(), Clock.monotonic())
+  pacer = Pacer.new(source.limit, usage, stamp(), Clock.monotonic())
   Fetcher { name: source.name, api, pacer, usage_file: source.usage_file }
 }
 
+fn stamp() -> Stamp {
+  Stamp {
+    date: Clock.now(),
+    uptime: Duration.from_ms(unix.Process.read_clock(:since_boot) / 1_000_000),
+  }
+}
+
 fn load_usage(file: Path) -> Usage {
-  contents = io.read(file) catch io.Error { reason: :missing, .. } { return Usage {} }
+  contents = io.read(file) catch io.Error { reason: :missing, .. } {
+    return Usage { stamp: stamp() }
+  }
+
   json.decode_saved<Usage>(contents) catch e {
     fail DamagedUsage { message: "{file} is damaged: {e}" }
   }
 }
 
-fn Fetcher.save_usage(self, next_ends_by: Moment? = none) {
-  io.save(@usage_file, json.encode(@pacer.usage(Clock.now(), Clock.monotonic(), next_ends_by)))
+fn Fetcher.save_usage(self, next_timeout: Duration? = none) {
+  io.save(@usage_file, json.encode(@pacer.usage(stamp(), Clock.monotonic(), next_timeout)))
 }
 
 fn Fetcher.items(edit self, period: Period) -> List<Item>? {
@@ -187,7 +198,7 @@ fn Fetcher.send_in_turn(edit self, path: Url) -> web.SendResult {
   }
 
   // The request is saved before it's sent, so that it counts even if this run is killed.
-  @save_usage(next_ends_by: Clock.now() + request_timeout)
+  @save_usage(next_timeout: request_timeout)
 
   // With `truncate_body`, a back-off's headers are seen even if its body breaks off.
   sent = @api.send(path, web.Request { max_body: system.no_limit, truncate_body: true })

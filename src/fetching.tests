@@ -4,8 +4,12 @@ import fake_net
 import sim
 import system { FakeDisk }
 import test_peers { Step, with_peers }
+import unix { FakeProcess }
 
-with fake_net, Http = client.new_pool(quiet: true), Fs, Disk, FileInfo, FileControl = FakeDisk.new()
+with fake_net,
+  Http = client.new_pool(quiet: true),
+  Fs, Disk, FileInfo, FileControl = FakeDisk.new(),
+  unix.Process = FakeProcess.new()
 
 const north = 81
 const south = 82

@@ -2,8 +2,8 @@
 import json
 import tasks
 import server/scenarios {
-  set_peer, set_peer_deadline, wait, start_command, FakeResponse, PeerRequest, Peers, peer_address,
-  read_file, run_command, write_file,
+  move_clock, set_peer, set_peer_deadline, wait, start_command, FakeResponse, PeerRequest, Peers,
+  peer_address, read_file, run_command, write_file,
 }
 import ./fetching { Item }
 import ./money { Amount }
@@ -16,14 +16,14 @@ with scenarios
 shared type Distributors {
   statements: Map<Text, List<Item>> = Map(),
   delays_ms: Map<Text, Int> = Map(),
-  north_arrivals: List<Moment> = [],
-  north_retry_after: Text? = none,  // for its next response only
+  north_arrivals: List<MonotonicTime> = [],  // A simulation may move the wall clock.
+  north_retry_after: Text? = none,           // for its next response only
 }
 
 Distributors is Peers {
   fn respond(edit self, request: PeerRequest) -> FakeResponse {
     if request.peer == "north" {
-      @north_arrivals.push(request.at)
+      @north_arrivals.push(Clock.monotonic())
       if @north_retry_after.take() is some(seconds) {
         return FakeResponse { status: 429, headers: [("retry-after", seconds)] }
       }
@@ -325,6 +325,15 @@ test "a run counts the requests of the runs before it, and waits no longer than 
 
     _ = report_for("2026-Q1 2026-Q2")
     expect north_seconds() == [0, 0, 20, 60, 80, 120]
+  })
+}
+
+test "setting the date between runs doesn't free up the limit" {
+  with_tool(() => {
+    _ = report_for("2026-Q1 2026-Q3")
+    move_clock(each(24h, -24h))
+    _ = report_for("2026-Q1 2026-Q1")
+    expect north_seconds() == [0, 0, 0, 60]
   })
 }
 

@@ -11,51 +11,68 @@ import time
 // both of its ends, or its clock is coarser than ours.
 const margin = 20ms
 
-// What a run has to know about the runs before it. `bursts` has the oldest first, and `pause`
-// counts from the last of them.
-pub data Usage { bursts: List<Burst> = [], pause: time.Milliseconds = 0s }
+// The two clocks that can be compared from one run to the next.
+pub data Stamp { date: Moment, uptime: time.Milliseconds }
+
+// Returns a time that has surely passed since `earlier`. The date may have been set forward
+// meanwhile, so it's only believed by itself if the machine has been restarted.
+fn Stamp.since(self, earlier: Stamp) -> Duration {
+  by_date = max(@date - earlier.date, 0s)
+  if @uptime < earlier.uptime { by_date } else { min(by_date, @uptime - earlier.uptime) }
+}
+
+// What a run has to know about the runs before it, as of `stamp`. `bursts` has the oldest first.
+pub data Usage { stamp: Stamp, bursts: List<Burst> = [], pause: time.Milliseconds = 0s }
 pub Usage is Json { is_saved = true }
 
-// One run's requests, all of which had ended by `at`.
-pub data Burst { at: Moment, requests: Size }
+// One run's requests, the last of which ended `age` ago. That's negative if one is yet to end.
+pub data Burst { age: time.Milliseconds, requests: Size }
 
+// The ages in `inherited` are as of `started`.
 pub type Pacer {
   limit: WindowLimit,
   window: Window,
   paused_until: MonotonicTime,
+  started: MonotonicTime,
   inherited: List<Burst>,
   sent: Size,
 }
 
-// Carries on from `usage`. `date` is the wall clock's reading at `now`.
-pub fn Pacer.new(allowed: WindowLimit, usage: Usage, date: Moment, now: MonotonicTime) -> Pacer {
+// Carries on from `usage`. `stamp` and `now` are both the present.
+pub fn Pacer.new(allowed: WindowLimit, usage: Usage, stamp: Stamp, now: MonotonicTime) -> Pacer {
   limit = WindowLimit { ..allowed, per: allowed.per + margin }
-  inherited = still_counting(usage.bursts, limit, date)
+  elapsed = stamp.since(usage.stamp)
+  inherited = still_counting(aged(usage.bursts, elapsed), limit)
   var window = Window.new()
   for burst in inherited {
-    ended = now - (date - burst.at)
     for _ in 0..burst.requests {
-      :allowed = window.try_take(limit, ended) else panic("the bursts are within the limit")
+      :allowed =
+        window.try_take(limit, now - burst.age) else panic("the bursts are within the limit")
     }
   }
 
-  paused_for = if usage.bursts.last() is some(last) {
-    min(last.at, date) + usage.pause - date
-  } else {
-    0s
+  Pacer {
+    limit,
+    window,
+    paused_until: now + usage.pause - elapsed,
+    started: now,
+    inherited,
+    sent: 0,
   }
-
-  Pacer { limit, window, paused_until: now + paused_for, inherited, sent: 0 }
 }
 
-// Keeps the latest `limit.n` requests that are inside the window. A burst is dated in the future if
-// its run was killed or the clock has been set back, and either way it has ended by now.
-fn still_counting(bursts: [Burst], limit: WindowLimit, date: Moment) -> List<Burst> {
+// A request that was under way when its run was killed has ended by now, so no age is negative.
+fn aged(bursts: [Burst], elapsed: Duration) -> List<Burst> {
+  bursts.map(burst => Burst { ..burst, age: max(burst.age + elapsed, 0s) })
+}
+
+// Keeps the latest `limit.n` requests that are inside the window.
+fn still_counting(bursts: [Burst], limit: WindowLimit) -> List<Burst> {
   var kept = List<Burst>(), room = limit.n
   for burst in reverse bursts {
     requests = min(burst.requests, room)
-    if requests > 0 and date - burst.at < limit.per {
-      kept.push(Burst { at: min(burst.at, date), requests })
+    if requests > 0 and burst.age < limit.per {
+      kept.push(Burst { ..burst, requests })
       room -= requests
     }
   }
@@ -64,16 +81,20 @@ fn still_counting(bursts: [Burst], limit: WindowLimit, date: Moment) -> List<Bur
 }
 
 // Returns what the next run would have to know if this one ended now. If a request is about to be
-// sent, `next_ends_by` is the latest that it can end.
-pub fn Pacer.usage(self, date: Moment, now: MonotonicTime, next_ends_by: Moment?) -> Usage {
+// sent, `next_timeout` is the longest that it can take.
+pub fn Pacer.usage(self, stamp: Stamp, now: MonotonicTime, next_timeout: Duration?) -> Usage {
   in_window = min(@sent, @limit.n - @window.remaining(@limit, now))
-  own = if next_ends_by is some(at) {
-    Burst { at, requests: in_window + 1 }
+  own = if next_timeout is some(timeout) {
+    Burst { age: -timeout, requests: in_window + 1 }
   } else {
-    Burst { at: date, requests: in_window }
+    Burst { age: 0s, requests: in_window }
   }
 
-  Usage { bursts: @inherited + [own], pause: max(@paused_until - now, 0s) }
+  Usage {
+    stamp,
+    bursts: aged(@inherited, now - @started) + [own],
+    pause: max(@paused_until - now, 0s),
+  }
 }
 
 // Returns how long to wait before asking again, or 0s if a request may be sent now.

@@ -1,28 +1,45 @@
 const three_a_minute = WindowLimit { n: 3, per: 60s }
+const saved = Stamp { date: Moment.epoch(), uptime: 1000s }
 
-// Returns how many whole seconds a new run waits. Each burst is its age in seconds and its size.
+fn later(date_seconds: Int, uptime_seconds: Int) -> Stamp {
+  Stamp { date: saved.date + 1s * date_seconds, uptime: saved.uptime + 1s * uptime_seconds }
+}
+
+// Returns how many whole seconds a run waits, if it starts 10 seconds after these were saved. Each
+// burst is its age in seconds and its size.
 fn first_wait(bursts: List<(Int, Size)>, pause_seconds: Int) -> Int {
-  (date, now) = (Clock.now(), Clock.monotonic())
+  now = Clock.monotonic()
   usage = Usage {
-    bursts: bursts.map(((age, requests)) => Burst { at: date - 1s * age, requests }),
+    stamp: saved,
+    bursts: bursts.map(((age, requests)) => Burst { age: 1s * age, requests }),
     pause: 1s * pause_seconds,
   }
 
-  Pacer.new(three_a_minute, usage, date, now).delay(now).seconds()
+  Pacer.new(three_a_minute, usage, later(10, 10), now).delay(now).seconds()
 }
 
 test first_wait {
-  [], 0                   => 0
-  [(10, 2)], 0            => 0
-  [(10, 3)], 0            => 50
-  [(61, 3)], 0            => 0
-  [(50, 1), (10, 2)], 0   => 10
-  [(10, 1)], 300          => 290
+  [], 0                => 0
+  [(0, 2)], 0          => 0
+  [(0, 3)], 0          => 50
+  [(51, 3)], 0         => 0
+  [(40, 1), (0, 2)], 0 => 10
+  [(0, 1)], 300        => 290
 
   // The limit has been lowered since, so only the latest three count.
-  [(50, 9), (10, 9)], 0   => 50
+  [(40, 9), (0, 9)], 0 => 50
 
-  // The clock has been set back by a year.
-  [(-31_536_000, 3)], 0   => 60
-  [(-31_536_000, 1)], 300 => 300
+  // The run was killed during a request.
+  [(-60, 3)], 0        => 60
+}
+
+test "no more time is counted than has surely passed" {
+  year = 31_536_000
+  expect later(10, 10).since(saved) == 10s
+  expect later(year, 10).since(saved) == 10s
+  expect later(-year, 10).since(saved) == 0s
+
+  // The machine has been restarted.
+  expect later(500, -900).since(saved) == 500s
+  expect later(-year, -900).since(saved) == 0s
 }
