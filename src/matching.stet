@@ -44,6 +44,16 @@ pub fn Entry.category(self) -> Category {
   claim (result is :duplicated) == (@fetched.size > 1)
   claim if result is :restated { @change() != 0 }
 
+  // Only a line that the last run didn't have is new, and only one that's gone is missing.
+  claim (result is :new) == (@fetched.size == 1 and @earlier.size == 0)
+  claim (result is :missing) == (@fetched.size == 0)
+
+  // A single line that the last run had too is restated if its amount has changed, or else matched.
+  claim if @fetched.size == 1 and @earlier.size > 0 {
+    result
+      == if @fetched[0].minor == @earlier.sum(line => line.minor) { :matched } else { :restated }
+  }
+
   if @fetched.size > 1 { return :duplicated }
   if @fetched.is_empty() { return :missing }
   if @earlier.is_empty() { return :new }
@@ -60,8 +70,13 @@ pub fn match_lines(fetched: [Line], earlier: [Line]) -> List<Entry> {
   claim every entry in result { is_on_subject(entry) }
   claim every i in 1..result.size { result[i - 1].subject < result[i].subject }
 
+  // No entry is made up, so one that's called missing really had a line in the last run.
+  claim every entry in result { has_a_line(entry) }
+
   merge(fetched.sorted(), earlier.sorted())
 }
+
+spec fn has_a_line(entry: Entry) -> Bool { entry.fetched.size + entry.earlier.size > 0 }
 
 spec fn is_on_subject(entry: Entry) -> Bool {
   entry.fetched.all(line => line.subject == entry.subject)
@@ -78,6 +93,7 @@ fn merge(fetched: [Line], earlier: [Line]) -> List<Entry> {
   claim result.flat_map(entry => entry.earlier) == earlier
   claim every entry in result { is_on_subject(entry) }
   claim every i in 1..result.size { result[i - 1].subject < result[i].subject }
+  claim every entry in result { has_a_line(entry) }
 
   var entries = List<Entry>(), next_fetched = 0, next_earlier = 0
   while first_subject(fetched[next_fetched..], earlier[next_earlier..]) is some(subject) {

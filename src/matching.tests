@@ -24,6 +24,10 @@ test outcome {
   [2], []        => "new 2"
   [0], []        => "new 0"
   [], [2]        => "missing -2"
+  [], [0]        => "missing 0"
+  [], [1, 1]     => "missing -2"
+  [0], [2]       => "restated -2"
+  [2], [0]       => "restated 2"
   [2, 2], []     => "duplicated 4"
   [1, 2], [2, 1] => "duplicated 0"
 
