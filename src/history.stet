@@ -15,6 +15,11 @@ fn is_in(line: Line, scope: Scope) -> Bool {
   scope.has((line.subject.distributor, line.subject.period))
 }
 
+// This is kept apart from `is_in`, so that a slip there can't change the claims too.
+spec fn is_covered(line: Line, scope: Scope) -> Bool {
+  scope.has((line.subject.distributor, line.subject.period))
+}
+
 // Puts `fetched` in place of the lines of the statements in `scope`, and returns the lines that it
 // replaced.
 pub fn History.replace(edit self, scope: Scope, fetched: [Line]) -> List<Line> {
@@ -23,6 +28,17 @@ pub fn History.replace(edit self, scope: Scope, fetched: [Line]) -> List<Line> {
 
   // All that was fetched is remembered.
   claim every line in fetched { @lines.has(line) }
+
+  // Just those statements' lines are handed back and forgotten, and the rest are left as they were.
+  claim result == (old @lines).filter(line => is_covered(line, scope))
+  claim @lines == (old @lines).filter(line => not is_covered(line, scope)) + fetched
+  claim @currency == old @currency
+
+  // No line is lost or doubled, even if it's equal to another.
+  claim every line: Line {
+    result.count_of(line) + @lines.count_of(line)
+      == (old @lines).count_of(line) + fetched.count_of(line)
+  }
 
   replaced = @lines.filter(line => is_in(line, scope))
   @lines.retain(line => not is_in(line, scope))
