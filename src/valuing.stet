@@ -28,16 +28,36 @@ pub fn value_statements(statements: [Statement], label: Config) -> List<Line> {
     result.size == statements.sum(statement => item_count(statement))
   }
 
+  // Each item becomes its own line, in order.
+  claim if succeeds { are_lines_for(result, all_items(statements), label) }
+
+  // The statements are only refused for an item that has no rate, or is too large to convert.
+  claim if fails {
+    any stated in all_items(statements) { value_of(stated, label) is none }
+  }
+
   // Fetching again can be slow, so every rate that's lacking is named at once.
   var lines = List<Line>(), needed = Set<(Period, Text)>()
   for at, statement in statements {
     invariant if needed.is_empty() { lines.size == statements[..at].sum(each => item_count(each)) }
+    invariant if needed.is_empty() {
+      are_lines_for(lines, all_items(statements[..at]), label)
+    } else {
+      any stated in all_items(statements) { value_of(stated, label) is none }
+    }
 
     for done, item in statement.items else continue {
       invariant if needed.is_empty() {
         lines.size == statements[..at].sum(each => item_count(each)) + done
       }
 
+      invariant if needed.is_empty() {
+        are_lines_for(lines, all_items(statements[..at]) + items_of(statement)[..done], label)
+      } else {
+        any stated in all_items(statements) { value_of(stated, label) is none }
+      }
+
+      prove all_items(statements).has(items_of(statement)[done])
       if label.rate(statement.period, item.currency) is some(rate) {
         lines.push(value_item(statement, item, rate, label.currency))
       } else {
@@ -52,6 +72,47 @@ pub fn value_statements(statements: [Statement], label: Config) -> List<Line> {
 
 spec fn item_count(statement: Statement) -> Int {
   if statement.items is some(items) { items.size } else { 0 }
+}
+
+// An item, and the statement that it was in.
+pub spec data StatedItem { distributor: Text, period: Period, item: Item }
+
+pub spec fn all_items(statements: [Statement]) -> [StatedItem] {
+  statements.flat_map(statement => items_of(statement))
+}
+
+spec fn items_of(statement: Statement) -> [StatedItem] {
+  items = statement.items else return []
+  items.map(item => StatedItem {
+    distributor: statement.distributor,
+    period: statement.period,
+    item,
+  })
+}
+
+pub spec fn are_lines_for(lines: [Line], items: [StatedItem], label: Config) -> Bool {
+  lines.size == items.size and every i in 0..lines.size { is_line_for(lines[i], items[i], label) }
+}
+
+spec fn is_line_for(line: Line, stated: StatedItem, label: Config) -> Bool {
+  line.subject.distributor == stated.distributor
+    and line.subject.period == stated.period
+    and canonical_recording(stated.item.recording) returns _
+    and line.subject.recording == canonical_recording(stated.item.recording)
+    and line.amount == stated.item.amount
+    and line.currency == stated.item.currency
+    and value_of(stated, label) == line.minor
+}
+
+// This reads the config for itself, so that a slip in `Config.rate` can't change the claims too.
+spec fn value_of(stated: StatedItem, label: Config) -> Int? {
+  rate: money.Rate = if stated.item.currency == label.currency {
+    1
+  } else {
+    try (try label.rates.get(stated.period)).get(stated.item.currency)
+  }
+
+  money.convert(stated.item.amount, rate, messages.decimal_places(label.currency))
 }
 
 fn value_item(statement: Statement, item: Item, rate: money.Rate, into: money.Currency) -> Line {

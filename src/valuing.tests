@@ -1,7 +1,38 @@
+const first_quarter = Period { year: 2026, quarter: 1 }
+const second_quarter = Period { year: 2026, quarter: 2 }
+
+fn label_in(currency: money.Currency) -> Config {
+  var rates = Map<Period, Map<money.Currency, money.Rate>>()
+  rates.get_or_insert(first_quarter, Map())["USD"] = 0.9
+  rates.get_or_insert(second_quarter, Map())["USD"] = 0.8
+  limit = config.Limit { requests: 1, seconds: 1 }
+  Config { currency, rates, distributors: [config.Distributor { name: "north", url: "", limit }] }
+}
+
+test "equal items stay apart, and each takes its own statement's name and rate" {
+  item = Item { recording: "A", amount: 1.25, currency: "USD" }
+  statements = [
+    Statement { distributor: "south", period: second_quarter, items: [item, item] },
+    Statement { distributor: "south", period: first_quarter, items: none },
+    Statement { distributor: "north", period: second_quarter, items: [] },
+    Statement { distributor: "north", period: first_quarter, items: [item] },
+  ]
+
+  (currency, first, second) = each(("EUR", 112, 100), ("JPY", 1, 1), ("KWD", 1125, 1000))
+  lines = value_statements(statements, label_in(currency))
+  expect lines.map(line => "{line.subject.distributor} {line.subject.period} {line.minor}")
+    == ["south 2026-Q2 {second}", "south 2026-Q2 {second}", "north 2026-Q1 {first}"]
+}
+
 test canonical_recording {
   "GBAAA2600001"      => "GBAAA2600001"
   " gb-a1a-26-00001 " => "GBA1A2600001"
   "track-7a "         => "track-7a"
   "gb-aaa-26-0001"    => "gb-aaa-26-0001"
   "é-aaa-26-00001"    => "é-aaa-26-00001"
+}
+
+test "a code that isn't an ISRC is never changed into another" {
+  code = each("GBAAA260000", "GBAAA26000011", "1BAAA2600001", "GB_AA2600001", "GBAAA2A00001")
+  expect canonical_recording(code.lower_ascii()) == code.lower_ascii()
 }
