@@ -6,13 +6,12 @@ import io
 import settings
 import system
 import web
+import ./comparing
 import ./config { Config }
 import ./fetching { Source, Statement }
 import ./history
-import ./matching { Line }
 import ./period { Period }
 import ./report { Report }
-import ./valuing
 
 // Reconciles royalty statements for the quarters from FIRST to LAST, such as 2026-Q1 2026-Q4.
 data Options {
@@ -59,20 +58,14 @@ fn source_for(distributor: config.Distributor, folder: Path) -> Source {
   }
 }
 
-fn fetch(sources: [Source], periods: [Period], label: Config) -> (List<Statement>, List<Line>) {
-  statements = fetching.fetch_statements(sources, periods) catch e {
+fn fetch(sources: [Source], periods: [Period]) -> List<Statement> {
+  fetching.fetch_statements(sources, periods) catch e {
     fail match e {
       fetching.FetchFailure(failure) => Failure { cause: :distributor, message: "{failure}" }
       fetching.DamagedUsage(damage) => Failure { cause: :local_io, message: damage.message }
       io.Error(reason) => Failure { cause: :local_io, message: reason.text() }
     }
   }
-
-  lines = valuing.value_statements(statements, label) catch e {
-    fail Failure { cause: if e is :no_rates(_) { :setup } else { :distributor }, message: "{e}" }
-  }
-
-  (statements, lines)
 }
 
 fn run(options: Options) {
@@ -81,6 +74,23 @@ fn run(options: Options) {
     any Report.render(_) returned text {
       any io.write_stdout(printed) returned _ { printed == text.bytes }
     }
+  }
+
+  // What's printed and what's saved both come from one comparison, of all that was fetched.
+  claim comparing.compare.calls.size <= 1
+  claim before comparing.compare(compared, _, earlier) {
+    last fetching.fetch_statements returned statements
+      and statements == compared
+      and last history.load returned loaded
+      and loaded == earlier
+  }
+
+  claim before Report.render(outcome) {
+    any comparing.compare(_, _, _) returned entries { entries == outcome.entries }
+  }
+
+  claim before history.History.save(saved, _) {
+    any comparing.compare(_, _, updated) returned _ { updated == saved }
   }
 
   label = load_config() catch e { fail Failure { cause: :setup, message: "{e}" } }
@@ -94,19 +104,17 @@ fn run(options: Options) {
     fail Failure { cause: if e is :damaged(_) { :local_io } else { :setup }, message: "{e}" }
   }
 
-  (statements, fetched) = fetch(sources, options.first.through(options.last), label)
-  var issued = history.Scope(), absent = List<(Text, Period)>()
-  for statement in statements {
-    name = (statement.distributor, statement.period)
-    if statement.items is none { absent.push(name) } else { issued.add(name) }
+  statements = fetch(sources, options.first.through(options.last))
+  entries = comparing.compare(statements, label, edit remembered) catch e {
+    fail Failure { cause: if e is :no_rates(_) { :setup } else { :distributor }, message: "{e}" }
   }
 
   outcome = Report {
     first: options.first,
     last: options.last,
     currency: label.currency,
-    entries: matching.match_lines(fetched, remembered.replace(issued, fetched)),
-    absent: absent.sorted(),
+    entries,
+    absent: comparing.absent(statements),
   }
 
   io.write_stdout(outcome.render()) catch e {

@@ -242,6 +242,27 @@ test "a run for other quarters forgets nothing" {
   })
 }
 
+test "running again and again neither doubles a line nor drops one of two equal lines" {
+  with_tool(() => {
+    publish("north 2026-Q1", ["A 1 EUR", "A 1 EUR", "B 2 EUR"])
+    publish("south 2026-Q1", ["A 1 EUR"])
+    _ = report_for("2026-Q1 2026-Q1")
+    for _ in 0..2 {
+      expect has_row(report_for("2026-Q1 2026-Q1"), "Total 4 4 5.00 5.00 0.00")
+    }
+  })
+}
+
+test "one distributor's lines are kept while only another has a statement" {
+  with_restatement(() => {
+    publish("south 2026-Q1", ["A 5 EUR"])
+    _ = Peers.statements.swap_remove("north 2026-Q1")
+    expect has_row(report_for("2026-Q1 2026-Q1"), "Total 0 1 0.00 5.00 +5.00")
+    publish("north 2026-Q1", ["A 3 EUR"])
+    expect has_row(report_for("2026-Q1 2026-Q1"), restated_row)
+  })
+}
+
 test "a statement that's taken down is remembered, and one that's emptied is missing" {
   with_restatement(() => {
     _ = Peers.statements.swap_remove("north 2026-Q1")

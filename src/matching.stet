@@ -94,6 +94,9 @@ fn merge(fetched: [Line], earlier: [Line]) -> List<Entry> {
   claim every entry in result { is_on_subject(entry) }
   claim every i in 1..result.size { result[i - 1].subject < result[i].subject }
   claim every entry in result { has_a_line(entry) }
+  claim if fetched == earlier {
+    every entry in result { entry.fetched == entry.earlier }
+  }
 
   var entries = List<Entry>(), next_fetched = 0, next_earlier = 0
   while first_subject(fetched[next_fetched..], earlier[next_earlier..]) is some(subject) {
@@ -106,6 +109,10 @@ fn merge(fetched: [Line], earlier: [Line]) -> List<Entry> {
 
     invariant if entries.last() is some(last) and next_earlier < earlier.size {
       last.subject < earlier[next_earlier].subject
+    }
+
+    invariant if fetched == earlier {
+      next_fetched == next_earlier and every entry in entries { entry.fetched == entry.earlier }
     }
 
     fetched_end = run_end(fetched, next_fetched, subject)
@@ -145,4 +152,11 @@ pub proof fn arrival_order_is_ignored(one_order: [Line], another: [Line], earlie
   permutation_transitive(one_order.sorted(), one_order, another)
   permutation_transitive(one_order.sorted(), another, another.sorted())
   permutation_sorted(one_order.sorted(), another.sorted(), (a, b) => a < b)
+}
+
+// Statements that haven't changed never send the accountant looking for a change.
+pub proof fn unchanged_lines_raise_no_alarm(lines: [Line]) {
+  claim every entry in match_lines(lines, lines) {
+    entry.category() is :matched | :duplicated and entry.change() == 0
+  }
 }
