@@ -4,12 +4,15 @@
 // back. So a request is counted here when it ends, and no delay in the network can bunch up the
 // arrivals. That relies on sending one request at a time.
 import json { Json }
-import rate_limit { Window, WindowLimit }
+import rate_limit { Window, WindowLimit, micros_of }
 import time
 
 // A request counts for this much longer than the window, in case the distributor's window includes
 // both of its ends, or its clock is coarser than ours.
 const margin = 20ms
+
+// Whether a reading of the clock is within 4,000 years of its start, so that no sum is clamped.
+pub spec fn is_real(instant: MonotonicTime) -> Bool { micros_of(instant).abs() <= 1 << 57 }
 
 // The two clocks that can be compared from one run to the next.
 pub data Stamp { date: Moment, uptime: time.Milliseconds }
@@ -28,46 +31,121 @@ pub Usage is Json { is_saved = true }
 // One run's requests, the last of which ended `age` ago. That's negative if one is yet to end.
 pub data Burst { age: time.Milliseconds, requests: Size }
 
-// The ages in `inherited` are as of `started`.
+// How many of these requests ended less than `span` microseconds ago.
+pub spec fn requests_within(bursts: [Burst], span: Int) -> Int {
+  claim result >= 0
+
+  bursts.sum(burst => if burst.age.micros() < span { burst.requests } else { 0 })
+}
+
+// The ages in `inherited` are as of `started`. `ends` has the end of each of this run's requests.
 pub type Pacer {
-  limit: WindowLimit,
+  pub readonly limit: WindowLimit,
   window: Window,
-  paused_until: MonotonicTime,
+  pub readonly paused_until: MonotonicTime,
   started: MonotonicTime,
   inherited: List<Burst>,
   sent: Size,
+  ends: ProofOnly<List<MonotonicTime>>,
 }
+  claim @limit.n >= 1 and @window.is_well_formed(@limit) and @sent == @ends.size
 
-// Carries on from `usage`. `stamp` and `now` are both the present.
-pub fn Pacer.new(allowed: WindowLimit, usage: Usage, stamp: Stamp, now: MonotonicTime) -> Pacer {
-  limit = WindowLimit { ..allowed, per: allowed.per + margin }
-  elapsed = stamp.since(usage.stamp)
-  inherited = still_counting(aged(usage.bursts, elapsed), limit)
-  var window = Window.new()
-  for burst in inherited {
-    for _ in 0..burst.requests {
-      :allowed =
-        window.try_take(limit, now - burst.age) else panic("the bursts are within the limit")
+  // The window never forgets a request, of this run or an earlier one, before its time is up.
+  claim every instant: Int {
+    if instant >= @latest() {
+      @ended_after(instant - @limit.per.micros()) <= @window.used_at(@limit, instant)
     }
   }
 
+// How many requests ended after this time, which is in microseconds, as all times in claims are.
+pub spec fn Pacer.ended_after(self, instant: Int) -> Int {
+  @ends.count(end => micros_of(end) > instant)
+    + requests_within(@inherited, micros_of(@started) - instant)
+}
+
+// When the latest request ended. The claims need a clock that hasn't gone back to before that.
+pub spec fn Pacer.latest(self) -> Int { @window.last_seen_micros() }
+
+// Carries on from `usage`. `stamp` and `now` are both the present.
+pub fn Pacer.new(allowed: WindowLimit, usage: Usage, stamp: Stamp, now: MonotonicTime) -> Pacer {
+  require allowed.n >= 1
+  claim result.limit.n == allowed.n and result.limit.per == allowed.per + margin
+  claim result.latest() <= micros_of(now)
+
+  limit = WindowLimit { ..allowed, per: allowed.per + margin }
+  elapsed = stamp.since(usage.stamp)
+  inherited = still_counting(aged(usage.bursts, elapsed), limit)
   Pacer {
     limit,
-    window,
+    window: window_holding(inherited, limit, now),
     paused_until: now + usage.pause - elapsed,
     started: now,
     inherited,
     sent: 0,
+    ends: proof_only([]),
   }
+}
+
+fn window_holding(bursts: [Burst], limit: WindowLimit, now: MonotonicTime) -> Window {
+  proved require every burst in bursts { burst.age >= 0s }
+  claim result.is_well_formed(limit) and result.last_seen_micros() <= micros_of(now)
+  claim every instant: Int {
+    if instant >= result.last_seen_micros() {
+      requests_within(bursts, micros_of(now) - instant + limit.per.micros())
+        <= result.used_at(limit, instant)
+    }
+  }
+
+  var window = Window.new()
+  proof rate_limit.idle_stays_idle(window, limit, 0, 0)
+  for at, burst in bursts {
+    invariant window.is_well_formed(limit) and window.last_seen_micros() <= micros_of(now)
+    invariant every instant: Int {
+      if instant >= window.last_seen_micros() {
+        requests_within(bursts[..at], micros_of(now) - instant + limit.per.micros())
+          <= window.used_at(limit, instant)
+      }
+    }
+
+    count(edit window, limit, now - burst.age, burst.requests)
+  }
+
+  window
+}
+
+// Counts requests that ended at `end`. There has to be room for them.
+fn count(edit window: Window, limit: WindowLimit, end: MonotonicTime, requests: Size) {
+  proved require window.is_well_formed(limit)
+  claim window.is_well_formed(limit)
+  claim window.last_seen_micros() == max((old window).last_seen_micros(), micros_of(end))
+  claim every instant: Int {
+    if instant >= window.last_seen_micros() {
+      window.used_at(limit, instant)
+        >= (old window).used_at(limit, instant)
+          + if instant - micros_of(end) < limit.per.micros() { requests } else { 0 }
+    }
+  } by {
+    rate_limit.take_counts_once(old window, window, limit, end, requests, instant)
+  }
+
+  is_allowed = (window.try_take_many(limit, end, requests) is :allowed) catch _ { false }
+  if not is_allowed { panic("more requests were counted than the limit allows") }
+  proof rate_limit.take_keeps_well_formed(old window, window, limit, end, requests)
 }
 
 // A request that was under way when its run was killed has ended by now, so no age is negative.
 fn aged(bursts: [Burst], elapsed: Duration) -> List<Burst> {
+  claim every burst in result { burst.age >= 0s }
+
   bursts.map(burst => Burst { ..burst, age: max(burst.age + elapsed, 0s) })
 }
 
 // Keeps the latest `limit.n` requests that are inside the window.
 fn still_counting(bursts: [Burst], limit: WindowLimit) -> List<Burst> {
+  claim if every burst in bursts { burst.age >= 0s } {
+    every burst in result { burst.age >= 0s }
+  }
+
   var kept = List<Burst>(), room = limit.n
   for burst in reverse bursts {
     requests = min(burst.requests, room)
@@ -99,6 +177,23 @@ pub fn Pacer.usage(self, stamp: Stamp, now: MonotonicTime, next_timeout: Duratio
 
 // Returns how long to wait before asking again, or 0s if a request may be sent now.
 pub fn Pacer.delay(self, now: MonotonicTime) -> Duration {
+  // A request is only allowed if the last window has room for one more.
+  claim if result <= 0s and @latest() <= micros_of(now) and is_real(now) {
+    @ended_after(micros_of(now) - @limit.per.micros()) < @limit.n
+  }
+
+  // None is allowed during a pause.
+  claim if result <= 0s { now >= @paused_until }
+
+  // The wait is never for more than a window after the latest request, or for the pause if that's
+  // longer.
+  claim if @latest() <= micros_of(now) and is_real(now) {
+    micros_of(now) + result.micros()
+      <= max(micros_of(now), max(@latest() + @limit.per.micros(), micros_of(@paused_until)))
+  }
+
+  proof rate_limit.refill_time_is_earliest(@window, @limit, now, micros_of(now))
+  proof rate_limit.idle_stays_idle(@window, @limit, micros_of(now), micros_of(now))
   is_full = @window.remaining(@limit, now) == 0
   until_room = if is_full { @window.time_until_refill(@limit, now) } else { 0s }
   max(until_room, @paused_until - now)
@@ -106,11 +201,23 @@ pub fn Pacer.delay(self, now: MonotonicTime) -> Duration {
 
 // Counts a request that has just ended, whether or not it was answered.
 pub fn Pacer.count_request(edit self, now: MonotonicTime) {
-  :allowed = @window.try_take(@limit, now) else panic("a request was sent out of turn")
+  claim every instant: Int {
+    @ended_after(instant)
+      == (old self).ended_after(instant) + if micros_of(now) > instant { 1 } else { 0 }
+  }
+
+  claim @latest() == max((old self).latest(), micros_of(now))
+  claim @limit == old @limit and @paused_until == old @paused_until
+
+  count(edit @window, @limit, now, 1)
   @sent += 1
+  @ends = proof_only(@ends + [now])
 }
 
 // Allows no request for this long. It never shortens an earlier pause.
 pub fn Pacer.pause(edit self, duration: Duration, now: MonotonicTime) {
+  claim @paused_until >= now + duration and @paused_until >= old @paused_until
+  claim identical(self, Pacer { ..old self, paused_until: @paused_until })
+
   @paused_until = max(@paused_until, now + duration)
 }

@@ -43,3 +43,40 @@ test "no more time is counted than has surely passed" {
   expect later(500, -900).since(saved) == 500s
   expect later(-year, -900).since(saved) == 0s
 }
+
+type Seconds = Int where 0 <= it <= 90
+type SmallLimit = Int where 1 <= it <= 4
+data Attempt { idle: Seconds, takes: Seconds, back_off: Seconds? }
+
+test "a request waits exactly as long as it has to" (attempts: List<Attempt>, n: SmallLimit) {
+  var now = Clock.monotonic(), ends = List<MonotonicTime>(), resumes = List<MonotonicTime>()
+  var pacer = Pacer.new(WindowLimit { n, per: 60s }, Usage { stamp: saved }, saved, now)
+  for attempt in attempts {
+    now += 1s * attempt.idle
+    var earliest = max(now, resumes.max() else now)
+    if ends.size >= n { earliest = max(earliest, ends[ends.size - n] + 60s + 20ms) }
+    expect now + pacer.delay(now) == earliest
+    expect pacer.delay(earliest) == 0s
+
+    now = earliest + 1s * attempt.takes
+    pacer.count_request(now)
+    ends.push(now)
+    if attempt.back_off is some(seconds) {
+      pacer.pause(1s * seconds, now)
+      resumes.push(now + 1s * seconds)
+    }
+  }
+}
+
+// A Window groups the requests of a limit that's over 64, and may then count them a little longer.
+test "a large limit is kept, and nearly all of it is used" {
+  var now = Clock.monotonic(), ends = List<MonotonicTime>()
+  var pacer = Pacer.new(WindowLimit { n: 100, per: 64s }, Usage { stamp: saved }, saved, now)
+  for _ in 0..350 {
+    now += pacer.delay(now)
+    if ends.size >= 100 { expect 64s < now - ends[ends.size - 100] < 65.1s }
+    now += 70ms
+    pacer.count_request(now)
+    ends.push(now)
+  }
+}
