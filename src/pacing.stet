@@ -19,7 +19,14 @@ pub data Stamp { date: Moment, uptime: time.Milliseconds }
 
 // Returns a time that has surely passed since `earlier`. The date may have been set forward
 // meanwhile, so it's only believed by itself if the machine has been restarted.
-fn Stamp.since(self, earlier: Stamp) -> Duration {
+pub fn Stamp.since(self, earlier: Stamp) -> Duration {
+  // It's never more than the date says, nor than the uptime says unless that has started again.
+  claim 0s <= result <= max(@date - earlier.date, 0s)
+  claim if @uptime >= earlier.uptime { result <= @uptime - earlier.uptime }
+
+  // If the clocks agree, all of the time is counted.
+  claim if @date - earlier.date == @uptime - earlier.uptime >= 0s { result == @date - earlier.date }
+
   by_date = max(@date - earlier.date, 0s)
   if @uptime < earlier.uptime { by_date } else { min(by_date, @uptime - earlier.uptime) }
 }
@@ -72,13 +79,23 @@ pub fn Pacer.new(allowed: WindowLimit, usage: Usage, stamp: Stamp, now: Monotoni
   claim result.limit.n == allowed.n and result.limit.per == allowed.per + margin
   claim result.latest() <= micros_of(now)
 
+  // The earlier requests still count, up to a full window's worth, and so does the rest of a pause.
+  claim every span: Int {
+    if 0 < span <= result.limit.per.micros() {
+      result.ended_after(micros_of(now) - span)
+        == min(allowed.n, requests_within(usage.bursts, span - stamp.since(usage.stamp).micros()))
+    }
+  }
+
+  claim result.paused_until == now + (usage.pause - stamp.since(usage.stamp))
+
   limit = WindowLimit { ..allowed, per: allowed.per + margin }
   elapsed = stamp.since(usage.stamp)
   inherited = still_counting(aged(usage.bursts, elapsed), limit)
   Pacer {
     limit,
     window: window_holding(inherited, limit, now),
-    paused_until: now + usage.pause - elapsed,
+    paused_until: now + (usage.pause - elapsed),
     started: now,
     inherited,
     sent: 0,
@@ -136,6 +153,11 @@ fn count(edit window: Window, limit: WindowLimit, end: MonotonicTime, requests: 
 // A request that was under way when its run was killed has ended by now, so no age is negative.
 fn aged(bursts: [Burst], elapsed: Duration) -> List<Burst> {
   claim every burst in result { burst.age >= 0s }
+  claim every span: Int {
+    if 0 < span <= 1 << 60 {
+      requests_within(result, span) == requests_within(bursts, span - elapsed.micros())
+    }
+  }
 
   bursts.map(burst => Burst { ..burst, age: max(burst.age + elapsed, 0s) })
 }
@@ -146,8 +168,30 @@ fn still_counting(bursts: [Burst], limit: WindowLimit) -> List<Burst> {
     every burst in result { burst.age >= 0s }
   }
 
+  claim every span: Int {
+    if span <= limit.per.micros() {
+      requests_within(result, span) == min(limit.n, requests_within(bursts, span))
+    }
+  }
+
+  newest_first = bursts.sorted_by(burst => burst.age)
   var kept = List<Burst>(), room = limit.n
-  for burst in reverse bursts {
+  for at, burst in newest_first {
+    invariant room == limit.n - kept.sum(each => each.requests) and room >= 0
+    invariant every each in kept {
+      any other in bursts { other.age == each.age }
+    }
+
+    invariant if at < newest_first.size {
+      every each in kept { each.age <= newest_first[at].age }
+    }
+
+    invariant every span: Int {
+      if span <= limit.per.micros() {
+        requests_within(kept, span) == min(limit.n, requests_within(newest_first[..at], span))
+      }
+    }
+
     requests = min(burst.requests, room)
     if requests > 0 and burst.age < limit.per {
       kept.push(Burst { ..burst, requests })
@@ -161,7 +205,36 @@ fn still_counting(bursts: [Burst], limit: WindowLimit) -> List<Burst> {
 // Returns what the next run would have to know if this one ended now. If a request is about to be
 // sent, `next_timeout` is the longest that it can take.
 pub fn Pacer.usage(self, stamp: Stamp, now: MonotonicTime, next_timeout: Duration?) -> Usage {
+  require if next_timeout is some(timeout) { timeout >= 0s }
+
+  // No request that's inside the window is left out, or made to look older than it is.
+  claim every span: Int {
+    if @latest() <= micros_of(now) and 0 < span <= @limit.per.micros() {
+      requests_within(result.bursts, span)
+        >= @ended_after(micros_of(now) - span) + if next_timeout is none { 0 } else { 1 }
+    }
+  }
+
+  // A request that's about to be sent counts as if it took all of its time.
+  claim if next_timeout is some(timeout) {
+    every span: Int {
+      if span > -timeout.micros() { requests_within(result.bursts, span) >= 1 }
+    }
+  }
+
+  claim result.stamp == stamp and result.pause == max(@paused_until - now, 0s)
+
   in_window = min(@sent, @limit.n - @window.remaining(@limit, now))
+  prove every span: Int {
+    if @latest() <= micros_of(now) and span <= @limit.per.micros() {
+      @ends.count(end => micros_of(end) > micros_of(now) - span) <= in_window
+    }
+  } by {
+    rate_limit.used_never_grows(@window, @limit, micros_of(now), micros_of(now))
+    prove @ends.count(end => micros_of(end) > micros_of(now) - span)
+      <= @ends.count(end => micros_of(end) > micros_of(now) - @limit.per.micros())
+  }
+
   own = if next_timeout is some(timeout) {
     Burst { age: -timeout, requests: in_window + 1 }
   } else {

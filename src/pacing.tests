@@ -29,6 +29,9 @@ test first_wait {
   // The limit has been lowered since, so only the latest three count.
   [(40, 9), (0, 9)], 0 => 50
 
+  // The latest three count wherever they are in the file.
+  [(0, 3), (40, 3)], 0 => 50
+
   // The run was killed during a request.
   [(-60, 3)], 0        => 60
 }
@@ -79,4 +82,8 @@ test "a large limit is kept, and nearly all of it is used" {
     pacer.count_request(now)
     ends.push(now)
   }
+}
+
+test "usage reads back exactly as it was saved" (usage: Usage) {
+  expect json.decode_saved<Usage>(json.encode(usage)) == usage
 }
