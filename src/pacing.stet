@@ -9,7 +9,7 @@ import time
 
 // A request counts for this much longer than the window, in case the distributor's window includes
 // both of its ends, or its clock is coarser than ours.
-const margin = 20ms
+pub const margin = 20ms
 
 // Whether a reading of the clock is within 4,000 years of its start, so that no sum is clamped.
 pub spec fn is_real(instant: MonotonicTime) -> Bool { micros_of(instant).abs() <= 1 << 57 }

@@ -1,0 +1,140 @@
+// Proves the rules on limits and back-offs for any number of runs, however they end.
+//
+// The program doesn't use this module. It drives the real Pacer in the order that the claims in
+// fetching.stet require, and keeps the log that the distributor would.
+import rate_limit { WindowLimit, micros_of }
+import ./pacing { Pacer, Stamp, Usage, requests_within }
+
+// A true time, or a length of time, of up to 2,000 years.
+pub type Micros = Int where 0 <= it <= 1 << 56
+
+// It may have arrived at any time from `start` to `end`, and was answered with this back-off.
+pub data Request { start: Micros, end: Micros, back_off: Micros }
+
+pub type World {
+  pub readonly allowed: WindowLimit,
+  pub readonly log: List<Request>,
+  now: Micros,
+  clock_start: Micros,  // when this run's monotonic clock read zero
+  pacer: Pacer,
+  saved: Usage,
+  saved_at: Micros,
+}
+  // No window, with both of its ends included, even overlaps more requests than the limit.
+  claim every opens: Int {
+    @log.count(request => request.end >= opens and request.start <= opens + @allowed.per.micros())
+      <= @allowed.n
+  }
+
+  // No request is sent until every earlier one has ended, and its back-off is over.
+  claim every later in 0..@log.size {
+    every earlier in 0..later {
+      @log[later].start >= @log[earlier].end + @log[earlier].back_off
+    }
+  }
+
+  // The rest says why: neither the pacer nor its file ever forgets a request or a back-off.
+  claim @pacer.limit.n == @allowed.n and @pacer.limit.per == @allowed.per + pacing.margin
+  claim @saved_at <= @now and @pacer.latest() <= @now - @clock_start
+  claim every request in @log { request.end <= @now }
+  claim every span: Int {
+    if 0 < span <= @pacer.limit.per.micros() {
+      min(@allowed.n, ended_after(@log, @now - span))
+        <= @pacer.ended_after(@now - @clock_start - span)
+    }
+  }
+
+  claim every span: Int {
+    if span <= @pacer.limit.per.micros() {
+      min(@allowed.n, ended_after(@log, @saved_at - span)) <= requests_within(@saved.bursts, span)
+    }
+  }
+
+  claim every request in @log {
+    request.back_off == 0
+      or (request.end + request.back_off <= max(@now, @clock_start + micros_of(@pacer.paused_until))
+        and request.end + request.back_off <= @saved_at + @saved.pause.micros())
+  }
+
+spec fn ended_after(log: [Request], instant: Int) -> Int {
+  log.count(request => request.end > instant)
+}
+
+fn clock_at(now: Micros, clock_start: Micros) -> MonotonicTime {
+  claim micros_of(result) == now - clock_start
+
+  MonotonicTime.distant_past() + 1us * ((1 << 59) + now - clock_start)
+}
+
+pub fn World.new(allowed: WindowLimit, stamp: Stamp) -> World {
+  saved = Usage { stamp }
+  pacer = Pacer.new(allowed, saved, stamp, clock_at(0, 0))
+  World { allowed, log: [], now: 0, clock_start: 0, pacer, saved, saved_at: 0 }
+}
+
+pub fn World.delay(self) -> Duration { @pacer.delay(clock_at(@now, @clock_start)) }
+
+pub fn World.wait(edit self, micros: Micros) {
+  prove every span: Int {
+    ended_after(@log, @now + micros - span) == ended_after(@log, @now - (span - micros))
+  }
+
+  @now += micros
+}
+
+// Makes a request if the pacer allows one, and saves what came of it.
+pub fn World.request(edit self, takes: Micros, back_off: Micros, stamp: Stamp) {
+  if @delay() > 0s { return }
+
+  spec before = @log
+  spec start = @now
+  prove ended_after(before, start - @pacer.limit.per.micros()) < @allowed.n
+  @log.push(Request { start: @now, end: @now + takes, back_off })
+  @now += takes
+  clock = clock_at(@now, @clock_start)
+  @pacer.count_request(clock)
+  if back_off > 0 { @pacer.pause(1us * back_off, clock) }
+  @saved = @pacer.usage(stamp, clock, none)
+  @saved_at = @now
+}
+
+// Starts another run, with a monotonic clock of its own and only the file to go on.
+pub fn World.restart(edit self, stamp: Stamp, clock_start: Micros) {
+  // This assumes that the stamps don't overstate the time since the save. See `Stamp.since`.
+  @now = max(@now, @saved_at + stamp.since(@saved.stamp).micros())
+  @clock_start = clock_start
+  @pacer = Pacer.new(@allowed, @saved, stamp, clock_at(@now, clock_start))
+}
+
+// Makes a request if the pacer allows one, and is killed before it can save what came of it.
+pub fn World.die_in_request(
+  edit self,
+  timeout: Micros,
+  takes: Micros,
+  stamp: Stamp,
+  next_stamp: Stamp,
+  clock_start: Micros,
+) {
+  require takes <= timeout
+
+  if @delay() > 0s { return }
+
+  @saved = @pacer.usage(stamp, clock_at(@now, @clock_start), 1us * timeout)
+  @saved_at = @now
+  @log.push(Request { start: @now, end: @now + takes, back_off: 0 })
+  @now += takes
+  prove every span: Int {
+    if span <= @pacer.limit.per.micros() {
+      min(@allowed.n, ended_after(@log, @saved_at - span)) <= requests_within(@saved.bursts, span)
+    }
+  }
+
+  // The dead run's pacer never heard of that request, so the World is only whole again after this.
+  @now = max(@now, @saved_at + next_stamp.since(@saved.stamp).micros())
+  @clock_start = clock_start
+  @pacer = Pacer.new(@allowed, @saved, next_stamp, clock_at(@now, clock_start))
+  spec elapsed = next_stamp.since(@saved.stamp).micros()
+  prove every span: Int {
+    ended_after(@log, @now - span) <= ended_after(@log, @saved_at - (span - elapsed))
+  }
+}
