@@ -147,7 +147,9 @@ fn Fetcher.get(edit self, path: Url) -> web.Response {
     if setback.is_back_off { back_offs += 1 } else { faults += 1 }
     wait = max(setback.asked_wait, backoff.delay_after(back_offs + faults, 1s, 60s))
     @pacer.pause(wait, Clock.monotonic())
-    @save_usage()
+
+    // The next run has to know of this, even if another distributor's failure is ending this one.
+    as_cleanup(() => @save_usage())
     if back_offs == max_back_offs or faults == max_faults {
       fail NoAnswer { reason: "gave up after {back_offs + faults} tries: {setback.reason}" }
     }

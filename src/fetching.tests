@@ -219,3 +219,32 @@ test "whatever a server does, its limit and its back-offs hold" (
 test "a request that's dropped on a kept connection isn't resent out of turn" {
   expect_polite([:keeps_open, :hangs_up], 2)
 }
+
+test "a back-off is saved even if another distributor ends the run just then" {
+  // One of these syncs is in the save of north's back-off, which south's answer then interrupts.
+  first = simulate(replay: "slow(Disk.sync_yielding, {each(1..=8)}, 500ms)", () => {
+    fetch(arrival => if arrival.server == north {
+      back_off(429, "300")
+    } else {
+      test_peers.response_steps(200, 401, "")
+    })
+  })
+
+  expect first.outcome == "south, 2026-Q1, page 1: it answered 401"
+  if first.times(north).is_empty() { return }  // The slow sync held up north's request instead.
+
+  second = fetch(arrival => serve(arrival, 1))
+  expect second.times(north)[0] >= 290_000
+}
+
+test "a back-off whose body never comes is honored" {
+  head = "HTTP/1.1 429 Wait\r\nretry-after: 300\r\ncontent-length: 99\r\n\r\n"
+  run = fetch(arrival => if arrival.index == 0 {
+    [test_peers.send(10, head)]
+  } else {
+    serve(arrival, 1)
+  })
+
+  expect run.outcome == "north 1; south 1"
+  expect run.times(north)[1] >= 300_000
+}
