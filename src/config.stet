@@ -35,6 +35,8 @@ pub type RequestCount = Int where 1 <= it <= 0x7fff_ffff
 pub type WindowSeconds = Int where 1 <= it <= 365 * 24 * 60 * 60
 
 pub fn Limit.window_limit(self) -> rate_limit.WindowLimit {
+  claim result.n == @requests and result.per.micros() == @seconds * 1_000_000
+
   rate_limit.WindowLimit { n: @requests, per: 1s * @seconds }
 }
 

@@ -61,8 +61,25 @@ pub fn fetch_statements(sources: [Source], periods: [Period]) -> List<Statement>
 
 // Makes the requests to one distributor, one at a time.
 type Fetcher { name: Text, api: web.Client, pacer: Pacer, usage_file: Path }
+  claim @api.retry is none  // The pacer wouldn't count the client's own retries.
 
 fn Fetcher.new(source: Source) -> Fetcher {
+  // The pacer has this distributor's limit, and carries on from the file that it will be saved to.
+  claim if succeeds {
+    last Pacer.new returned pacer
+      and identical(result.pacer, pacer)
+      and identical(result.usage_file, source.usage_file)
+  }
+
+  claim before Pacer.new(limit, usage, stamped, now) {
+    limit == source.limit
+      and stamp returned stamped
+      and Clock.monotonic returned now
+      and any load_usage(file) returned loaded {
+        identical(file, source.usage_file) and loaded == usage
+      }
+  }
+
   // If a reused connection turns out to be closed, the client sends the request again by itself,
   // and the pacer wouldn't count that one.
   network = web.Network { reuse: :never }
@@ -90,7 +107,25 @@ fn load_usage(file: Path) -> Usage {
 }
 
 fn Fetcher.save_usage(self, next_timeout: Duration? = none) {
-  io.save(@usage_file, json.encode(@pacer.usage(stamp(), Clock.monotonic(), next_timeout)))
+  // What's saved is this pacer's usage, in this distributor's file.
+  claim if succeeds {
+    any Pacer.usage(pacer, _, _, timeout) returned usage {
+      identical(pacer, @pacer)
+        and timeout == next_timeout
+        and any io.save(file, contents, _) returned _ {
+          identical(file, @usage_file) and contents == json.encode(usage).bytes
+        }
+    }
+  }
+
+  // The stamp is read last, so that a stall in between can only make the next run wait longer.
+  claim before stamp { Clock.monotonic called }
+  claim before Pacer.usage(_, stamped, now, _) {
+    stamp returned stamped and Clock.monotonic returned now
+  }
+
+  now = Clock.monotonic()
+  io.save(@usage_file, json.encode(@pacer.usage(stamp(), now, next_timeout)))
 }
 
 fn Fetcher.items(edit self, period: Period) -> List<Item>? {
@@ -135,8 +170,22 @@ data NoAnswer { reason: Text }
 
 // Asks until there's an answer that asking again wouldn't improve.
 fn Fetcher.get(edit self, path: Url) -> web.Response {
+  // Each setback pauses the pacer for at least as long as was asked, and that's saved, before
+  // another request is made.
+  claim before Fetcher.send_in_turn(_, _) { are_setbacks_heeded() }
+  claim if succeeds or fails NoAnswer(_) { are_setbacks_heeded() }
+
+  // A pause counts from after the response, and is never taken back.
+  claim before Pacer.pause(_, _, now) {
+    after Fetcher.send_in_turn(_, _) returned _ { Clock.monotonic returned now }
+  }
+
+  claim @pacer.paused_until >= old @pacer.paused_until
+
   var back_offs = 0, faults = 0
   loop {
+    invariant are_setbacks_heeded()
+
     sent = @send_in_turn(path)
     setback = setback_in(sent) else {
       @save_usage()
@@ -158,10 +207,34 @@ fn Fetcher.get(edit self, path: Url) -> web.Response {
   }
 }
 
+spec fn are_setbacks_heeded() -> Bool { are_results_examined() and are_pauses_saved() }
+
+spec fn are_results_examined() -> Bool {
+  after Fetcher.send_in_turn(_, _) returned sent {
+    any setback_in(seen) returned _ { identical(seen, sent) }
+  }
+}
+
+spec fn are_pauses_saved() -> Bool {
+  after setback_in(_) returned some(setback) {
+    any Pacer.pause(paused, wait, _) returned _ {
+      wait >= setback.asked_wait
+        and any Fetcher.save_usage(saved, _) returned _ { identical(saved.pacer, paused) }
+    }
+  }
+}
+
 // A reason to ask again later. `is_back_off` means that the distributor said so itself.
 data Setback { reason: Text, is_back_off: Bool = false, asked_wait: Duration = 0s }
 
 fn setback_in(sent: web.SendResult) -> Setback? {
+  // A back-off is never overlooked, and it asks for all of its Retry-After.
+  claim if sent is :response(response)
+      and (response.status is 408 | 429 or 500 <= response.status <= 599) {
+    result is some(setback)
+      and any Clock.now returned now { setback.asked_wait == (response.retry_after(now) else 0s) }
+  }
+
   match sent {
     :response(response) if response.status is 408 | 429 | 500..=599 => {
       asked = response.retry_after(Clock.now())
@@ -189,15 +262,26 @@ fn Fetcher.send_in_turn(edit self, path: Url) -> web.SendResult {
     pacing.Pacer.count_request.calls.size == web.Client.send.calls.size
   }
 
-  loop {
-    delay = @pacer.delay(Clock.monotonic())
-    if delay <= 0s { break }
-    if delay >= long_wait {
-      Log.line("{@name}: the next request is in {delay.ms().ceil_div(1000)}s")
-    }
-
-    :woke = tasks.sleep(delay) else return :canceled(none)
+  // It's this distributor's pacer that allows it, and the client tries it only once.
+  claim web.Http.send.calls.size <= 1
+  claim before web.Client.send(_, _, _) {
+    any Fetcher.wait_for_turn(waited) returned true { identical(waited.pacer, old @pacer) }
   }
+
+  // It's saved as under way before it's sent, and counted as of a time after it has ended.
+  claim before web.Client.send(_, _, _) {
+    Fetcher.save_usage(next_timeout: request_timeout) returned _
+  }
+
+  claim before Pacer.count_request(_, now) {
+    web.Client.send returned _
+      and after web.Client.send(_, _, _) returned _ { Clock.monotonic returned now }
+  }
+
+  claim every Pacer.count_request(counted, _) returned _ { identical(counted, @pacer) }
+  claim @pacer.paused_until == old @pacer.paused_until
+
+  if not @wait_for_turn() { return :canceled(none) }
 
   // The request is saved before it's sent, so that it counts even if this run is killed.
   @save_usage(next_timeout: request_timeout)
@@ -206,6 +290,25 @@ fn Fetcher.send_in_turn(edit self, path: Url) -> web.SendResult {
   sent = @api.send(path, web.Request { max_body: system.no_limit, truncate_body: true })
   @pacer.count_request(Clock.monotonic())
   sent
+}
+
+// Returns false if the task is canceled first.
+fn Fetcher.wait_for_turn(self) -> Bool {
+  claim before Pacer.delay(pacer, now) {
+    identical(pacer, @pacer) and last Clock.monotonic returned now
+  }
+
+  claim if result { last Pacer.delay returned wait and wait <= 0s }
+
+  loop {
+    delay = @pacer.delay(Clock.monotonic())
+    if delay <= 0s { return true }
+    if delay >= long_wait {
+      Log.line("{@name}: the next request is in {delay.ms().ceil_div(1000)}s")
+    }
+
+    :woke = tasks.sleep(delay) else return false
+  }
 }
 
 fn Fetcher.failure(self, period: Period, page: Int, reason: Str) -> FetchFailure {

@@ -142,7 +142,9 @@ test "the whole limit is used, and no more" {
 
 test "a back-off delays the distributor that asked for it, and no other" {
   sim.set_max_delay(0ms)  // The fake disk takes no time, so that the times below are exact.
-  (code, length) = each((429, 0), (503, 0), (429, 99))  // The last one's body breaks off.
+
+  // The last one's body breaks off.
+  (code, length) = each((429, 0), (408, 0), (500, 0), (503, 0), (599, 0), (429, 99))
   run = fetch(arrival => {
     if arrival.server == north and arrival.index == 1 { return back_off(code, "300", length) }
     serve(arrival, 3)
@@ -151,6 +153,23 @@ test "a back-off delays the distributor that asked for it, and no other" {
   expect run.outcome == "north 1,2,3; south 1,2,3"
   expect run.times(north).map(time => time / 1000) == [0, 0, 300, 300]
   expect run.times(south).map(time => time / 10) == [0, 1, 2]  // Each page takes 10 ms.
+}
+
+test "a back-off may name a date, and lasts for at most a day" {
+  (retry_after, seconds) = each(
+    ("Mon, 01 Mar 2027 10:00:00 GMT", 3600),  // A test's clock starts just after 09:00 that day.
+    ("86401", 86_400),
+    ("Fri, 31 Dec 9999 23:59:59 GMT", 86_400),
+    ("99999999999999999999999", 86_400),
+  )
+  run = fetch(arrival => if arrival.index == 0 {
+    back_off(429, retry_after)
+  } else {
+    serve(arrival, 1)
+  })
+
+  expect run.outcome == "north 1; south 1"
+  expect run.times(north).map(time => time / 1000) == [0, seconds]
 }
 
 test "a back-off with no usable time gets longer waits each time" {
@@ -199,6 +218,10 @@ fn expect_polite(behaviors: [Behavior], requests: Int) {
   times = run.times(north)
   expect_within_limit(times, limit)
   expect_within_limit(run.times(south), limit)
+
+  // Whatever north does, south waits only for its own limit.
+  for i, time in run.times(south) { expect time / 1000 == i / requests * 30 }
+
   for i in 1..times.size {
     if behaviors.get(i - 1) == :backs_off { expect times[i] - times[i - 1] >= 45_000 }
   }

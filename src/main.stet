@@ -10,6 +10,7 @@ import ./comparing
 import ./config { Config }
 import ./fetching { Source, Statement }
 import ./history
+import ./pacing
 import ./period { Period }
 import ./report { Report }
 
@@ -34,6 +35,10 @@ data Failure { cause: Cause, message: Text }
 // No request goes around the pacer.
 claim never uses web.Http.send except [fetching.Fetcher.send_in_turn]
 
+// No back-off is ignored by sending from elsewhere, and no pacer is started without its file.
+claim never uses fetching.Fetcher.send_in_turn except [fetching.Fetcher.get]
+claim never uses pacing.Pacer.new except [fetching.Fetcher.new]
+
 fn load_config() -> Config {
   settings.load(() => {
     settings.read_json<Config>(cli.given<Options>().config?.path() else "reconcile.json")
@@ -41,6 +46,10 @@ fn load_config() -> Config {
 }
 
 fn source_for(distributor: config.Distributor, folder: Path) -> Source {
+  claim if succeeds {
+    result.name == distributor.name and result.limit == distributor.limit.window_limit()
+  }
+
   invalid = Failure {
     cause: :setup,
     message: "{distributor.name}'s url isn't an http or https address",
