@@ -129,9 +129,33 @@ fn Fetcher.save_usage(self, next_timeout: Duration? = none) {
 }
 
 fn Fetcher.items(edit self, period: Period) -> List<Item>? {
+  // The pages are asked for in order, each once, and the items are all of their lines.
+  claim before Fetcher.page(_, asked, number) {
+    asked == period and number == Fetcher.page.calls.size + 1
+  }
+
+  claim if succeeds and result is some(items) {
+    items == Fetcher.page.calls.flat_map(call => lines_in(call.result))
+  }
+
+  // No page is left out, and there's only no statement if there's no first page.
+  claim if succeeds and result is not none {
+    every Fetcher.page(_, _, _) returned answer {
+      answer is some(page) and page.pages == Fetcher.page.calls.size
+    }
+  }
+
+  claim if succeeds and result is none { Fetcher.page(number: 1) returned none }
+
   Page { pages, revision, lines, .. } = take try @page(period, 1)
   var items = lines
   for number in 2..=pages {
+    invariant Fetcher.page.calls.size == number - 1
+    invariant items == Fetcher.page.calls.flat_map(call => lines_in(call.result))
+    invariant every Fetcher.page(_, _, _) returned answer {
+      answer is some(seen) and seen.pages == pages
+    }
+
     // Pages of two versions of a statement could skip some lines and repeat others.
     page = @page(period, number) else fail @failure(period, number, "the page is missing")
     if page.pages != pages or page.revision != revision {
@@ -144,8 +168,18 @@ fn Fetcher.items(edit self, period: Period) -> List<Item>? {
   items
 }
 
+// A call's result is none if it failed, and the page is none if it wasn't there.
+spec fn lines_in(answer: Page??) -> [Item] {
+  if answer is some(some(page)) { page.lines } else { [] }
+}
+
 // Returns none if the distributor has no such page.
 fn Fetcher.page(edit self, period: Period, number: Int) -> Page? {
+  claim if succeeds and result is some(page) { page.period == period and page.page == number }
+  claim if succeeds and result is none {
+    last Fetcher.get returned response and response.status == 404
+  }
+
   response = @get("/statements/{period}?page={number}") catch NoAnswer { reason } {
     fail @failure(period, number, reason)
   }
