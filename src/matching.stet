@@ -154,6 +154,17 @@ pub proof fn arrival_order_is_ignored(one_order: [Line], another: [Line], earlie
   permutation_sorted(one_order.sorted(), another.sorted(), (a, b) => a < b)
 }
 
+// The last run's lines are remembered in the order that they arrived in then.
+pub proof fn earlier_order_is_ignored(fetched: [Line], one_order: [Line], another: [Line]) {
+  require is_permutation(one_order, another)
+
+  claim match_lines(fetched, one_order) == match_lines(fetched, another)
+
+  permutation_transitive(one_order.sorted(), one_order, another)
+  permutation_transitive(one_order.sorted(), another, another.sorted())
+  permutation_sorted(one_order.sorted(), another.sorted(), (a, b) => a < b)
+}
+
 // Statements that haven't changed never send the accountant looking for a change.
 pub proof fn unchanged_lines_raise_no_alarm(lines: [Line]) {
   claim every entry in match_lines(lines, lines) {

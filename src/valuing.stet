@@ -136,3 +136,57 @@ fn is_isrc(code: [u8]) -> Bool {
     and code[2..5].all(byte => byte.is_letter() or byte.is_digit())
     and code[5..].all(byte => byte.is_digit())
 }
+
+// However the statements and their items are ordered, they give the same lines.
+pub proof fn order_of_items_is_ignored(one: [Statement], another: [Statement], label: Config) {
+  require is_permutation(all_items(one), all_items(another))
+
+  claim if value_statements(one, label) returns lines {
+    if value_statements(another, label) returns others { is_permutation(lines, others) }
+  } by {
+    if value_statements(one, label) returns lines {
+      if value_statements(another, label) returns others {
+        same_items_give_same_lines(lines, all_items(one), others, all_items(another), label)
+      }
+    }
+  }
+}
+
+proof fn same_items_give_same_lines(
+  lines: [Line],
+  items: [StatedItem],
+  others: [Line],
+  other_items: [StatedItem],
+  label: Config,
+) {
+  require are_lines_for(lines, items, label), are_lines_for(others, other_items, label)
+  require is_permutation(items, other_items)
+
+  claim is_permutation(lines, others)
+
+  prove every line: Line {
+    lines.count_of(line) == items.count(item => is_line_for(line, item, label))
+  } by {
+    count_lines(lines, items, line, label)
+  }
+
+  prove every line: Line {
+    others.count_of(line) == other_items.count(item => is_line_for(line, item, label))
+  } by {
+    count_lines(others, other_items, line, label)
+  }
+
+  prove every line: Line { lines.count_of(line) == others.count_of(line) } by {
+    permutation_filter(items, other_items, item => is_line_for(line, item, label))
+  }
+}
+
+proof fn count_lines(lines: [Line], items: [StatedItem], line: Line, label: Config) {
+  require are_lines_for(lines, items, label)
+
+  claim lines.count_of(line) == items.count(item => is_line_for(line, item, label))
+
+  if lines.size > 0 {
+    count_lines(lines[..lines.size - 1], items[..items.size - 1], line, label)
+  }
+}
