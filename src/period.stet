@@ -26,9 +26,28 @@ pub Period is Shown, FromText {
 
 // Lists the periods from this one to `last` in order, with both included.
 pub fn Period.through(self, last: Period) -> List<Period> {
+  // No quarter is skipped or fetched twice.
+  claim every period: Period {
+    result.count_of(period) == if self <= period <= last { 1 } else { 0 }
+  }
+
   var periods = List<Period>()
   for year in @year..=last.year {
+    invariant every each: Period {
+      periods.count_of(each) == if self <= each <= last and each.year < year { 1 } else { 0 }
+    }
+
     for quarter in 1..=4 {
+      invariant every each: Period {
+        periods.count_of(each)
+          == if self <= each <= last
+              and (each.year < year or (each.year == year and each.quarter < quarter)) {
+                1
+              } else {
+                0
+              }
+      }
+
       period = Period { year, quarter }
       if self <= period <= last { periods.push(period) }
     }
