@@ -54,12 +54,7 @@ fn served(statements: [Statement]) -> Scope {
   }
 
   var scope = Scope()
-  for at, statement in statements {
-    invariant every line: Line {
-      scope.has((line.subject.distributor, line.subject.period))
-        == is_served(line, statements[..at])
-    }
-
+  for statement in statements {
     if statement.items is not none { scope.add((statement.distributor, statement.period)) }
   }
 

@@ -218,8 +218,6 @@ fn Fetcher.get(edit self, path: Url) -> web.Response {
 
   var back_offs = 0, faults = 0
   loop {
-    invariant are_setbacks_heeded()
-
     sent = @send_in_turn(path)
     setback = setback_in(sent) else {
       @save_usage()

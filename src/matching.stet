@@ -102,7 +102,7 @@ fn merge(fetched: [Line], earlier: [Line]) -> List<Entry> {
   while first_subject(fetched[next_fetched..], earlier[next_earlier..]) is some(subject) {
     // The entries hold the lines that have been passed, and those that remain have later subjects.
     invariant entries.flat_map(entry => entry.fetched) == fetched[..next_fetched]
-    invariant entries.flat_map(entry => entry.earlier) == earlier[..next_earlier]
+    invariant entries.flat_map(entry => entry.earlier) == earlier[..next_earlier]  // likewise
     invariant if entries.last() is some(last) and next_fetched < fetched.size {
       last.subject < fetched[next_fetched].subject
     }
@@ -111,6 +111,7 @@ fn merge(fetched: [Line], earlier: [Line]) -> List<Entry> {
       last.subject < earlier[next_earlier].subject
     }
 
+    // Equal lists are passed in step.
     invariant if fetched == earlier {
       next_fetched == next_earlier and every entry in entries { entry.fetched == entry.earlier }
     }

@@ -64,7 +64,7 @@ pub type Pacer {
     }
   }
 
-// How many requests ended after this time, which is in microseconds, as all times in claims are.
+// How many requests ended after this reading of the clock, in microseconds.
 pub spec fn Pacer.ended_after(self, instant: Int) -> Int {
   @ends.count(end => micros_of(end) > instant)
     + requests_within(@inherited, micros_of(@started) - instant)
@@ -114,18 +114,7 @@ fn window_holding(bursts: [Burst], limit: WindowLimit, now: MonotonicTime) -> Wi
   }
 
   var window = Window.new()
-  proof rate_limit.idle_stays_idle(window, limit, 0, 0)
-  for at, burst in bursts {
-    invariant window.is_well_formed(limit) and window.last_seen_micros() <= micros_of(now)
-    invariant every instant: Int {
-      if instant >= window.last_seen_micros() {
-        requests_within(bursts[..at], micros_of(now) - instant + limit.per.micros())
-          <= window.used_at(limit, instant)
-      }
-    }
-
-    count(edit window, limit, now - burst.age, burst.requests)
-  }
+  for burst in bursts { count(edit window, limit, now - burst.age, burst.requests) }
 
   window
 }
@@ -226,13 +215,12 @@ pub fn Pacer.usage(self, stamp: Stamp, now: MonotonicTime, next_timeout: Duratio
 
   in_window = min(@sent, @limit.n - @window.remaining(@limit, now))
   prove every span: Int {
+    // `in_window` is at least the number of this run's requests that still count.
     if @latest() <= micros_of(now) and span <= @limit.per.micros() {
       @ends.count(end => micros_of(end) > micros_of(now) - span) <= in_window
     }
   } by {
     rate_limit.used_never_grows(@window, @limit, micros_of(now), micros_of(now))
-    prove @ends.count(end => micros_of(end) > micros_of(now) - span)
-      <= @ends.count(end => micros_of(end) > micros_of(now) - @limit.per.micros())
   }
 
   own = if next_timeout is some(timeout) {

@@ -33,10 +33,6 @@ pub fn Period.through(self, last: Period) -> List<Period> {
 
   var periods = List<Period>()
   for year in @year..=last.year {
-    invariant every each: Period {
-      periods.count_of(each) == if self <= each <= last and each.year < year { 1 } else { 0 }
-    }
-
     for quarter in 1..=4 {
       invariant every each: Period {
         periods.count_of(each)

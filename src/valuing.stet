@@ -164,18 +164,21 @@ proof fn same_items_give_same_lines(
 
   claim is_permutation(lines, others)
 
+  // Each line appears as often as there are items that give it.
   prove every line: Line {
     lines.count_of(line) == items.count(item => is_line_for(line, item, label))
   } by {
     count_lines(lines, items, line, label)
   }
 
+  // So does each of the others.
   prove every line: Line {
     others.count_of(line) == other_items.count(item => is_line_for(line, item, label))
   } by {
     count_lines(others, other_items, line, label)
   }
 
+  // The order of the items makes no difference to that number.
   prove every line: Line { lines.count_of(line) == others.count_of(line) } by {
     permutation_filter(items, other_items, item => is_line_for(line, item, label))
   }
