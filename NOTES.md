@@ -5,6 +5,7 @@
 2. **Are lines matched across distributors?** They aren't. Two distributors can both owe money for one recording in one quarter, so that isn't called a duplicate.
 3. **What do the distributors' servers look like?** SPEC.md doesn't say, so README.md defines one small JSON interface, with no sign-in. A real distributor will need an adapter.
 4. **Where do exchange rates come from?** The accountant gives one for each quarter and currency. Lines are compared after conversion, so correcting a rate shows its lines as restated.
+5. **Does a changed limit cover the requests made before the change?** Only in part. Requests are remembered by the distributor's name, for as long as the window in force at the time. So after you lengthen a window or rename a distributor, let one window pass before the next run.
 
 ## Rules that must always hold
 1. Every line that was fetched is in the report once, in exactly one category.
@@ -24,5 +25,7 @@
 - There's no partial report. The run fails if a page can't be had or read, a statement's `revision` or number of pages changes while it's read, or a rate is lacking.
 - A distributor is sent one request at a time, which has 60 seconds to finish. Redirects aren't followed.
 - After a back-off, a 408, a 5xx or a broken connection, the wait is 1 second, doubling up to 60, or `Retry-After` if that's longer. A `Retry-After` of over a day counts as a day. One page is given up after 20 back-offs or 5 other such faults.
+- If a limit is over 64 requests, a request may count for a 64th of a window longer than it has to. Every request counts for an extra 20 ms.
+- A back-off is lost if the run is killed or its disk fails before that's saved, or if the run has already given up on the request. The request itself still counts.
 - An earlier run's requests all count as if they were made when its last one ended, so a run may wait longer than it had to, by up to a window. Setting the date doesn't shorten that wait, unless the machine is restarted too.
 - A run waits for any other that's using the same `--data` folder. Runs with different folders don't know of each other's requests.

@@ -46,17 +46,38 @@ This is `reconcile.json` by default, and [example/reconcile.json](example/reconc
 An amount is a number with at most 8 decimal places, and may be negative. `revision` is optional, and should change whenever the statement does. A 404 for the first page means that there's no statement. A 429, or a 408 or 5xx with `Retry-After`, asks for a back-off.
 
 ## What's proved and what's tested
+The proofs about results cover the calls that return. That the program doesn't panic is only tested.
+
+### The lines
 Proved:
-- A conversion is within half a minor unit of the exact value, a tie goes to even, and no amount is refused if its exact value in minor units fits in 64 bits. Choosing the rate and the currency's decimal places is only tested.
-- Converting the statements gives as many lines as they have items. Matching loses, repeats and invents no line, and puts two lines together exactly when they have the same distributor, quarter and recording. Each such group is in exactly one category. Collecting the pages and printing the tables are only tested.
-- A group with several fetched lines is always a duplicate, and one whose total has changed is never a match.
-- Matching gives the same result for the fetched lines in any order. That the printed report is then the same is only tested.
-- A run is only remembered after its report has been written without an error.
-- The HTTP client is only called once the limiter has allowed it, and each call is then counted. That one call makes one request is only tested.
+- A range has each of its quarters once. A statement's items are the lines of all of its pages, each page once. That every distributor is asked for every quarter, and that a page's JSON is read rightly, are only tested.
+- Each item becomes its own line, with its distributor, quarter, amount and currency, converted at that quarter's rate into the minor units of the label's currency. Converting only fails for a rate that's lacking or an amount that's too large. Which spellings of a recording's code are the same, and how many decimal places a currency has, are only tested.
+- A conversion is within half a minor unit of the exact value, a tie goes to even, and no amount is refused if its exact value in minor units fits in 64 bits.
+- Matching loses, repeats and invents no line, and puts two lines together exactly when they have the same distributor, quarter and recording. Each such group is in exactly one category, which is the one that the table above gives. If no line has changed, nothing is restated, new or missing.
+- The groups are the same for the items in any order, in this run or the last.
+- The lines are compared with just what's remembered of the statements that were served. Those statements then have this run's lines and no others, and every other statement's lines are kept, equal ones included.
+- The report is made from that comparison, and the run is only remembered after the report has been written without an error.
+
+Only tested:
+- The layout of the report, with its totals and its list of statements that aren't there, and so that the printed report is the same in any order.
+- What's saved reads back the same, a failed or killed run loses no restatement, and runs that overlap take turns.
+
+### Limits and back-offs
+Proved:
+- The limiter only allows a request if the last window has room for it and every back-off is over. It asks for no wait beyond a window after the latest request, or the end of a back-off if that's later.
+- Over any series of runs, even ones that are killed during a request, no window holds more requests than the limit, and none is sent during a back-off that was saved. This is proved of [a model](src/pacing_model.stet) that drives the real limiter, with the same limit in every run.
+- The program takes each of the model's steps. A distributor's limiter starts from its configured limit and its file. Every request waits for the limiter, is saved before it's sent, is tried once and is counted after it ends. The wait that a 408, 429 or 5xx asks for is given to the limiter and saved before the next request. That the model leaves out nothing else that the program does is only tested.
+
+Those proofs assume that:
+- A request reaches the distributor, if at all, before it ends here. One whose run is killed arrives within 60 seconds of being saved, and before the next run starts.
+- The monotonic clock doesn't go back, and no more time is counted between runs than has passed. It's proved that no more is counted than the date says, nor than the uptime says unless that has gone back. So it takes both a restart and a date set forward to fool it.
+- Nothing else changes the `--data` folder.
 
 Only tested, against scripted servers, simulated crashes and disk failures, and real servers:
-- The limiter keeps each distributor within its limit, counting retries and earlier runs with the same `--data` folder.
-- A back-off is honored, and delays no other distributor.
-- A failed or killed run loses no restatement, and runs that overlap take turns.
+- A back-off delays no other distributor, and is saved even if another one's failure ends the run.
+- A request waits no longer than NOTES.md allows, and `Retry-After` is read rightly.
+- One try makes one request on the network.
+
+Checked at run time: the program panics if it ever counts a request that the window has no room for.
 
 All lines are held in memory. Two million took 18 seconds and 2.4 GB.

@@ -115,7 +115,6 @@ fn window_holding(bursts: [Burst], limit: WindowLimit, now: MonotonicTime) -> Wi
 
   var window = Window.new()
   for burst in bursts { count(edit window, limit, now - burst.age, burst.requests) }
-
   window
 }
 
