@@ -271,3 +271,15 @@ test "a back-off whose body never comes is honored" {
   expect run.outcome == "north 1; south 1"
   expect run.times(north)[1] >= 300_000
 }
+
+test "a back-off is kept if another distributor ends the run while its body is on the way" {
+  head = "HTTP/1.1 429 Wait\r\nretry-after: 300\r\ncontent-length: 4\r\n\r\n"
+  first = fetch(arrival => if arrival.server == north {
+    [test_peers.send(10, head), test_peers.send(1000, "wait")]
+  } else {
+    test_peers.response_steps(200, 401, "")
+  })
+
+  expect first.outcome == "south, 2026-Q1, page 1: it answered 401"
+  expect fetch(arrival => serve(arrival, 1)).times(north)[0] >= 290_000
+}
