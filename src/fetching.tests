@@ -283,3 +283,45 @@ test "a back-off is kept if another distributor ends the run while its body is o
   expect first.outcome == "south, 2026-Q1, page 1: it answered 401"
   expect fetch(arrival => serve(arrival, 1)).times(north)[0] >= 290_000
 }
+
+// Each of these is at most 25 seconds, so a response is whole before its request times out.
+type Tenths = Int where 0 <= it <= 250
+type SyncNumber = Int where 1 <= it <= 12
+data Timing { head: Tenths, body: Tenths, failure: Tenths, slow_sync: SyncNumber, stall: Tenths }
+
+test "whenever another distributor ends the run, the next run honors a back-off" (timing: Timing) {
+  head = "HTTP/1.1 429 Wait\r\nretry-after: 300\r\ncontent-length: 4\r\n\r\n"
+  var north_arrivals = List<MonotonicTime>()
+  stall = "slow(Disk.sync_yielding, {timing.slow_sync}, {100 * timing.stall + 1}ms)"
+  first = simulate(replay: stall, () => fetch(arrival => {
+    if arrival.server == south {
+      return test_peers.response_steps(100 * timing.failure, 401, "")
+    }
+
+    north_arrivals.push(Clock.monotonic())
+    [test_peers.send(100 * timing.head, head), test_peers.send(100 * timing.body, "wait")]
+  }))
+
+  expect first.outcome == "south, 2026-Q1, page 1: it answered 401"
+
+  _ = fetch(arrival => {
+    if arrival.server == north { north_arrivals.push(Clock.monotonic()) }
+    serve(arrival, 1)
+  })
+
+  // If the first run ended before north was asked, there's only the second run's request.
+  if first.times(north).is_empty() { return }
+  expect north_arrivals.size == 2
+  expect north_arrivals[1] - north_arrivals[0] >= 100ms * timing.head + 300s
+}
+
+test "once a distributor has failed the run, the others are asked for nothing more" {
+  run = fetch(arrival => if arrival.server == north {
+    serve(arrival, 9, 1000)
+  } else {
+    test_peers.response_steps(2500, 401, "")
+  })
+
+  expect run.outcome == "south, 2026-Q1, page 1: it answered 401"
+  expect run.times(north).size == 3
+}
