@@ -26,6 +26,7 @@
 - A distributor is sent one request at a time, which has 60 seconds to finish. Redirects aren't followed.
 - After a back-off, a 408, a 5xx or a broken connection, the wait is 1 second, doubling up to 60, or `Retry-After` if that's longer. A `Retry-After` of over a day counts as a day. One page is given up after 20 back-offs or 5 other such faults.
 - If a limit is over 64 requests, a request may count for a 64th of a window longer than it has to. Every request counts for an extra 20 ms.
-- A back-off is lost if the run is killed or its disk fails before that's saved, or if the run has already given up on the request. The request itself still counts.
+- A run that's failing waits for the requests that are under way, in case one is answered with a back-off. So it can take 60 seconds to end.
+- A back-off is lost if the run is killed or its disk fails before that's saved, or if it comes after the request's 60 seconds. The request itself still counts.
 - An earlier run's requests all count as if they were made when its last one ended, so a run may wait longer than it had to, by up to a window. Setting the date doesn't shorten that wait, unless the machine is restarted too.
 - A run waits for any other that's using the same `--data` folder. Runs with different folders don't know of each other's requests.

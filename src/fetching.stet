@@ -230,7 +230,7 @@ fn Fetcher.get(edit self, path: Url) -> web.Response {
     @pacer.pause(wait, Clock.monotonic())
 
     // The next run has to know of this, even if another distributor's failure is ending this one.
-    as_cleanup(() => @save_usage())
+    tasks.uncanceled(forever, () => @save_usage())
     if back_offs == max_back_offs or faults == max_faults {
       fail NoAnswer { reason: "gave up after {back_offs + faults} tries: {setback.reason}" }
     }
@@ -319,7 +319,10 @@ fn Fetcher.send_in_turn(edit self, path: Url) -> web.SendResult {
   @save_usage(next_timeout: request_timeout)
 
   // With `truncate_body`, a back-off's headers are seen even if its body breaks off.
-  sent = @api.send(path, web.Request { max_body: system.no_limit, truncate_body: true })
+  request = web.Request { max_body: system.no_limit, truncate_body: true }
+
+  // The answer may be a back-off, so it's awaited even if another distributor has failed the run.
+  sent = tasks.uncanceled(forever, () => @api.send(path, request))
   @pacer.count_request(Clock.monotonic())
   sent
 }

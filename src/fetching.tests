@@ -286,7 +286,7 @@ test "a back-off is kept if another distributor ends the run while its body is o
 
 // Each of these is at most 25 seconds, so a response is whole before its request times out.
 type Tenths = Int where 0 <= it <= 250
-type SyncNumber = Int where 1 <= it <= 12
+type SyncNumber = Int where 1 <= it <= 8  // Each distributor saves twice, with two syncs each time.
 data Timing { head: Tenths, body: Tenths, failure: Tenths, slow_sync: SyncNumber, stall: Tenths }
 
 test "whenever another distributor ends the run, the next run honors a back-off" (timing: Timing) {
