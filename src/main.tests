@@ -12,7 +12,8 @@ with scenarios
 
 // ## The fake distributors
 
-// `statements` has keys such as "north 2026-Q1". They're served two lines to a page.
+// `statements` has keys such as "north 2026-Q1". They're served two lines to a page. A request
+// spends all of its delay on the way there.
 shared type Distributors {
   statements: Map<Text, List<Item>> = Map(),
   delays_ms: Map<Text, Int> = Map(),
@@ -22,8 +23,9 @@ shared type Distributors {
 
 Distributors is Peers {
   fn respond(edit self, request: PeerRequest) -> FakeResponse {
+    delay_ms = @delays_ms.get(request.peer) else 0
     if request.peer == "north" {
-      @north_arrivals.push(Clock.monotonic())
+      @north_arrivals.push(Clock.monotonic() + 1ms * delay_ms)
       if @north_retry_after.take() is some(seconds) {
         return FakeResponse { status: 429, headers: [("retry-after", seconds)] }
       }
@@ -31,7 +33,8 @@ Distributors is Peers {
 
     ["GET", "statements", period] = request.route else panic("{request.route}")
     page = request.query["page"].to_int() else panic("{request.query}")
-    items = @statements.get("{request.peer} {period}") else return FakeResponse { status: 404 }
+    items = @statements.get("{request.peer} {period}")
+      else return FakeResponse { status: 404, delay_ms }
     lines = items[2 * (page - 1)..].first_items(2).map(item => {
       json.object()
         .put("recording", item.recording)
@@ -46,7 +49,7 @@ Distributors is Peers {
       .put("pages", max(items.size.ceil_div(2), 1))
       .raw_list("lines", lines)
       .finish()
-    FakeResponse { body, delay_ms: @delays_ms.get(request.peer) else 0 }
+    FakeResponse { body, delay_ms }
   }
 }
 
@@ -371,6 +374,19 @@ test "whatever fails, the next run keeps to the limit" {
     set_peer_deadline("north", 0s)
     _ = simulate(() => run_command("2026-Q1 2026-Q3"))
     _ = report_for("2026-Q1 2026-Q3")
+    expect_north_within_limit()
+  })
+}
+
+test "a request that's still on its way when its run is killed counts from when it arrives" {
+  with_tool(() => {
+    Peers.delays_ms["north"] = each(2000, 30_000, 59_000)
+    process = start_command("2026-Q1 2026-Q1")
+    wait(1s)
+    process.signal(:kill)
+    Peers.delays_ms["north"] = 0
+    _ = report_for("2026-Q1 2027-Q4")
+    expect Peers.north_arrivals.size == 9
     expect_north_within_limit()
   })
 }
