@@ -106,7 +106,8 @@ pub fn World.restart(edit self, stamp: Stamp, clock_start: Micros) {
   @pacer = Pacer.new(@allowed, @saved, stamp, clock_at(@now, clock_start))
 }
 
-// Makes a request if the pacer allows one, and is killed before it can save what came of it.
+// Makes a request if the pacer allows one, and is killed before it can save what came of it. The
+// next run may start while the request is still on its way.
 pub fn World.die_in_request(
   edit self,
   timeout: Micros,
@@ -122,7 +123,6 @@ pub fn World.die_in_request(
   @saved = @pacer.usage(stamp, clock_at(@now, @clock_start), 1us * timeout)
   @saved_at = @now
   @log.push(Request { start: @now, end: @now + takes, back_off: 0 })
-  @now += takes
   prove every span: Int {
     if span <= @pacer.limit.per.micros() {
       min(@allowed.n, ended_after(@log, @saved_at - span)) <= requests_within(@saved.bursts, span)
