@@ -29,4 +29,5 @@
 - A run that's failing waits for the requests that are under way, in case one is answered with a back-off. So it can take 60 seconds to end.
 - A back-off is lost if the run is killed or its disk fails before that's saved, or if it comes after the request's 60 seconds. The request itself still counts.
 - An earlier run's requests all count as if they were made when its last one ended, so a run may wait longer than it had to, by up to a window. Setting the date doesn't shorten that wait, unless the machine is restarted too.
+- If a run is killed during a request, the next sends that distributor nothing until the request's 60 seconds are up, since it may still be on its way.
 - A run waits for any other that's using the same `--data` folder. Runs with different folders don't know of each other's requests.

@@ -66,17 +66,17 @@ Only tested:
 Proved:
 - The limiter only allows a request if the last window has room for it and every back-off is over. It asks for no wait beyond a window after the latest request, or the end of a back-off if that's later.
 - Over any series of runs, even ones that are killed during a request, no window holds more requests than the limit, and none is sent during a back-off that was saved. This is proved of [a model](src/pacing_model.stet) that drives the real limiter, with the same limit in every run.
-- The program takes each of the model's steps. A distributor's limiter starts from its configured limit and its file. Every request waits for the limiter, is saved before it's sent, is tried once and is counted after it ends. The wait that a 408, 429 or 5xx asks for is given to the limiter and saved before the next request. That the model leaves out nothing else that the program does is only tested.
+- The program takes each of the model's steps. A distributor's limiter starts from its configured limit and its file, after waiting for any request that a killed run left under way. Every request waits for the limiter, is saved before it's sent, is tried once and is counted after it ends. The wait that a 408, 429 or 5xx asks for is given to the limiter and saved before the next request. That the model leaves out nothing else that the program does is only tested.
 
 Those proofs assume that:
-- A request reaches the distributor, if at all, before it ends here. One whose run is killed arrives within 60 seconds of being saved, and before the next run starts.
+- A request reaches the distributor, if at all, before it ends here. One whose run is killed arrives within 60 seconds of being saved.
 - The monotonic clock doesn't go back, and no more time is counted between runs than has passed. It's proved that no more is counted than the date says, nor than the uptime says unless that has gone back. So it takes both a restart and a date set forward to fool it.
 - Nothing else changes the `--data` folder.
 
 Only tested, against scripted servers, simulated crashes and disk failures, and real servers:
 - A back-off delays no other distributor, and is saved even if another one's failure ends the run.
 - A request waits no longer than NOTES.md allows, and `Retry-After` is read rightly.
-- One try makes one request on the network.
+- One try makes one request on the network, and the wait for a killed run's request lasts as long as was worked out.
 
 Checked at run time: the program panics if it ever counts a request that the window has no room for.
 

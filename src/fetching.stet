@@ -80,11 +80,22 @@ fn Fetcher.new(source: Source) -> Fetcher {
       }
   }
 
+  // It doesn't start until every request of an earlier run has had its time to arrive.
+  claim before Pacer.new(_, usage, _, _) {
+    any Usage.time_to_settle(settling, _) returned wait {
+      settling == usage and sleep_before_request(delay: wait) returned true
+    }
+  }
+
   // If a reused connection turns out to be closed, the client sends the request again by itself,
   // and the pacer wouldn't count that one.
   network = web.Network { reuse: :never }
   api = web.Client { site: source.site, timeout: request_timeout, network }
   usage = load_usage(source.usage_file)
+  if not sleep_before_request(source.name, usage.time_to_settle(stamp())) {
+    fail io.error(source.usage_file, :canceled)
+  }
+
   pacer = Pacer.new(source.limit, usage, stamp(), Clock.monotonic())
   Fetcher { name: source.name, api, pacer, usage_file: source.usage_file }
 }
@@ -220,7 +231,8 @@ fn Fetcher.get(edit self, path: Url) -> web.Response {
   loop {
     sent = @send_in_turn(path)
     setback = setback_in(sent) else {
-      @save_usage()
+      // Without this save, the next run would wait for the request as if it were still under way.
+      tasks.uncanceled(forever, () => @save_usage())
       :response(response) = sent else fail NoAnswer { reason: sent.describe() }
       return response
     }
@@ -338,12 +350,17 @@ fn Fetcher.wait_for_turn(self) -> Bool {
   loop {
     delay = @pacer.delay(Clock.monotonic())
     if delay <= 0s { return true }
-    if delay >= long_wait {
-      Log.line("{@name}: the next request is in {delay.ms().ceil_div(1000)}s")
-    }
-
-    :woke = tasks.sleep(delay) else return false
+    if not sleep_before_request(@name, delay) { return false }
   }
+}
+
+// Returns false if the task is canceled first.
+fn sleep_before_request(name: Str, delay: Duration) -> Bool {
+  if delay >= long_wait {
+    Log.line("{name}: the next request is in {delay.ms().ceil_div(1000)}s")
+  }
+
+  delay <= 0s or tasks.sleep(delay) is :woke
 }
 
 fn Fetcher.failure(self, period: Period, page: Int, reason: Str) -> FetchFailure {

@@ -391,6 +391,17 @@ test "a request that's still on its way when its run is killed counts from when 
   })
 }
 
+test "a run that failed leaves no request for the next to wait for" {
+  with_tool(() => {
+    Peers.delays_ms["north"] = 2000
+    set_peer("south", :status(401))
+    expect_failure("2026-Q1 2026-Q1", 1, "south, 2026-Q1, page 1: it answered 401")
+    set_peer("south", :ok)
+    _ = report_for("2026-Q1 2026-Q1")
+    expect north_seconds() == [0, 2]
+  })
+}
+
 test "a back-off outlasts the run that was given it" {
   with_tool(() => {
     Peers.north_retry_after = "600"

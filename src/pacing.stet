@@ -38,6 +38,19 @@ pub Usage is Json { is_saved = true }
 // One run's requests, the last of which ended `age` ago. That's negative if one is yet to end.
 pub data Burst { age: time.Milliseconds, requests: Size }
 
+// Returns how long a request that a killed run left under way may still take to arrive.
+pub fn Usage.time_to_settle(self, stamp: Stamp) -> Duration {
+  spec elapsed = stamp.since(@stamp)
+
+  // Every request has ended by then, and there's no wait if they all have already.
+  claim result >= 0s and every burst in @bursts { elapsed + result >= -burst.age }
+  claim result == 0s or any burst in @bursts { result == -burst.age - elapsed }
+
+  var wait = 0s
+  for burst in @bursts { wait = max(wait, -burst.age - stamp.since(@stamp)) }
+  wait
+}
+
 // How many of these requests ended less than `span` microseconds ago.
 pub spec fn requests_within(bursts: [Burst], span: Int) -> Int {
   claim result >= 0
@@ -73,7 +86,7 @@ pub spec fn Pacer.ended_after(self, instant: Int) -> Int {
 // When the latest request ended. The claims need a clock that hasn't gone back to before that.
 pub spec fn Pacer.latest(self) -> Int { @window.last_seen_micros() }
 
-// Carries on from `usage`. `stamp` and `now` are both the present.
+// Carries on from `usage`, once that has settled. `stamp` and `now` are both the present.
 pub fn Pacer.new(allowed: WindowLimit, usage: Usage, stamp: Stamp, now: MonotonicTime) -> Pacer {
   require allowed.n >= 1
   claim result.limit.n == allowed.n and result.limit.per == allowed.per + margin
@@ -138,7 +151,7 @@ fn count(edit window: Window, limit: WindowLimit, end: MonotonicTime, requests: 
   proof rate_limit.take_keeps_well_formed(old window, window, limit, end, requests)
 }
 
-// A request that was under way when its run was killed has ended by now, so no age is negative.
+// Any request that a killed run left under way has been waited for, so no age is negative.
 fn aged(bursts: [Burst], elapsed: Duration) -> List<Burst> {
   claim every burst in result { burst.age >= 0s }
   claim every span: Int {
@@ -205,9 +218,10 @@ pub fn Pacer.usage(self, stamp: Stamp, now: MonotonicTime, next_timeout: Duratio
 
   // A request that's about to be sent counts as if it took all of its time.
   claim if next_timeout is some(timeout) {
-    every span: Int {
-      if span > -timeout.micros() { requests_within(result.bursts, span) >= 1 }
-    }
+    any burst in result.bursts { burst.age == -timeout and burst.requests >= 1 }
+      and every span: Int {
+        if span > -timeout.micros() { requests_within(result.bursts, span) >= 1 }
+      }
   }
 
   claim result.stamp == stamp and result.pause == max(@paused_until - now, 0s)

@@ -114,6 +114,7 @@ pub fn World.die_in_request(
   takes: Micros,
   stamp: Stamp,
   next_stamp: Stamp,
+  settled_stamp: Stamp,
   clock_start: Micros,
 ) {
   require takes <= timeout
@@ -131,9 +132,11 @@ pub fn World.die_in_request(
 
   // The dead run's pacer never heard of that request, so the World is only whole again after this.
   @now = max(@now, @saved_at + next_stamp.since(@saved.stamp).micros())
+  @now += @saved.time_to_settle(next_stamp).micros()
+  @now = max(@now, @saved_at + settled_stamp.since(@saved.stamp).micros())
   @clock_start = clock_start
-  @pacer = Pacer.new(@allowed, @saved, next_stamp, clock_at(@now, clock_start))
-  spec elapsed = next_stamp.since(@saved.stamp).micros()
+  @pacer = Pacer.new(@allowed, @saved, settled_stamp, clock_at(@now, clock_start))
+  spec elapsed = settled_stamp.since(@saved.stamp).micros()
   prove every span: Int {
     ended_after(@log, @now - span) <= ended_after(@log, @saved_at - (span - elapsed))
   }

@@ -6,7 +6,7 @@ type Step =
   | wait(Seconds)
   | request(takes: Seconds, back_off: Seconds)
   | restart(clock_start: Seconds)
-  | die_in_request(takes: Seconds)
+  | die_in_request(takes: Seconds, restarts_after: Seconds)
 
 const second = 1_000_000
 
@@ -31,15 +31,16 @@ test "however runs end, every request gets its turn" (steps: List<Step>, n: Smal
         world.wait_for_turn()
         world.request(takes * second, back_off * second, world.stamp_in(takes * second))
       }
-      :die_in_request(takes) => {
+      :die_in_request(takes, restarts_after) => {
         world.wait_for_turn()
-        (at_save, at_restart) = (world.stamp_in(0), world.stamp_in(takes * second))
-        world.die_in_request(90 * second, takes * second, at_save, at_restart, 0)
+        (at_save, at_restart) = (world.stamp_in(0), world.stamp_in(restarts_after * second))
+        settled = world.stamp_in(90 * second)
+        world.die_in_request(90 * second, takes * second, at_save, at_restart, settled, 0)
       }
     }
   }
 
   log = world.log
-  expect log.size == steps.count(step => step is :request(_, _) | :die_in_request(_))
+  expect log.size == steps.count(step => step is :request(_, _) | :die_in_request(_, _))
   for i in n..log.size { expect log[i].start - log[i - n].end > 60 * second }
 }
