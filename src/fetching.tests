@@ -172,6 +172,33 @@ test "a back-off may name a date, and lasts for at most a day" {
   expect run.times(north).map(time => time / 1000) == [0, seconds]
 }
 
+// Returns how many whole seconds north is left alone after a 429 with these header lines.
+fn seconds_waited(headers: Str) -> Int {
+  head = "HTTP/1.1 429 Wait\r\n{headers}\r\ncontent-length: 0\r\n\r\n"
+  run = fetch(arrival => if arrival.server == north and arrival.index == 0 {
+    [test_peers.send(10, head)]
+  } else {
+    serve(arrival, 1)
+  })
+
+  [first, second] = run.times(north) else panic("{run.outcome}")
+  (second - first) / 1000
+}
+
+test "a back-off's date is by the distributor's clock" {
+  // Ours is at 09:00.
+  headers = "date: Mon, 01 Mar 2027 08:50:00 GMT\r\nretry-after: Mon, 01 Mar 2027 08:55:00 GMT"
+  expect seconds_waited(headers) == 300
+}
+
+test "a back-off of several days is honored in full" {
+  expect seconds_waited("retry-after: 259200") == 259_200
+}
+
+test "of two Retry-After headers, the longer is honored" {
+  expect seconds_waited("retry-after: 5\r\nretry-after: 300") == 300
+}
+
 test "a back-off with no usable time gets longer waits each time" {
   retry_after = each("", "0", "soon", "-5", "Sun, 06 Nov 1960 08:49:37 GMT")
   run = fetch(arrival => if arrival.index < 3 {
