@@ -4,6 +4,7 @@ import fake_net
 import sim
 import system { FakeDisk }
 import test_peers { Step, with_peers }
+import time
 import unix { FakeProcess }
 
 with fake_net,
@@ -34,7 +35,7 @@ fn fetch(limit: rate_limit.WindowLimit = generous, script: fn(Arrival) -> List<S
   ]
   var arrivals = List<Arrival>()
   run = with_peers(
-    100h,
+    1000 * 24h,
     [test_peers.Server { port: north }, test_peers.Server { port: south }],
     [],
     (event, received) => {
@@ -197,6 +198,27 @@ test "a back-off of several days is honored in full" {
 
 test "of two Retry-After headers, the longer is honored" {
   expect seconds_waited("retry-after: 5\r\nretry-after: 300") == 300
+}
+
+type Days = Int where 0 <= it <= 900
+type SecondOfDay = Int where 1 <= it <= 86_400
+data Ask { days: Days, seconds: SecondOfDay, is_date: Bool }
+
+test "a back-off lasts just as long as was asked, however that's written" (
+  first: Ask,
+  others: List<Ask>,
+  clock_error_seconds: i32,
+) {
+  their_time = Clock.now() + 1s * (clock_error_seconds / 4)  // up to 17 years either way
+  var headers = "date: {time.format_http(their_time)}", longest = 0s
+  for ask in [first] + others.first_items(2) {
+    wait = 24h * ask.days + 1s * ask.seconds
+    value = if ask.is_date { time.format_http(their_time + wait) } else { "{wait.seconds()}" }
+    headers.add("\r\nretry-after: {value}")
+    longest = max(longest, wait)
+  }
+
+  expect seconds_waited(headers) == longest.seconds()
 }
 
 test "a back-off with no usable time gets longer waits each time" {
