@@ -24,7 +24,7 @@
 - A currency that ISO 4217 doesn't list has two decimal places. Changing the label's currency needs a new `--data` folder.
 - There's no partial report. The run fails if a page can't be had or read, a statement's `revision` or number of pages changes while it's read, or a rate is lacking.
 - A distributor is sent one request at a time, which has 60 seconds to finish. Redirects aren't followed.
-- After a back-off, a 408, a 5xx or a broken connection, the wait is 1 second, doubling up to 60, or `Retry-After` if that's longer. A `Retry-After` of over a day counts as a day. One page is given up after 20 back-offs or 5 other such faults.
+- After a back-off, a 408, a 5xx or a broken connection, the wait is 1 second, doubling up to 60, or `Retry-After` if that's longer. A date there is by the response's `Date`, or by this machine's clock if it has none. The longest of several counts, up to 31 years. One page is given up after 20 back-offs or 5 other such faults.
 - If a limit is over 64 requests, a request may count for a 64th of a window longer than it has to. Every request counts for an extra 20 ms.
 - A run that's failing waits for the requests that are under way, in case one is answered with a back-off. So it can take 60 seconds to end.
 - A back-off is lost if the run is killed or its disk fails before that's saved, or if it comes after the request's 60 seconds. The request itself still counts.

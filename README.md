@@ -45,6 +45,8 @@ This is `reconcile.json` by default, and [example/reconcile.json](example/reconc
 
 An amount is a number with at most 8 decimal places, and may be negative. `revision` is optional, and should change whenever the statement does. A 404 for the first page means that there's no statement. A 429, or a 408 or 5xx with `Retry-After`, asks for a back-off.
 
+A back-off is honored however long it is, even by later runs. If a distributor asked for one by mistake, stop the run and delete `usage-NAME.json` from the `--data` folder. That also forgets its recent requests.
+
 ## What's proved and what's tested
 The proofs about results cover the calls that return. That the program doesn't panic is only tested.
 

@@ -5,6 +5,7 @@ import json { Json }
 import rate_limit
 import system
 import tasks
+import time
 import unix
 import web
 import ./money { Amount, Currency }
@@ -276,12 +277,14 @@ fn setback_in(sent: web.SendResult) -> Setback? {
   claim if sent is :response(response)
       and (response.status is 408 | 429 or 500 <= response.status <= 599) {
     result is some(setback)
-      and any Clock.now returned now { setback.asked_wait == (response.retry_after(now) else 0s) }
+      and any Clock.now returned now {
+        setback.asked_wait == (longest_retry_after(response, now) else 0s)
+      }
   }
 
   match sent {
     :response(response) if response.status is 408 | 429 | 500..=599 => {
-      asked = response.retry_after(Clock.now())
+      asked = longest_retry_after(response, Clock.now())
       Setback {
         reason: "it answered {response.status}",
         is_back_off: response.status == 429 or asked is not none,
@@ -295,6 +298,13 @@ fn setback_in(sent: web.SendResult) -> Setback? {
     :not_sent(_) | :truncated(_, _) | :lost(_) | :timed_out => Setback { reason: sent.describe() }
     :response(_) | :too_large(_, _) | :invalid(_) | :canceled(_) => none
   }
+}
+
+// A date is by the distributor's clock, so ours is only used if the response doesn't give the time.
+fn longest_retry_after(response: web.Response, now: Moment) -> Duration? {
+  their_time = time.parse_http(response.header("date") else "", now) else now
+  values = response.headers.all("retry-after")
+  values.filter_map(value => time.parse_retry_after(value, their_time, limit: forever)).max()
 }
 
 // Every request goes through here.

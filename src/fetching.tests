@@ -156,12 +156,10 @@ test "a back-off delays the distributor that asked for it, and no other" {
   expect run.times(south).map(time => time / 10) == [0, 1, 2]  // Each page takes 10 ms.
 }
 
-test "a back-off may name a date, and lasts for at most a day" {
+test "a back-off may name a date, and may be for over a day" {
   (retry_after, seconds) = each(
     ("Mon, 01 Mar 2027 10:00:00 GMT", 3600),  // A test's clock starts just after 09:00 that day.
-    ("86401", 86_400),
-    ("Fri, 31 Dec 9999 23:59:59 GMT", 86_400),
-    ("99999999999999999999999", 86_400),
+    ("86401", 86_401),
   )
   run = fetch(arrival => if arrival.index == 0 {
     back_off(429, retry_after)
@@ -171,6 +169,19 @@ test "a back-off may name a date, and lasts for at most a day" {
 
   expect run.outcome == "north 1; south 1"
   expect run.times(north).map(time => time / 1000) == [0, seconds]
+}
+
+test "a back-off with no end in sight is honored too, by this run and the next" {
+  retry_after = each("Fri, 31 Dec 9999 23:59:59 GMT", "99999999999999999999999")
+  for requests in [1, 0] {
+    run = fetch(arrival => if arrival.server == north {
+      back_off(429, retry_after)
+    } else {
+      serve(arrival, 1)
+    })
+
+    expect run.outcome == "unfinished" and run.times(north).size == requests
+  }
 }
 
 // Returns how many whole seconds north is left alone after a 429 with these header lines.
