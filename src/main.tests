@@ -474,3 +474,10 @@ test "a distributor can't be listed twice under different names" {
     expect_failure("2026-Q1 2026-Q1", 2, "the same url")
   })
 }
+
+test "nor with a slash after its url" {
+  with_tool(() => {
+    edit_config(peer_address("south"), "{peer_address("north")}/")
+    expect_failure("2026-Q1 2026-Q1", 2, "the same url")
+  })
+}
