@@ -481,3 +481,49 @@ test "nor with a slash after its url" {
     expect_failure("2026-Q1 2026-Q1", 2, "the same url")
   })
 }
+
+type Address = usual | other_host | other_port | other_path | other_case_of_path | other_query
+data Spelling { https: Bool, capitals: Bool, dot: Bool, port: Bool, escape: Bool, end: UrlEnd }
+type UrlEnd = plain | slash | two_slashes | question_mark
+
+fn Spelling.of(self, address: Address) -> Text {
+  scheme = if @https { "https" } else { "http" }
+  host = if address is :other_host { "b.example" } else { "a.example" }
+  origin = "{scheme}://{host}{if @dot { "." } else { "" }}"
+  usual_port = if not @port { "" } else if @https { ":443" } else { ":80" }
+  port = if address is :other_port { ":8080" } else { usual_port }
+  path = match address {
+    :other_path => "/api/2"
+    :other_case_of_path => "/apI"
+    else => "/api"
+  }
+
+  slashes = match @end {
+    :slash => "/"
+    :two_slashes => "//"
+    :plain | :question_mark => ""
+  }
+
+  query = if address is :other_query { "?id=2" } else if @end is :question_mark { "?" } else { "" }
+  start = "{if @capitals { origin.upper_ascii() } else { origin }}{port}"
+  "{start}{if @escape { path.replace("a", "%61") } else { path }}{slashes}{query}"
+}
+
+test "two urls are refused exactly when they're one address, however they're spelled" (
+  one: Spelling,
+  another: Spelling,
+  address: Address,
+) {
+  with_tool(() => {
+    edit_config(peer_address("north"), one.of(:usual))
+    edit_config(peer_address("south"), another.of(address))
+
+    // If the config is accepted, the run stops at this file, and calls nobody.
+    write_file("reconcile-data/last-run.json", "[")
+    if address is :usual {
+      expect_failure("2026-Q1 2026-Q1", 2, "the same url")
+    } else {
+      expect_failure("2026-Q1 2026-Q1", 3, "last-run.json is damaged")
+    }
+  })
+}
