@@ -16,6 +16,7 @@
 6. I never miss a restatement: a run that doesn't print its whole report isn't remembered as the last run.
 
 ## Other rules
+- Two distributors can't have the same url, even with another scheme, case of host, escaping or spare slashes. Two names for one host aren't noticed.
 - "The last run" is kept for each statement. A run leaves alone what's remembered of other quarters, and of distributors that are no longer in the config. Renaming a distributor makes its lines new.
 - A statement that isn't there is listed as not compared, and its remembered lines are kept. Only a statement that's served can have missing lines.
 - If the last run had duplicates, this run's line is compared with their total. So withdrawing a duplicate shows as a restatement.

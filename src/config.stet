@@ -2,6 +2,7 @@
 import json { Json }
 import rate_limit
 import system { Setting }
+import url
 import ./money { Currency, Rate }
 import ./period { Period }
 
@@ -13,7 +14,7 @@ pub data Config {
   where not distributors.is_empty(), "there are no distributors",
     Set.of(distributors.map(each => each.name)).size == distributors.size,
     "two distributors have the same name",
-    Set.of(distributors.map(each => "{each.url}")).size == distributors.size,
+    Set.of(distributors.map(each => address_key("{each.url}"))).size == distributors.size,
     "two distributors have the same url",
     rates.all((_, by_currency) => not by_currency.has(currency)),
     "the label's own currency can't have a rate"
@@ -21,6 +22,18 @@ pub data Config {
 pub Config is Json
 
 pub data Distributor { name: Name, url: Setting, limit: Limit }
+
+// Returns the same text for each spelling of an address, by http or https. A url that's invalid is
+// left as it is, and is refused later.
+fn address_key(text: Str) -> Text {
+  parts = url.parse(text) else return text
+  host = parts.normalized_host() else return text
+  usual_port: u16 = if parts.normalized_scheme() == "https" { 443 } else { 80 }
+  port = if parts.port is some(number) and number != usual_port { ":{number}" } else { "" }
+  segments = parts.path.split('/').filter(segment => not segment.is_empty())
+  path = segments.map(segment => segment.percent_decode() else segment).join("/")
+  "{host}{port}/{path}?{parts.query else ""}"
+}
 
 // A name is also part of a file's name, on a disk that may ignore case.
 pub type Name = Text
