@@ -156,6 +156,13 @@ test "a recording's code can't forge a row" {
   })
 }
 
+test "a no-break space after a code doesn't hide a duplicate" {
+  with_tool(() => {
+    publish("north 2026-Q1", ["GBAAA2600001 1 EUR", "GBAAA2600001\u{a0} 1 EUR"])
+    expect has_row(report_for("2026-Q1 2026-Q1"), "Duplicated 0 2 0.00 2.00 +2.00")
+  })
+}
+
 test "a second run puts each line in its category" {
   with_tool(() => {
     publish("north 2026-Q1", ["A 10 USD", "B 10 USD", "C 1 EUR", "D 2 EUR", "E 9 EUR"])
