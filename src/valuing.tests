@@ -1,3 +1,5 @@
+import unicode
+
 const first_quarter = Period { year: 2026, quarter: 1 }
 const second_quarter = Period { year: 2026, quarter: 2 }
 
@@ -35,4 +37,14 @@ test canonical_recording {
 test "a code that isn't an ISRC is never changed into another" {
   code = each("GBAAA260000", "GBAAA26000011", "1BAAA2600001", "GB_AA2600001", "GBAAA2A00001")
   expect canonical_recording(code.lower_ascii()) == code.lower_ascii()
+}
+
+test "nothing that can't be seen around a code makes it another recording" {
+  for number in 0..=0x10_ffff {
+    character = Char.of(u32(number)) else continue
+    if not ("{character}".is_blank() or unicode.is_default_ignorable(character)) { continue }
+
+    expect canonical_recording("{character} gb-aaa-26-00001 {character}") == "GBAAA2600001"
+    expect canonical_recording("{character}my{character}id{character}") == "my{character}id"
+  }
 }
