@@ -4,6 +4,7 @@ import json { Json }
 import ./matching { Line }
 import ./money { Currency }
 import ./period { Period }
+import ./valuing
 
 pub data History { currency: Currency, lines: List<Line> }
 pub History is Json { is_saved = true }
@@ -63,8 +64,14 @@ pub fn load(folder: Path, currency: Currency) -> History {
     return History { currency, lines: [] }
   }
 
-  saved = json.decode_saved<History>(contents) catch e { fail LoadFailure.damaged("{e}") }
+  var saved = json.decode_saved<History>(contents) catch e { fail LoadFailure.damaged("{e}") }
   if saved.currency != currency { fail LoadFailure.other_currency(saved.currency) }
+
+  // An earlier version may have kept a spelling that this one doesn't.
+  for edit line in saved.lines {
+    line.subject.recording = valuing.canonical_recording(line.subject.recording)
+  }
+
   saved
 }
 

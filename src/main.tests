@@ -244,6 +244,15 @@ test "a restatement is reported once" {
   })
 }
 
+test "a code that an earlier version saved with a no-break space still matches" {
+  with_restatement(() => {
+    saved = read_file("reconcile-data/last-run.json") else panic("the first run saves it")
+    expect saved.contains(`"A"`)
+    write_file("reconcile-data/last-run.json", saved.replace(`"A"`, "\"A\u{a0}\""))
+    expect has_row(report_for("2026-Q1 2026-Q1"), restated_row)
+  })
+}
+
 test "a run for other quarters forgets nothing" {
   with_restatement(() => {
     publish("north 2026-Q2", ["A 5 EUR"])

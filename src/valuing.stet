@@ -1,5 +1,6 @@
 // Turns the statements' items into lines in the label's currency.
 import messages
+import unicode
 import ./config { Config }
 import ./fetching { Item, Statement }
 import ./matching { Line, Subject }
@@ -124,10 +125,11 @@ fn value_item(statement: Statement, item: Item, rate: money.Rate, into: money.Cu
 }
 
 // An ISRC is the same with or without its hyphens, and in either case. Any other code is the
-// distributor's own, so it's only trimmed.
-fn canonical_recording(code: Str) -> Text {
-  compact = code.trim().replace("-", "").upper_ascii()
-  if is_isrc(compact.bytes) { compact } else { code.trim() }
+// distributor's own, so it's only trimmed of what can't be seen.
+pub fn canonical_recording(code: Str) -> Text {
+  visible = unicode.trim_where(code, each => each.is_space() or unicode.is_default_ignorable(each))
+  compact = visible.replace("-", "").upper_ascii()
+  if is_isrc(compact.bytes) { compact } else { visible }
 }
 
 fn is_isrc(code: [u8]) -> Bool {

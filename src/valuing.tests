@@ -1,5 +1,3 @@
-import unicode
-
 const first_quarter = Period { year: 2026, quarter: 1 }
 const second_quarter = Period { year: 2026, quarter: 2 }
 
@@ -47,4 +45,9 @@ test "nothing that can't be seen around a code makes it another recording" {
     expect canonical_recording("{character} gb-aaa-26-00001 {character}") == "GBAAA2600001"
     expect canonical_recording("{character}my{character}id{character}") == "my{character}id"
   }
+}
+
+test "a code that's remembered keeps its spelling when it's loaded" (code: Text) {
+  remembered = canonical_recording(code)
+  expect canonical_recording(remembered) == remembered
 }
