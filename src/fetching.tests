@@ -119,6 +119,19 @@ test "a page that doesn't belong, or can't be read exactly, is refused" {
   expect run.outcome.starts_with("north, 2026-Q1, page 2: ") and run.outcome.contains(reason)
 }
 
+// North's first response is just these bytes, and then it closes the connection.
+fn fetch_after(start: [u8]) -> Run {
+  fetch(arrival => if arrival.server == north and arrival.index == 0 {
+    [Step { after_ms: 10, action: :send(copy start) }, Step { action: :close }]
+  } else {
+    serve(arrival, 1)
+  })
+}
+
+test "a page that has no length and breaks off is asked for again" {
+  expect fetch_after("HTTP/1.0 200 OK\r\n\r\n{page_body(1, 1)[..30]}").outcome == "north 1; south 1"
+}
+
 // ## Limits and back-offs
 
 fn back_off(code: Int, retry_after: Str, length: Int = 0) -> List<Step> {
