@@ -132,6 +132,19 @@ test "a page that has no length and breaks off is asked for again" {
   expect fetch_after("HTTP/1.0 200 OK\r\n\r\n{page_body(1, 1)[..30]}").outcome == "north 1; south 1"
 }
 
+test "wherever a response breaks off, it's asked for again, and a whole one never is" {
+  body = page_body(1, 1).replace(`"a"`, `"é"`)
+  whole = each(
+    "HTTP/1.1 200 OK\r\ncontent-length: {body.size}\r\n\r\n{body}",
+    "HTTP/1.1 200 OK\r\ntransfer-encoding: chunked\r\n\r\n{body.size.hex(2)}\r\n{body}\r\n0\r\n\r\n",
+    "HTTP/1.0 200 OK\r\n\r\n{body}",
+  )
+  size = each(1..=whole.size)
+  run = fetch_after(whole.bytes[..size])
+  expect run.outcome == "north 1; south 1"
+  expect run.times(north).size == if size == whole.size { 1 } else { 2 }
+}
+
 // ## Limits and back-offs
 
 fn back_off(code: Int, retry_after: Str, length: Int = 0) -> List<Step> {
