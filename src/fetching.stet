@@ -291,13 +291,20 @@ fn setback_in(sent: web.SendResult) -> Setback? {
         asked_wait: asked else 0s,
       }
     }
-    :response(response) if response.status == 200 and response.truncated => {
-      Setback { reason: "the page broke off" }
+    :response(response) if response.status == 200 and may_be_cut_short(response) => {
+      Setback { reason: "the page broke off, or isn't JSON" }
     }
     :not_sent(cause) if cause.is_lasting() => none
     :not_sent(_) | :truncated(_, _) | :lost(_) | :timed_out => Setback { reason: sent.describe() }
     :response(_) | :too_large(_, _) | :invalid(_) | :canceled(_) => none
   }
+}
+
+// A body with no length ends when the connection does, so only its JSON shows whether it's whole.
+fn may_be_cut_short(response: web.Response) -> Bool {
+  if not response.maybe_truncated { return false }
+  _ = json.parse(response.body) catch e { return e.cause is :not_json }
+  false
 }
 
 // A date is by the distributor's clock, so ours is only used if the response doesn't give the time.
