@@ -156,6 +156,13 @@ test "a recording's code can't forge a row" {
   })
 }
 
+test "one very long code doesn't widen the other rows" {
+  with_tool(() => {
+    publish("north 2026-Q1", ["A 1 EUR", "{"x".repeat(5000)} 2 EUR", "z 3 EUR"])
+    expect report_for("2026-Q1 2026-Q1").lines().count(line => line.size > 200) == 1
+  })
+}
+
 test "a no-break space after a code doesn't hide a duplicate" {
   with_tool(() => {
     publish("north 2026-Q1", ["GBAAA2600001 1 EUR", "GBAAA2600001\u{a0} 1 EUR"])
