@@ -1,0 +1,31 @@
+type Repeats = Int where 1 <= it <= 400
+data Draft { repeats: Repeats, amount: money.Amount, minor: Int, is_earlier: Bool }
+
+fn Draft.line(self) -> Line {
+  subject = matching.Subject {
+    distributor: "north",
+    period: Period { year: 2026, quarter: 1 },
+    recording: "<{"é".repeat(@repeats)}>",
+  }
+
+  Line { subject, currency: "USD", amount: @amount, minor: @minor }
+}
+
+test "every line has a row with its whole code, and no other line makes that long" (
+  drafts: List<Draft>,
+) {
+  entries = matching.match_lines(
+    drafts.filter(draft => not draft.is_earlier).map(draft => draft.line()),
+    drafts.filter(draft => draft.is_earlier).map(draft => draft.line()),
+  )
+  period = Period { year: 2026, quarter: 1 }
+  text = Report { first: period, last: period, currency: "EUR", entries, absent: [] }.render()
+  for entry in entries {
+    code = entry.subject.recording
+    rows = text.lines().filter(row => row.contains(code))
+    expect rows.size == max(entry.fetched.size, entry.earlier.size)
+
+    // That leaves room for the widest amounts.
+    for row in rows { expect row.size <= code.size + 250 }
+  }
+}
