@@ -22,6 +22,7 @@
 - If the last run had duplicates, this run's line is compared with their total. So withdrawing a duplicate shows as a restatement.
 - Each line is rounded by itself, and totals add up the rounded lines.
 - An ISRC matches with or without hyphens, and in either case. Any other recording code has to match exactly, apart from spaces and invisible characters around it.
+- A recording code of over 60 bytes is printed at the end of its row.
 - A currency that ISO 4217 doesn't list has two decimal places. Changing the label's currency needs a new `--data` folder.
 - There's no partial report. The run fails if a page can't be had or read, a statement's `revision` or number of pages changes while it's read, or a rate is lacking.
 - A distributor is sent one request at a time, which has 60 seconds to finish. Redirects aren't followed.

@@ -4,6 +4,9 @@ import ./matching { Category, Entry, Line }
 import ./money { Currency }
 import ./period { Period }
 
+// A longer code goes at the end of its row, since every row would be padded to match it.
+const max_aligned_code_bytes = 60
+
 pub data Report {
   first: Period,
   last: Period,
@@ -67,17 +70,21 @@ fn Report.details(self, entries: [Entry]) -> Text {
   ]
   for entry in entries {
     height = max(entry.earlier.size, entry.fetched.size)
+    code = entry.subject.recording
+    is_aligned = code.size <= max_aligned_code_bytes
     for row in 0..height {
-      rows.push([
+      var cells: List<Text> = [
         entry.subject.distributor,
         "{entry.subject.period}",
-        entry.subject.recording,
+        if is_aligned { code } else { "(see right)" },
         stated(entry.earlier.get(row)),
         stated(entry.fetched.get(row)),
         @converted(entry.earlier.get(row)),
         @converted(entry.fetched.get(row)),
         if row == height - 1 { @signed(entry.change()) } else { "" },
-      ])
+      ]
+      if not is_aligned { cells.push(code) }
+      rows.push(cells)
     }
   }
 
