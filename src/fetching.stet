@@ -81,10 +81,17 @@ fn Fetcher.new(source: Source) -> Fetcher {
       }
   }
 
+  // The stamp is read first, so that a stall in between can only make this run wait longer.
+  claim before Pacer.new(_, _, _, now) {
+    after stamp() returned _ { Clock.monotonic returned now }
+  }
+
   // It doesn't start until every request of an earlier run has had its time to arrive.
   claim before Pacer.new(_, usage, _, _) {
-    any Usage.time_to_settle(settling, _) returned wait {
-      settling == usage and sleep_before_request(delay: wait) returned true
+    any Usage.time_to_settle(settling, stamped) returned wait {
+      settling == usage
+        and stamp returned stamped
+        and sleep_before_request(delay: wait) returned true
     }
   }
 
@@ -109,6 +116,14 @@ fn stamp() -> Stamp {
 }
 
 fn load_usage(file: Path) -> Usage {
+  // Earlier runs are only taken to have sent nothing if there's no file.
+  claim before io.read(path, _) { identical(path, file) }
+  claim if succeeds {
+    io.read failed io.Error { reason: :missing, .. } or any io.read(_, _) returned contents {
+      json.decode_saved<Usage>(contents) returns saved and saved == result
+    }
+  }
+
   contents = io.read(file) catch io.Error { reason: :missing, .. } {
     return Usage { stamp: stamp() }
   }
@@ -341,6 +356,11 @@ fn Fetcher.send_in_turn(edit self, path: Url) -> web.SendResult {
 
   claim every Pacer.count_request(counted, _) returned _ { identical(counted, @pacer) }
   claim @pacer.paused_until == old @pacer.paused_until
+
+  // Whatever comes of it is handed back, so that no back-off goes unseen.
+  claim if succeeds {
+    every web.Client.send(_, _, _) returned sent { identical(sent, result) }
+  }
 
   if not @wait_for_turn() { return :canceled(none) }
 

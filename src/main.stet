@@ -85,6 +85,9 @@ fn run(options: Options) {
     }
   }
 
+  // And a run that succeeds has been remembered.
+  claim if succeeds { history.History.save returned _ }
+
   // What's printed and what's saved both come from one comparison, of all that was fetched.
   claim comparing.compare.calls.size <= 1
   claim before comparing.compare(compared, _, earlier) {
