@@ -6,6 +6,9 @@
 3. **What do the distributors' servers look like?** SPEC.md doesn't say, so README.md defines one small JSON interface, with no sign-in. A real distributor will need an adapter.
 4. **Where do exchange rates come from?** The accountant gives one for each quarter and currency. Lines are compared after conversion, so correcting a rate shows its lines as restated.
 5. **Does a changed limit cover the requests made before the change?** Only in part. Requests are remembered by the distributor's name, for as long as the window in force at the time. So after you lengthen a window or rename a distributor, let one window pass before the next run.
+6. **Should the program keep a copy of each report?** It keeps none, and remembers a run once standard output has taken the report. So its restatements are lost if a pipe's reader quits without reading them, or the power fails before a redirected report reaches the disk. A copy in the `--data` folder would prevent that, but the folder would keep growing.
+7. **May a run wait again after the machine is restarted?** It can. A restart is only noticed if the uptime is lower than at the last save, and otherwise just the difference in uptime counts as having passed. So a back-off or a window that ended days ago may be waited out once more. Trusting the date would prevent that, but a date set forward could then break a limit. Reading the system's boot id would prevent both, but needs access to another file, and only works on some systems.
+8. **Should there be a longest back-off, or a largest page?** There's neither. A mistaken `Retry-After` holds up every run that has that distributor until you delete its file, and an endless response can use up the memory. Limits would prevent that, but would ignore or refuse a distributor that meant it.
 
 ## Rules that must always hold
 1. Every line that was fetched is in the report once, in exactly one category.
@@ -29,7 +32,7 @@
 - After a back-off, a 408, a 5xx or a broken connection, the wait is 1 second, doubling up to 60, or `Retry-After` if that's longer. A date there is by the response's `Date`, or by this machine's clock if it has none. The longest of several counts, up to 31 years. One page is given up after 20 back-offs or 5 other such faults.
 - If a limit is over 64 requests, a request may count for a 64th of a window longer than it has to. Every request counts for an extra 20 ms.
 - A run that's failing waits for the requests that are under way, in case one is answered with a back-off. So it can take 60 seconds to end.
-- A back-off is lost if the run is killed or its disk fails before that's saved, or if it comes after the request's 60 seconds. The request itself still counts.
+- A back-off is lost if the run is killed or its disk fails before that's saved, if it comes after the request's 60 seconds, or if its headers can't be read. It's saved once its response has ended. The request itself still counts.
 - An earlier run's requests all count as if they were made when its last one ended, so a run may wait longer than it had to, by up to a window. Setting the date doesn't shorten that wait, unless the machine is restarted too.
 - If a run is killed during a request, the next sends that distributor nothing until the request's 60 seconds are up, since it may still be on its way.
 - A run waits for any other that's using the same `--data` folder. Runs with different folders don't know of each other's requests.

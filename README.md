@@ -43,7 +43,7 @@ This is `reconcile.json` by default, and [example/reconcile.json](example/reconc
     {"period": "2026-Q1", "page": 1, "pages": 3, "revision": "7",
      "lines": [{"recording": "GBAAA2600001", "amount": 120.50, "currency": "USD"}]}
 
-An amount is a number with at most 8 decimal places, and may be negative. `revision` is optional, and should change whenever the statement does. A 404 for the first page means that there's no statement. A 429, or a 408 or 5xx with `Retry-After`, asks for a back-off.
+An amount is a number with at most 8 decimal places, within 92 billion of zero. `revision` is an optional string, and should change whenever the statement does. A 404 for the first page means that there's no statement. A 429, or a 408 or 5xx with `Retry-After`, asks for a back-off.
 
 A back-off is honored however long it is, even by later runs. If a distributor asked for one by mistake, stop the run and delete `usage-NAME.json` from the `--data` folder. That also forgets its recent requests.
 
@@ -54,21 +54,22 @@ The proofs about results cover the calls that return. That the program doesn't p
 Proved:
 - A range has each of its quarters once. A statement's items are the lines of all of its pages, each page once. That every distributor is asked for every quarter, and that a page's JSON is read rightly, are only tested.
 - Each item becomes its own line, with its distributor, quarter, amount and currency, converted at that quarter's rate into the minor units of the label's currency. Converting only fails for a rate that's lacking or an amount that's too large. Which spellings of a recording's code are the same, and how many decimal places a currency has, are only tested.
-- A conversion is within half a minor unit of the exact value, a tie goes to even, and no amount is refused if its exact value in minor units fits in 64 bits.
+- A conversion is within half a minor unit of the exact value, a tie goes to even, and no amount that was read is refused if its exact value in minor units fits in 64 bits.
 - Matching loses, repeats and invents no line, and puts two lines together exactly when they have the same distributor, quarter and recording. Each such group is in exactly one category, which is the one that the table above gives. If no line has changed, nothing is restated, new or missing.
 - The groups are the same for the items in any order, in this run or the last.
 - The lines are compared with just what's remembered of the statements that were served. Those statements then have this run's lines and no others, and every other statement's lines are kept, equal ones included.
-- The report is made from that comparison, and the run is only remembered after the report has been written without an error.
+- The report is made from that comparison, and the run is only remembered after the report has been written without an error. A run that succeeds has been remembered.
 
 Only tested:
 - The layout of the report, with its totals and its list of statements that aren't there, and so that the printed report is the same in any order.
+- Two spellings of one distributor's url are refused.
 - What's saved reads back the same, a failed or killed run loses no restatement, and runs that overlap take turns.
 
 ### Limits and back-offs
 Proved:
 - The limiter only allows a request if the last window has room for it and every back-off is over. It asks for no wait beyond a window after the latest request, or the end of a back-off if that's later.
 - Over any series of runs, even ones that are killed during a request, no window holds more requests than the limit, and none is sent during a back-off that was saved. This is proved of [a model](src/pacing_model.stet) that drives the real limiter, with the same limit in every run.
-- The program takes each of the model's steps. A distributor's limiter starts from its configured limit and its file, after waiting for any request that a killed run left under way. Every request waits for the limiter, is saved before it's sent, is tried once and is counted after it ends. The wait that a 408, 429 or 5xx asks for is given to the limiter and saved before the next request. That the model leaves out nothing else that the program does is only tested.
+- The program takes each of the model's steps. A distributor's limiter starts from its configured limit and its file, after waiting for any request that a killed run left under way. Every request waits for the limiter, is saved before it's sent, is tried once and is counted after it ends. The wait that's read from a 408, 429 or 5xx is given to the limiter and saved before the next request. That the model leaves out nothing else that the program does is only tested.
 
 Those proofs assume that:
 - A request reaches the distributor, if at all, before it ends here. One whose run is killed arrives within 60 seconds of being saved.
