@@ -414,6 +414,16 @@ test "a request that's still on its way when its run is killed counts from when 
   })
 }
 
+test "so does one that's on its way when the power fails" {
+  with_tool(() => {
+    set_peer_deadline("north", 0s)
+    faults = "power_loss(peer_call, 5), slow(north_request, 3), order(124654052)"
+    _ = simulate(replay: faults, () => run_command("2026-Q1 2026-Q3"))
+    _ = report_for("2026-Q1 2026-Q3")
+    expect_north_within_limit()
+  })
+}
+
 test "a run that failed leaves no request for the next to wait for" {
   with_tool(() => {
     Peers.delays_ms["north"] = 2000
