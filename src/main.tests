@@ -351,6 +351,29 @@ test "a last run that can't be compared with is refused, and kept" {
   })
 }
 
+// ## Copies of the reports
+
+fn copy_named(name: Str) -> Text? { read_file("reconcile-data/reports/{name}") }
+
+test "a restatement that nobody read is still in its report's copy" {
+  with_tool(() => {
+    edit_config(`"USD": 0.9`, `"USD": 0.92`)
+    publish("north 2026-Q1", ["GBAAA2600001 120.50 USD"])
+    first = report_for("2026-Q1 2026-Q1")
+    expect copy_named("0001.txt") == first
+
+    publish("north 2026-Q1", ["GBAAA2600001 110.50 USD"])
+    _ = report_for("2026-Q1 2026-Q1")
+    second = copy_named("0002.txt") else ""
+    expect has_row(second, "Restated 1 1 110.86 101.66 -9.20")
+
+    third = report_for("2026-Q1 2026-Q1")
+    expect has_row(third, "Matched 1 1 101.66 101.66 0.00")
+    expect copy_named("0003.txt") == third
+    expect copy_named("0001.txt") == first and copy_named("0002.txt") == second
+  })
+}
+
 // ## Limits across runs
 
 // North allows 3 requests a minute.
