@@ -85,6 +85,13 @@ fn run(options: Options) {
     }
   }
 
+  // Nobody may have read that, so all of the report has to be in a new file too.
+  claim before history.History.save(_, _) {
+    any Report.render(_) returned text {
+      any io.save_new(_, kept, _) returned _ { kept == text.bytes }
+    }
+  }
+
   // And a run that succeeds has been remembered.
   claim if succeeds { history.History.save returned _ }
 

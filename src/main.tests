@@ -3,7 +3,7 @@ import json
 import tasks
 import server/scenarios {
   move_clock, set_peer, set_peer_deadline, wait, start_command, FakeResponse, PeerRequest, Peers,
-  peer_address, read_file, run_command, write_file,
+  main_host, peer_address, power_loss, read_file, run_command, write_file,
 }
 import ./fetching { Item }
 import ./money { Amount }
@@ -371,6 +371,31 @@ test "a restatement that nobody read is still in its report's copy" {
     expect has_row(third, "Matched 1 1 101.66 101.66 0.00")
     expect copy_named("0003.txt") == third
     expect copy_named("0001.txt") == first and copy_named("0002.txt") == second
+  })
+}
+
+// Returns the report that the next run would print, by running on a copy of what's remembered.
+fn next_report() -> Text {
+  write_file("twin/last-run.json", read_file("reconcile-data/last-run.json") else panic("no run"))
+  report_for("2026-Q1 2026-Q1 --data twin")
+}
+
+test "whatever fails, a run that's remembered has left a whole copy, and none leaves a part" {
+  with_restatement(() => {
+    (first, whole) = (copy_named("0001.txt"), next_report())
+    troubled = simulate(() => run_command("2026-Q1 2026-Q1"))
+    if each(false, true) {
+      power_loss()
+      main_host().start()
+    }
+
+    is_remembered = not has_row(next_report(), restated_row)
+    if troubled.exit_code == 0 { expect is_remembered }
+    if is_remembered or copy_named("0002.txt") is not none {
+      expect copy_named("0002.txt") == whole
+    }
+
+    expect copy_named("0001.txt") == first and copy_named("0003.txt") is none
   })
 }
 
