@@ -6,9 +6,8 @@
 3. **What do the distributors' servers look like?** SPEC.md doesn't say, so README.md defines one small JSON interface, with no sign-in. A real distributor will need an adapter.
 4. **Where do exchange rates come from?** The accountant gives one for each quarter and currency. Lines are compared after conversion, so correcting a rate shows its lines as restated.
 5. **Does a changed limit cover the requests made before the change?** Only in part. Requests are remembered by the distributor's name, for as long as the window in force at the time. So after you lengthen a window or rename a distributor, let one window pass before the next run.
-6. **Should the program keep a copy of each report?** It keeps none, and remembers a run once standard output has taken the report. So its restatements are lost if a pipe's reader quits without reading them, or the power fails before a redirected report reaches the disk. A copy in the `--data` folder would prevent that, but the folder would keep growing.
-7. **May a run wait again after the machine is restarted?** It can. A restart is only noticed if the uptime is lower than at the last save, and otherwise just the difference in uptime counts as having passed. So a back-off or a window that ended days ago may be waited out once more. Trusting the date would prevent that, but a date set forward could then break a limit. Reading the system's boot id would prevent both, but needs access to another file, and only works on some systems.
-8. **Should there be a longest back-off, or a largest page?** There's neither. A mistaken `Retry-After` holds up every run that has that distributor until you delete its file, and an endless response can use up the memory. Limits would prevent that, but would ignore or refuse a distributor that meant it.
+6. **May a run wait again after the machine is restarted?** It can. A restart is only noticed if the uptime is lower than at the last save, and otherwise just the difference in uptime counts as having passed. So a back-off or a window that ended days ago may be waited out once more. Trusting the date would prevent that, but a date set forward could then break a limit. Reading the system's boot id would prevent both, but needs access to another file, and only works on some systems.
+7. **Should there be a longest back-off, or a largest page?** There's neither. A mistaken `Retry-After` holds up every run that has that distributor until you delete its file, and an endless response can use up the memory. Limits would prevent that, but would ignore or refuse a distributor that meant it.
 
 ## Rules that must always hold
 1. Every line that was fetched is in the report once, in exactly one category.
@@ -17,6 +16,7 @@
 4. No distributor is sent more requests in any window than its limit, even counting retries and earlier runs.
 5. A distributor that asks for a back-off gets it, and no other distributor is delayed.
 6. I never miss a restatement: a run that doesn't print its whole report isn't remembered as the last run.
+7. Every run that's remembered has left a whole copy of its report, whoever read the output and wherever a crash came. There's never part of a report under a copy's name, and no copy is changed or deleted.
 
 ## Other rules
 - Two distributors can't have the same url, even with another scheme, case of host, escaping or spare slashes. Two names for one host aren't noticed.
@@ -28,6 +28,9 @@
 - A recording code of over 60 bytes is printed at the end of its row.
 - A currency that ISO 4217 doesn't list has two decimal places. Changing the label's currency needs a new `--data` folder.
 - There's no partial report. The run fails if a page can't be had or read, a statement's `revision` or number of pages changes while it's read, or a rate is lacking.
+- A run prints its report, then saves the copy, and then is remembered. So one that has no report, or can't print it, leaves no copy. One that fails or is killed later may leave a copy and not be remembered, and the next report then shows the same changes.
+- If `reports/` can't be made, the run names it and exits with 3, before it sends any request or prints a report.
+- Any name that's four or more digits and then `.txt` counts as a copy's, even `00012.txt`. If you delete the highest, its number may be used again.
 - A distributor is sent one request at a time, which has 60 seconds to finish. Redirects aren't followed.
 - After a back-off, a 408, a 5xx or a broken connection, the wait is 1 second, doubling up to 60, or `Retry-After` if that's longer. A date there is by the response's `Date`, or by this machine's clock if it has none. The longest of several counts, up to 31 years. One page is given up after 20 back-offs or 5 other such faults.
 - If a limit is over 64 requests, a request may count for a 64th of a window longer than it has to. Every request counts for an extra 20 ms.

@@ -27,9 +27,11 @@ It goes to standard output, with a summary and then a table for each category. E
 | Missing from this run | there's no line, and the last run had some |
 | Matched | there's one line, with the same converted amount as in the last run |
 
-**Keep each report,** since the next run compares with this one, and so a restatement is only shown once. Runs are remembered in the `--data` folder, which is `reconcile-data` by default.
+The next run compares with this one, so a restatement is only in one report. Runs are remembered in the `--data` folder, which is `reconcile-data` by default.
 
-It exits with 0 after a whole report, whatever is in it. Otherwise it exits with 1 for trouble with a distributor, 2 for a mistake in the arguments or the config, and 3 if it can't use its folder or print.
+**A copy of each report is kept in `reports/` in that folder,** as `0001.txt`, `0002.txt` and so on. A new copy's number is one more than the highest there, and files with other names are ignored. The program never changes or deletes a copy. You may delete any, or all of `reports/`, and no later report is different for it.
+
+It exits with 0 after a whole report, whatever is in it. Otherwise it exits with 1 for trouble with a distributor, 2 for a mistake in the arguments or the config, and 3 if it can't use its folder, print or save the copy.
 
 ## The config
 This is `reconcile.json` by default, and [example/reconcile.json](example/reconcile.json) shows all of it.
@@ -58,11 +60,13 @@ Proved:
 - Matching loses, repeats and invents no line, and puts two lines together exactly when they have the same distributor, quarter and recording. Each such group is in exactly one category, which is the one that the table above gives. If no line has changed, nothing is restated, new or missing.
 - The groups are the same for the items in any order, in this run or the last.
 - The lines are compared with just what's remembered of the statements that were served. Those statements then have this run's lines and no others, and every other statement's lines are kept, equal ones included.
-- The report is made from that comparison, and the run is only remembered after the report has been written without an error. A run that succeeds has been remembered.
+- The report is made from that comparison, and the run is only remembered after all of the report has been printed, and saved as a new file, without an error. A run that succeeds has been remembered.
+- A copy is only ever saved from a whole report, and saving one changes and deletes no other file.
 
 Only tested:
 - The layout of the report, with its totals and its list of statements that aren't there, and so that the printed report is the same in any order.
 - Two spellings of one distributor's url are refused.
+- A copy's folder and number, that no other save lands on a copy, and that a kill, a power cut or a failing disk leaves neither part of a copy nor a remembered run without one.
 - What's saved reads back the same, a failed or killed run loses no restatement, and runs that overlap take turns.
 
 ### Limits and back-offs

@@ -8,6 +8,7 @@ import system
 import web
 import ./comparing
 import ./config { Config }
+import ./copies
 import ./fetching { Source, Statement }
 import ./history
 import ./pacing
@@ -19,7 +20,7 @@ data Options {
   first: Period,
   last: Period,
   config: cli.File?,  // the currency, rates and distributors (default: reconcile.json)
-  data: cli.File?,    // the folder that remembers the last run (default: reconcile-data)
+  data: cli.File?,    // the folder for the last run and the reports (default: reconcile-data)
 } where first <= last, "FIRST is after LAST"
 
 Options is cli.Cli { first as "FIRST", last as "LAST", data as "--data FOLDER" }
@@ -38,6 +39,19 @@ claim never uses web.Http.send except [fetching.Fetcher.send_in_turn]
 // No back-off is ignored by sending from elsewhere, and no pacer is started without its file.
 claim never uses fetching.Fetcher.send_in_turn except [fetching.Fetcher.get]
 claim never uses pacing.Pacer.new except [fetching.Fetcher.new]
+
+// No run is remembered except by `run`, which keeps its report first.
+claim never uses history.History.save except [run]
+
+// Nothing else writes or deletes a file, so nothing else can touch a copy.
+claim never uses files except [
+  files.read,
+  io.make_folders,
+  io.lock,
+  copies.keep,
+  history.History.save,
+  fetching.Fetcher.save_usage,
+]
 
 fn load_config() -> Config {
   settings.load(() => {
@@ -85,14 +99,19 @@ fn run(options: Options) {
     }
   }
 
-  // Nobody may have read that, so all of the report has to be in a new file too.
+  // It may be that nobody read that, so all of the report has to be in a new file too.
   claim before history.History.save(_, _) {
     any Report.render(_) returned text {
       any io.save_new(_, kept, _) returned _ { kept == text.bytes }
     }
   }
 
-  // And a run that succeeds has been remembered.
+  // A copy is only ever of a whole report.
+  claim before io.save_new(_, kept, _) {
+    any Report.render(_) returned text { kept == text.bytes }
+  }
+
+  // A run that succeeds has been remembered.
   claim if succeeds { history.History.save returned _ }
 
   // What's printed and what's saved both come from one comparison, of all that was fetched.
@@ -123,6 +142,12 @@ fn run(options: Options) {
     fail Failure { cause: if e is :damaged(_) { :local_io } else { :setup }, message: "{e}" }
   }
 
+  // No request is spent on a report that has nowhere to be kept.
+  reports: Path = "{folder}/reports"
+  io.make_folders(reports) catch e {
+    fail Failure { cause: :local_io, message: "{reports} can't be made: {e.reason}" }
+  }
+
   statements = fetch(sources, options.first.through(options.last))
   entries = comparing.compare(statements, label, edit remembered) catch e {
     fail Failure { cause: if e is :no_rates(_) { :setup } else { :distributor }, message: "{e}" }
@@ -136,8 +161,16 @@ fn run(options: Options) {
     absent: comparing.absent(statements),
   }
 
-  io.write_stdout(outcome.render()) catch e {
+  rendered = outcome.render()
+  io.write_stdout(rendered) catch e {
     fail Failure { cause: :local_io, message: "the report is incomplete: {e.text()}" }
+  }
+
+  copies.keep(reports, rendered) catch e {
+    fail Failure {
+      cause: :local_io,
+      message: "the report is whole, but saving its copy failed: {e.text()}",
+    }
   }
 
   remembered.save(folder) catch e {

@@ -1,4 +1,5 @@
 // These tests run the real main on a simulated machine.
+import io
 import json
 import tasks
 import server/scenarios {
@@ -374,6 +375,84 @@ test "a restatement that nobody read is still in its report's copy" {
   })
 }
 
+fn names_in_reports() -> List<Text> {
+  main_host().run_function(() => io.list_names("reconcile-data/reports") catch e { panic("{e}") })
+}
+
+fn delete(path: Path) {
+  main_host().run_function(() => io.remove_tree(path) catch e { panic("{e}") })
+}
+
+test "copies are numbered on from the highest, and a run with no report leaves none" {
+  with_tool(() => {
+    names: List<Text> = ["0002.txt", "9999.txt", "notes.txt"]
+    for name in names { write_file("reconcile-data/reports/{name}", name) }
+    publish("north 2026-Q1", ["A 1 EUR"])
+    for name in ["10000.txt", "10001.txt"] {
+      printed = report_for("2026-Q1 2026-Q1")
+      expect copy_named(name) == printed
+    }
+
+    set_peer("north", :status(403))
+    expect_failure("2026-Q1 2026-Q1", 1, "it answered 403")
+    expect names_in_reports() == ["0002.txt", "10000.txt", "10001.txt", "9999.txt", "notes.txt"]
+    for name in names { expect copy_named(name) == name }
+  })
+}
+
+test "deleting a copy or all of them changes no report, even during a run" {
+  with_restatement(() => {
+    whole = next_report()
+    Peers.delays_ms["north"] = 2000
+    path: Path = each("reconcile-data/reports/0001.txt", "reconcile-data/reports")
+    is_during = each(false, true)
+    if not is_during { delete(path) }
+    process = start_command("2026-Q1 2026-Q1")
+    wait(1s)
+    if is_during { delete(path) }
+    expect process.wait_for_exit(1h) == 0 and process.stdout() == whole
+    expect names_in_reports() == ["0001.txt"] and copy_named("0001.txt") == whole
+  })
+}
+
+test "a run that can't make the reports' folder sends nothing, and names it" {
+  with_tool(() => {
+    (folder, option) = each(("reconcile-data", ""), ("books", " --data books"))
+    write_file("{folder}/reports", "not a folder\n")
+    expect_failure("2026-Q1 2026-Q1{option}", 3, "{folder}/reports")
+    expect Peers.north_arrivals.is_empty()
+  })
+}
+
+test "a run whose copy can't be saved isn't remembered" {
+  with_restatement(() => {
+    Peers.delays_ms["north"] = 2000
+    process = start_command("2026-Q1 2026-Q1")
+    wait(1s)
+    delete("reconcile-data/reports")
+    write_file("reconcile-data/reports", "not a folder\n")
+    expect process.wait_for_exit(1h) == 3 and process.stderr().contains("saving its copy failed")
+    expect has_row(next_report(), restated_row)
+  })
+}
+
+test "a damaged last run leaves the copies as they were" {
+  with_tool(() => {
+    write_file("reconcile-data/reports/0001.txt", "an old report\n")
+    write_file("reconcile-data/last-run.json", "\{")
+    expect_failure("2026-Q1 2026-Q1", 3, "last-run.json")
+    expect names_in_reports() == ["0001.txt"] and copy_named("0001.txt") == "an old report\n"
+  })
+}
+
+test "runs at once each leave their own copy, in the order that they ran" {
+  with_restatement(() => {
+    reports = simulate(only: [], () => tasks.map_index(2, _ => report_for("2026-Q1 2026-Q1")))
+    in_order = reports.sorted_by(text => not has_row(text, restated_row))
+    expect copy_named("0002.txt") == in_order[0] and copy_named("0003.txt") == in_order[1]
+  })
+}
+
 // Returns the report that the next run would print, by running on a copy of what's remembered.
 fn next_report() -> Text {
   write_file("twin/last-run.json", read_file("reconcile-data/last-run.json") else panic("no run"))
@@ -464,10 +543,14 @@ test "a request that's still on its way when its run is killed counts from when 
 
 test "so does one that's on its way when the power fails" {
   with_tool(() => {
-    set_peer_deadline("north", 0s)
-    faults = "power_loss(peer_call, 5), slow(north_request, 3), order(124654052)"
-    _ = simulate(replay: faults, () => run_command("2026-Q1 2026-Q3"))
+    Peers.delays_ms["north"] = 2000
+    _ = start_command("2026-Q1 2026-Q3")
+    wait(5s)  // Two requests have ended, and the third is half way there.
+    power_loss()
+    main_host().start()
+    Peers.delays_ms["north"] = 0
     _ = report_for("2026-Q1 2026-Q3")
+    expect Peers.north_arrivals.size == 6
     expect_north_within_limit()
   })
 }

@@ -134,6 +134,10 @@ for lines in statements.values():
     rng.shuffle(lines)
 second_report = reconcile()
 
+for name, report in {"0001.txt": first_report, "0002.txt": second_report}.items():
+    with open(f"reconcile-data/reports/{name}", "rb") as file:
+        assert file.read() == report.encode(), f"{name} isn't what was printed"
+
 assert reported_rows(first_report) == expected_rows({}, first)
 expected = expected_rows(first, cents_by_subject())
 assert len({title for title, *_ in expected}) == 5, "the input should reach every category"
