@@ -586,6 +586,33 @@ test "a damaged record of requests is refused" {
   })
 }
 
+// ## Restarts
+
+fn set_boot_id(id: Str) { write_file("/proc/sys/kernel/random/boot_id", "{id}\n") }
+
+// Runs once, and returns how long it took to ask north, to the nearest second.
+fn seconds_until_north_is_asked() -> Int {
+  (started, earlier_requests) = (Clock.monotonic(), Peers.north_arrivals.size)
+  expect start_command("2026-Q1 2026-Q1").wait_for_exit(48h) == 0
+  (Peers.north_arrivals[earlier_requests] - started + 500ms).seconds()
+}
+
+test "after a restart, a window ends by the date, even if the uptime is longer" {
+  with_tool(() => {
+    edit_config(`"requests": 3, "seconds": 60`, `"requests": 2, "seconds": 86400`)
+    set_boot_id("first")
+    wait(1h)
+    _ = report_for("2026-Q1 2026-Q2")
+
+    // A simulated machine's uptime never starts again, so this makes it 90 minutes.
+    (passed, left) = each((7 * 24h, 0s), (6h, 18h))
+    set_boot_id("second")
+    wait(30m)
+    move_clock(passed - 30m)
+    expect seconds_until_north_is_asked() == left.seconds()
+  })
+}
+
 // ## Mistakes
 
 test "every rate that's lacking is named" {
