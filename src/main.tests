@@ -613,6 +613,53 @@ test "after a restart, a window ends by the date, even if the uptime is longer" 
   })
 }
 
+type Hold = full_window | back_off
+type Boot = same | new_and_up_longer | new_and_up_less
+type Seconds = Int where 0 <= it <= 90
+type SecondsEitherWay = Int where -90 <= it <= 90
+
+// What happens between two runs. The machine is on for part of the time, and off for the rest if
+// it's restarted.
+data Gap { boot: Boot, on: Seconds, off: Seconds, date_set_by: SecondsEitherWay }
+
+// Leaves north unable to take a request for the next 60 seconds.
+fn Hold.start(self) {
+  match self {
+    :full_window => _ = report_for("2026-Q1 2026-Q3")
+    :back_off => {
+      Peers.north_retry_after = "61"
+      process = start_command("2026-Q1 2026-Q1")
+      wait(1s)
+      process.signal(:kill)
+    }
+  }
+}
+
+// A simulated machine's uptime can't be made lower, so this puts a digit before the saved one.
+fn raise_saved_uptime() {
+  saved = read_file("reconcile-data/usage-north.json") else panic("a run has saved it")
+  write_file("reconcile-data/usage-north.json", saved.replace(`"uptime":`, `"uptime":9`))
+}
+
+test "a run waits for just what's left, whatever happened to the machine" (hold: Hold, gap: Gap) {
+  with_tool(() => {
+    set_boot_id("first")
+    wait(100s)
+    hold.start()
+
+    is_restarted = gap.boot is not :same
+    passed = if is_restarted { gap.on + gap.off } else { gap.on }
+    wait(1s * gap.on)
+    move_clock(1s * (passed - gap.on + gap.date_set_by))
+    if is_restarted { set_boot_id("second") }
+    if gap.boot is :new_and_up_less { raise_saved_uptime() }
+
+    // Only a restart lets a date that was set forward count.
+    miscounted = if is_restarted { gap.date_set_by } else { min(gap.date_set_by, 0) }
+    expect seconds_until_north_is_asked() == (60 - passed - miscounted).clamp(0, 60)
+  })
+}
+
 // ## Mistakes
 
 test "every rate that's lacking is named" {
