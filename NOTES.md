@@ -6,17 +6,17 @@
 3. **What do the distributors' servers look like?** SPEC.md doesn't say, so README.md defines one small JSON interface, with no sign-in. A real distributor will need an adapter.
 4. **Where do exchange rates come from?** The accountant gives one for each quarter and currency. Lines are compared after conversion, so correcting a rate shows its lines as restated.
 5. **Does a changed limit cover the requests made before the change?** Only in part. Requests are remembered by the distributor's name, for as long as the window in force at the time. So after you lengthen a window or rename a distributor, let one window pass before the next run.
-6. **May a run wait again after the machine is restarted?** It can. A restart is only noticed if the uptime is lower than at the last save, and otherwise just the difference in uptime counts as having passed. So a back-off or a window that ended days ago may be waited out once more. Trusting the date would prevent that, but a date set forward could then break a limit. Reading the system's boot id would prevent both, but needs access to another file, and only works on some systems.
-7. **Should there be a longest back-off, or a largest page?** There's neither. A mistaken `Retry-After` holds up every run that has that distributor until you delete its file, and an endless response can use up the memory. Limits would prevent that, but would ignore or refuse a distributor that meant it.
+6. **Should there be a longest back-off, or a largest page?** There's neither. A mistaken `Retry-After` holds up every run that has that distributor until you delete its file, and an endless response can use up the memory. Limits would prevent that, but would ignore or refuse a distributor that meant it.
 
 ## Rules that must always hold
 1. Every line that was fetched is in the report once, in exactly one category.
 2. A converted amount is the nearest minor unit, with ties going to even, so it's never off by more than half a unit.
 3. The report is the same whatever order the pages arrive in.
-4. No distributor is sent more requests in any window than its limit, even counting retries and earlier runs.
-5. A distributor that asks for a back-off gets it, and no other distributor is delayed.
+4. No distributor is sent more requests in any window than its limit, even counting retries and earlier runs, unless the machine was restarted and its date set forward too.
+5. A distributor that asks for a back-off gets it, with that same exception, and no other distributor is delayed.
 6. I never miss a restatement: a run that doesn't print its whole report isn't remembered as the last run.
 7. Every run that's remembered has left a whole copy of its report, whoever read the output and wherever a crash came. There's never part of a report under a copy's name, and no copy is changed or deleted.
+8. A `--data` folder that an earlier version wrote still opens.
 
 ## Other rules
 - Two distributors can't have the same url, even with another scheme, case of host, escaping or spare slashes. Two names for one host aren't noticed.
@@ -36,6 +36,8 @@
 - If a limit is over 64 requests, a request may count for a 64th of a window longer than it has to. Every request counts for an extra 20 ms.
 - A run that's failing waits for the requests that are under way, in case one is answered with a back-off. So it can take 60 seconds to end.
 - A back-off is lost if the run is killed or its disk fails before that's saved, if it comes after the request's 60 seconds, or if its headers can't be read. It's saved once its response has ended. The request itself still counts.
-- An earlier run's requests all count as if they were made when its last one ended, so a run may wait longer than it had to, by up to a window. Setting the date doesn't shorten that wait, unless the machine is restarted too.
+- An earlier run's requests all count as if they were made when its last one ended, so a run may wait longer than it had to, by up to a window.
+- Setting the date back between runs can lengthen a wait, but not beyond what was left of it when it was saved.
+- A boot id that's blank, or can't be read for any reason, counts as none. A `--data` folder that was last used on another machine counts as restarted, so the two machines' dates have to agree.
 - If a run is killed during a request, the next sends that distributor nothing until the request's 60 seconds are up, since it may still be on its way.
 - A run waits for any other that's using the same `--data` folder. Runs with different folders don't know of each other's requests.

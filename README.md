@@ -49,6 +49,11 @@ An amount is a number with at most 8 decimal places, within 92 billion of zero. 
 
 A back-off is honored however long it is, even by later runs. If a distributor asked for one by mistake, stop the run and delete `usage-NAME.json` from the `--data` folder. That also forgets its recent requests.
 
+## Waits between runs
+Limits and back-offs carry over from one run to the next. After a restart, the time that has passed is what the date says. Without a restart, setting the date forward shortens no wait.
+
+A restart is noticed by the system's boot id, which is read from `/proc/sys/kernel/random/boot_id`. **Where there's none to be read,** as on a Mac or Windows, **or a usage file is an older version's,** a restart is only noticed if the uptime is lower than when that file was saved. Otherwise just the difference in uptime counts, so a run may wait out a window or a back-off that's already over.
+
 ## What's proved and what's tested
 The proofs about results cover the calls that return. That the program doesn't panic is only tested.
 
@@ -73,16 +78,18 @@ Only tested:
 Proved:
 - The limiter only allows a request if the last window has room for it and every back-off is over. It asks for no wait beyond a window after the latest request, or the end of a back-off if that's later.
 - Over any series of runs, even ones that are killed during a request, no window holds more requests than the limit, and none is sent during a back-off that was saved. This is proved of [a model](src/pacing_model.stet) that drives the real limiter, with the same limit in every run.
+- If two runs both have a boot id, the time that's counted between them after a restart is just what the date says, whichever uptime is longer. If nobody has set the date, it's all of the time that has passed.
 - The program takes each of the model's steps. A distributor's limiter starts from its configured limit and its file, after waiting for any request that a killed run left under way. Every request waits for the limiter, is saved before it's sent, is tried once and is counted after it ends. The wait that's read from a 408, 429 or 5xx is given to the limiter and saved before the next request. That the model leaves out nothing else that the program does is only tested.
 
 Those proofs assume that:
 - A request reaches the distributor, if at all, before it ends here. One whose run is killed arrives within 60 seconds of being saved.
-- The monotonic clock doesn't go back, and no more time is counted between runs than has passed. It's proved that no more is counted than the date says, nor than the uptime says unless that has gone back. So it takes both a restart and a date set forward to fool it.
+- The monotonic clock doesn't go back, and no more time is counted between runs than has passed. It's proved that it takes both a restart and a date set forward to break that, given that the uptime keeps time and the boot id changes just at a restart.
 - Nothing else changes the `--data` folder.
 
 Only tested, against scripted servers, simulated crashes and disk failures, and real servers:
 - A back-off delays no other distributor, and is saved even if another one's failure ends the run.
-- A request waits no longer than NOTES.md allows, and `Retry-After` is read rightly.
+- A request waits no longer than NOTES.md allows, and `Retry-After`, the clocks and the boot id are read rightly.
+- An older version's usage file still opens.
 - One try makes one request on the network, and the wait for a killed run's request lasts as long as was worked out.
 
 Checked at run time: the program panics if it ever counts a request that the window has no room for.

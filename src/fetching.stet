@@ -46,8 +46,9 @@ pub data DamagedUsage { message: Text }
 // Returns every source's statement for every period. Each source has a task of its own, so that
 // one's waits don't hold up another.
 pub fn fetch_statements(sources: [Source], periods: [Period]) -> List<Statement> {
+  boot_id = read_boot_id()
   by_source = tasks.map(sources, source => {
-    var fetcher = Fetcher.new(source)
+    var fetcher = Fetcher.new(source, boot_id)
     periods.map(period => Statement {
       distributor: source.name,
       period,
@@ -60,30 +61,39 @@ pub fn fetch_statements(sources: [Source], periods: [Period]) -> List<Statement>
   statements
 }
 
+// Only Linux has this file. Any failure counts as having no id, since that can't break a limit.
+fn read_boot_id() -> Text? {
+  text = io.read_text("/proc/sys/kernel/random/boot_id") catch _ { return none }
+  if text.is_blank() { none } else { text.trim() }
+}
+
 // Makes the requests to one distributor, one at a time.
-type Fetcher { name: Text, api: web.Client, pacer: Pacer, usage_file: Path }
+type Fetcher { name: Text, api: web.Client, pacer: Pacer, usage_file: Path, boot_id: Text? }
   claim @api.retry is none  // The pacer wouldn't count the client's own retries.
 
-fn Fetcher.new(source: Source) -> Fetcher {
+fn Fetcher.new(source: Source, boot_id: Text?) -> Fetcher {
   // The pacer has this distributor's limit, and carries on from the file that it will be saved to.
   claim if succeeds {
     last Pacer.new returned pacer
       and identical(result.pacer, pacer)
       and identical(result.usage_file, source.usage_file)
+      and result.boot_id == boot_id
   }
+
+  claim every stamp(_) returned stamped { stamped.boot_id == boot_id }
 
   claim before Pacer.new(limit, usage, stamped, now) {
     limit == source.limit
       and stamp returned stamped
       and Clock.monotonic returned now
-      and any load_usage(file) returned loaded {
+      and any load_usage(file, _) returned loaded {
         identical(file, source.usage_file) and loaded == usage
       }
   }
 
   // The stamp is read first, so that a stall in between can only make this run wait longer.
   claim before Pacer.new(_, _, _, now) {
-    after stamp() returned _ { Clock.monotonic returned now }
+    after stamp(_) returned _ { Clock.monotonic returned now }
   }
 
   // It doesn't start until every request of an earlier run has had its time to arrive.
@@ -99,23 +109,24 @@ fn Fetcher.new(source: Source) -> Fetcher {
   // and the pacer wouldn't count that one.
   network = web.Network { reuse: :never }
   api = web.Client { site: source.site, timeout: request_timeout, network }
-  usage = load_usage(source.usage_file)
-  if not sleep_before_request(source.name, usage.time_to_settle(stamp())) {
+  usage = load_usage(source.usage_file, boot_id)
+  if not sleep_before_request(source.name, usage.time_to_settle(stamp(boot_id))) {
     fail io.error(source.usage_file, :canceled)
   }
 
-  pacer = Pacer.new(source.limit, usage, stamp(), Clock.monotonic())
-  Fetcher { name: source.name, api, pacer, usage_file: source.usage_file }
+  pacer = Pacer.new(source.limit, usage, stamp(boot_id), Clock.monotonic())
+  Fetcher { name: source.name, api, pacer, usage_file: source.usage_file, boot_id }
 }
 
-fn stamp() -> Stamp {
+fn stamp(boot_id: Text?) -> Stamp {
   Stamp {
     date: Clock.now(),
     uptime: Duration.from_ms(unix.Process.read_clock(:since_boot) / 1_000_000),
+    boot_id,
   }
 }
 
-fn load_usage(file: Path) -> Usage {
+fn load_usage(file: Path, boot_id: Text?) -> Usage {
   // Earlier runs are only taken to have sent nothing if there's no file.
   claim before io.read(path, _) { identical(path, file) }
   claim if succeeds {
@@ -125,7 +136,7 @@ fn load_usage(file: Path) -> Usage {
   }
 
   contents = io.read(file) catch io.Error { reason: :missing, .. } {
-    return Usage { stamp: stamp() }
+    return Usage { stamp: stamp(boot_id) }
   }
 
   json.decode_saved<Usage>(contents) catch e {
@@ -148,11 +159,11 @@ fn Fetcher.save_usage(self, next_timeout: Duration? = none) {
   // The stamp is read last, so that a stall in between can only make the next run wait longer.
   claim before stamp { Clock.monotonic called }
   claim before Pacer.usage(_, stamped, now, _) {
-    stamp returned stamped and Clock.monotonic returned now
+    stamp returned stamped and stamped.boot_id == @boot_id and Clock.monotonic returned now
   }
 
   now = Clock.monotonic()
-  io.save(@usage_file, json.encode(@pacer.usage(stamp(), now, next_timeout)))
+  io.save(@usage_file, json.encode(@pacer.usage(stamp(@boot_id), now, next_timeout)))
 }
 
 fn Fetcher.items(edit self, period: Period) -> List<Item>? {

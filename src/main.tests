@@ -613,6 +613,70 @@ test "after a restart, a window ends by the date, even if the uptime is longer" 
   })
 }
 
+test "without a restart, setting the date forward doesn't shorten a back-off" {
+  with_tool(() => {
+    set_boot_id("first")
+    Peers.north_retry_after = "3600"
+    process = start_command("2026-Q1 2026-Q1")
+    wait(1s)
+    process.signal(:kill)
+    wait(10m - 1s)
+    move_clock(7 * 24h)
+    expect seconds_until_north_is_asked() == 3000
+  })
+}
+
+test "with no boot id to be read, only the uptime counts as having passed" {
+  with_tool(() => {
+    set_boot_id("first")
+    _ = report_for("2026-Q1 2026-Q3")
+    match each("missing", "blank", "denied") {
+      "missing" => delete("/proc/sys")
+      "blank" => set_boot_id("")
+      else => {
+        set_boot_id("second")
+        main_host().edit_disk(disk => { disk.denied = ["/proc/sys/kernel/random/boot_id"] })
+      }
+    }
+
+    wait(20s)
+    move_clock(7 * 24h)
+    expect seconds_until_north_is_asked() == 40
+  })
+}
+
+const older_usage = `{"stamp":{"date":"2026-01-05T12:00:00Z","uptime":3600000},`
+  + `"bursts":[{"age":0,"requests":3}],"pause":0}`
+
+test "an older version's usage file shows a restart only by a lower uptime" {
+  with_tool(() => {
+    set_boot_id("first")
+    write_file("reconcile-data/usage-north.json", older_usage)
+    (uptime, seconds) = each((1h + 20s, 40), (20s, 0))
+    wait(uptime)
+    expect seconds_until_north_is_asked() == seconds
+  })
+}
+
+test "an older version's usage file isn't blamed for another's damage" {
+  with_tool(() => {
+    write_file("reconcile-data/usage-north.json", older_usage)
+    write_file("reconcile-data/usage-south.json", "\{")
+    expect_failure("2026-Q1 2026-Q1", 3, "usage-south.json")
+  })
+}
+
+test "whatever fails, and though the date is then set forward, the next run keeps to the limit" {
+  with_tool(() => {
+    set_boot_id("first")
+    set_peer_deadline("north", 0s)
+    _ = simulate(() => run_command("2026-Q1 2026-Q3"))
+    move_clock(24h)
+    _ = report_for("2026-Q1 2026-Q3")
+    expect_north_within_limit()
+  })
+}
+
 type Hold = full_window | back_off
 type Boot = same | new_and_up_longer | new_and_up_less
 type Seconds = Int where 0 <= it <= 90

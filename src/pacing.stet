@@ -14,21 +14,38 @@ pub const margin = 20ms
 // Whether a reading of the clock is within 4,000 years of its start, so that no sum is clamped.
 pub spec fn is_real(instant: MonotonicTime) -> Bool { micros_of(instant).abs() <= 1 << 57 }
 
-// The two clocks that can be compared from one run to the next.
-pub data Stamp { date: Moment, uptime: time.Milliseconds }
+// The two clocks that can be compared from one run to the next. `boot_id` changes at each restart,
+// and is none if the system has none, or an older version saved the stamp.
+pub data Stamp { date: Moment, uptime: time.Milliseconds, boot_id: Text? = none }
 
 // Returns a time that has surely passed since `earlier`. The date may have been set forward
 // meanwhile, so it's only believed by itself if the machine has been restarted.
 pub fn Stamp.since(self, earlier: Stamp) -> Duration {
-  // It's never more than the date says, nor than the uptime says unless that has started again.
+  spec are_ids_known = @boot_id is not none and earlier.boot_id is not none
+
+  // It's never more than the date says, and after a restart it's just that.
   claim 0s <= result <= max(@date - earlier.date, 0s)
-  claim if @uptime >= earlier.uptime { result <= @uptime - earlier.uptime }
+  claim if are_ids_known and @boot_id != earlier.boot_id { result == max(@date - earlier.date, 0s) }
+
+  // Nor is it more than the uptime says, unless there's a sign of a restart.
+  claim if are_ids_known and @boot_id == earlier.boot_id {
+    result <= max(@uptime - earlier.uptime, 0s)
+  }
+
+  claim if not are_ids_known and @uptime >= earlier.uptime { result <= @uptime - earlier.uptime }
 
   // If the clocks agree, all of the time is counted.
   claim if @date - earlier.date == @uptime - earlier.uptime >= 0s { result == @date - earlier.date }
 
   by_date = max(@date - earlier.date, 0s)
-  if @uptime < earlier.uptime { by_date } else { min(by_date, @uptime - earlier.uptime) }
+  if @is_restarted_since(earlier) { return by_date }
+  min(by_date, max(@uptime - earlier.uptime, 0s))
+}
+
+// Without both ids, a restart only shows if the uptime is lower than it was.
+fn Stamp.is_restarted_since(self, earlier: Stamp) -> Bool {
+  if @boot_id is none or earlier.boot_id is none { return @uptime < earlier.uptime }
+  @boot_id != earlier.boot_id
 }
 
 // What a run has to know about the runs before it, as of `stamp`. `bursts` has the oldest first.

@@ -47,6 +47,26 @@ test "no more time is counted than has surely passed" {
   expect later(-year, -900).since(saved) == 0s
 }
 
+// Returns the seconds that are counted if the date has moved on by 500, and the uptime by this.
+fn counted(earlier_id: Text?, id: Text?, uptime_seconds: Int) -> Int {
+  now = Stamp { ..later(500, uptime_seconds), boot_id: id }
+  now.since(Stamp { ..saved, boot_id: earlier_id }).seconds()
+}
+
+test counted {
+  "a", "b", 10    => 500
+  "a", "b", 900   => 500
+  "a", "b", -900  => 500
+  "a", "a", 10    => 10
+  "a", "a", -900  => 0
+
+  // Without both ids, only a lower uptime shows a restart.
+  none, "b", 10   => 10
+  none, "b", -900 => 500
+  "a", none, 10   => 10
+  "a", none, -900 => 500
+}
+
 type Seconds = Int where 0 <= it <= 90
 type SmallLimit = Int where 1 <= it <= 4
 data Attempt { idle: Seconds, takes: Seconds, back_off: Seconds? }

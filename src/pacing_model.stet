@@ -60,6 +60,27 @@ spec fn ended_after(log: [Request], instant: Int) -> Int {
   log.count(request => request.end > instant)
 }
 
+// What the World assumes of its stamps is so, unless the machine was restarted and its date set
+// forward too. `date_set_by` is in microseconds, and is negative if the date was set back.
+pub proof fn stamps_tell_the_time(
+  earlier: Stamp,
+  later: Stamp,
+  passed: Micros,
+  is_restarted: Bool,
+  date_set_by: Int,
+) {
+  spec are_ids_known = earlier.boot_id is not none and later.boot_id is not none
+
+  require (later.date - earlier.date).micros() == passed + date_set_by
+  require is_restarted or (later.uptime - earlier.uptime).micros() == passed
+  require if are_ids_known { (later.boot_id != earlier.boot_id) == is_restarted }
+
+  claim if not (is_restarted and date_set_by > 0) { later.since(earlier).micros() <= passed }
+
+  // And if nobody set the date, no time is waited out twice.
+  claim if are_ids_known and date_set_by == 0 { later.since(earlier).micros() == passed }
+}
+
 fn clock_at(now: Micros, clock_start: Micros) -> MonotonicTime {
   claim micros_of(result) == now - clock_start
 
@@ -100,7 +121,7 @@ pub fn World.request(edit self, takes: Micros, back_off: Micros, stamp: Stamp) {
 
 // Starts another run, with a monotonic clock of its own and only the file to go on.
 pub fn World.restart(edit self, stamp: Stamp, clock_start: Micros) {
-  // This assumes that the stamps don't overstate the time since the save. See `Stamp.since`.
+  // This assumes that the stamps don't overstate the time. See `stamps_tell_the_time`.
   @now = max(@now, @saved_at + stamp.since(@saved.stamp).micros())
   @clock_start = clock_start
   @pacer = Pacer.new(@allowed, @saved, stamp, clock_at(@now, clock_start))

@@ -20,6 +20,7 @@ PERIODS = ["2025-Q4", "2026-Q1"]
 LIMITS = {"north": 5, "south": 8, "west": 1000}  # requests in a second
 RATES = {"2025-Q4": {"USD": "0.5", "JPY": "0.006123"}, "2026-Q1": {"USD": "0.921", "JPY": "0.0059"}}
 BACK_OFF_SECONDS = 2
+BOOT_ID_FILE = "/proc/sys/kernel/random/boot_id"
 
 rng = random.Random(1)
 statements = {}
@@ -147,3 +148,8 @@ for name, limit in LIMITS.items():
     times = arrivals[name]
     assert all(late - early > 1 for early, late in zip(times, times[limit:])), f"{name} was sent too many"
 assert arrivals["north"][2] - arrivals["north"][1] >= BACK_OFF_SECONDS
+
+# The program goes on without a boot id, so nothing else would show that it can't read the real one.
+if os.path.exists(BOOT_ID_FILE):
+    with open(BOOT_ID_FILE) as boot_id, open("reconcile-data/usage-north.json") as usage:
+        assert json.load(usage)["stamp"].get("boot_id") == boot_id.read().strip()
