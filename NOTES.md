@@ -1,13 +1,5 @@
 # Notes
 
-## Open questions for the owner
-1. **What are the two sides?** SPEC.md speaks of "lines missing from one side", and names no input but the statements and the last run. So the sides are this run and the last one, and a first run lists its lines as new. If you meant the label's own books, that needs another input.
-2. **Are lines matched across distributors?** They aren't. Two distributors can both owe money for one recording in one quarter, so that isn't called a duplicate.
-3. **What do the distributors' servers look like?** SPEC.md doesn't say, so README.md defines one small JSON interface, with no sign-in. A real distributor will need an adapter.
-4. **Where do exchange rates come from?** The accountant gives one for each quarter and currency. Lines are compared after conversion, so correcting a rate shows its lines as restated.
-5. **Does a changed limit cover the requests made before the change?** Only in part. Requests are remembered by the distributor's name, for as long as the window in force at the time. So after you lengthen a window or rename a distributor, let one window pass before the next run.
-6. **Should there be a longest back-off, or a largest page?** There's neither. A mistaken `Retry-After` holds up every run that has that distributor until you delete its file, and an endless response can use up the memory. Limits would prevent that, but would ignore or refuse a distributor that meant it.
-
 ## Rules that must always hold
 1. Every line that was fetched is in the report once, in exactly one category.
 2. A converted amount is the nearest minor unit, with ties going to even, so it's never off by more than half a unit.
@@ -19,6 +11,10 @@
 8. A `--data` folder that an earlier version wrote still opens.
 
 ## Other rules
+- The two sides are this run and the last one, so a first run lists its lines as new.
+- Lines aren't matched across distributors. Two can both owe money for one recording in one quarter, and that isn't a duplicate.
+- Every distributor serves the JSON interface in README.md, with no sign-in.
+- Rates come from the config, by quarter and currency. Lines are compared after conversion, so correcting a rate shows its lines as restated.
 - Two distributors can't have the same url, even with another scheme, case of host, escaping or spare slashes. Two names for one host aren't noticed.
 - "The last run" is kept for each statement. A run leaves alone what's remembered of other quarters, and of distributors that are no longer in the config. Renaming a distributor makes its lines new.
 - A statement that isn't there is listed as not compared, and its remembered lines are kept. Only a statement that's served can have missing lines.
@@ -34,6 +30,7 @@
 - A distributor is sent one request at a time, which has 60 seconds to finish. Redirects aren't followed.
 - After a back-off, a 408, a 5xx or a broken connection, the wait is 1 second, doubling up to 60, or `Retry-After` if that's longer. A date there is by the response's `Date`, or by this machine's clock if it has none. The longest of several counts, up to 31 years. One page is given up after 20 back-offs or 5 other such faults.
 - If a limit is over 64 requests, a request may count for a 64th of a window longer than it has to. Every request counts for an extra 20 ms.
+- There's no longest back-off and no largest page, so an endless response can use up the memory.
 - A run that's failing waits for the requests that are under way, in case one is answered with a back-off. So it can take 60 seconds to end.
 - A back-off is lost if the run is killed or its disk fails before that's saved, if it comes after the request's 60 seconds, or if its headers can't be read. It's saved once its response has ended. The request itself still counts.
 - An earlier run's requests all count as if they were made when its last one ended, so a run may wait longer than it had to, by up to a window.

@@ -39,6 +39,8 @@ This is `reconcile.json` by default, and [example/reconcile.json](example/reconc
 - `rates` says, for each quarter, what one unit of each other currency is worth in the label's, to at most 12 decimal places.
 - `distributors` gives each one's `name`, `url` and `limit`, which is at most so many `requests` in any window of so many `seconds`.
 
+**After you rename a distributor or lengthen its window, let one window pass before the next run,** or it may be sent more than its limit. Requests are remembered by the distributor's name, and only for the window that was in force at the time.
+
 ## What a distributor serves
 `GET URL/statements/2026-Q1?page=1` returns a page, and pages count from 1:
 
