@@ -68,12 +68,12 @@ Proved:
 - The groups are the same for the items in any order, in this run or the last.
 - The lines are compared with just what's remembered of the statements that were served. Those statements then have this run's lines and no others, and every other statement's lines are kept, equal ones included.
 - The report is made from that comparison, and the run is only remembered after all of the report has been printed, and saved as a new file, without an error. A run that succeeds has been remembered.
-- A copy is only ever saved from a whole report, and saving one changes and deletes no other file.
+- A copy is only ever saved from a whole report, and saving one never replaces or deletes another.
 
 Only tested:
 - The layout of the report, with its totals and its list of statements that aren't there, and so that the printed report is the same in any order.
 - Two spellings of one distributor's url are refused.
-- A copy's folder and number, that no other save lands on a copy, and that a kill, a power cut or a failing disk leaves neither part of a copy nor a remembered run without one.
+- A copy gets the right folder and number, and no other file is saved over it. A kill, a power cut or a failing disk leaves neither part of a copy nor a remembered run without one.
 - What's saved reads back the same, a failed or killed run loses no restatement, and runs that overlap take turns.
 
 ### Limits and back-offs
