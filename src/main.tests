@@ -691,9 +691,9 @@ fn Hold.start(self) {
   match self {
     :full_window => _ = report_for("2026-Q1 2026-Q3")
     :back_off => {
-      Peers.north_retry_after = "61"
+      Peers.north_retry_after = "60"
       process = start_command("2026-Q1 2026-Q1")
-      wait(1s)
+      wait(200ms)  // That's long enough to save it.
       process.signal(:kill)
     }
   }
