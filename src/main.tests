@@ -460,6 +460,7 @@ fn next_report() -> Text {
 }
 
 test "whatever fails, a run that's remembered has left a whole copy, and none leaves a part" {
+  set_time_limit(120s)
   with_restatement(() => {
     (first, whole) = (copy_named("0001.txt"), next_report())
     troubled = simulate(() => run_command("2026-Q1 2026-Q1"))
