@@ -9,19 +9,25 @@
 6. I never miss a restatement: a run that doesn't print its whole report isn't remembered as the last run.
 7. Every run that's remembered has left a whole copy of its report, whoever read the output and wherever a crash came. There's never part of a report under a copy's name, and no copy is changed or deleted.
 8. A `--data` folder that an earlier version wrote still opens.
+9. Details never make or hide money. Whatever names are given, in this run or the last, the summary's Total and the statement totals are the same, and a recording whose stated sum has changed is never wholly Matched.
+10. Total Converted, less total Rounding, is the summary's total Now.
 
 ## Other rules
 - The two sides are this run and the last one, so a first run lists its lines as new.
 - Lines aren't matched across distributors. Two can both owe money for one recording in one quarter, and that isn't a duplicate.
 - Every distributor serves the JSON interface in README.md, with no sign-in.
-- Rates come from the config, by quarter and currency. Lines are compared after conversion, so correcting a rate shows its lines as restated.
+- Rates come from the config, by quarter and currency. Lines are compared both after conversion and as stated in each currency. So correcting a rate shows its lines as restated, and so does a change of under a cent, or of currency.
 - Two distributors can't have the same url, even with another scheme, case of host, escaping or spare slashes. Two names for one host aren't noticed.
 - "The last run" is kept for each statement. A run leaves alone what's remembered of other quarters, and of distributors that are no longer in the config. Renaming a distributor makes its lines new.
 - A statement that isn't there is listed as not compared, and its remembered lines are kept. Only a statement that's served can have missing lines.
 - If the last run had duplicates, this run's line is compared with their total. So withdrawing a duplicate shows as a restatement.
-- Each line is rounded by itself, and totals add up the rounded lines.
+- Each line is rounded by itself, and the summary adds up the rounded lines. The statement totals convert each exact sum, and round it once.
+- Lines are matched by their details too, if the config names any for their distributor. A detail's value has to match exactly, apart from spaces and invisible characters around it.
+- A detail's name is taken exactly as it's written, and is blank if it has only spaces and invisible characters. A line that has a named field twice makes its page unreadable.
+- Details are put in order byte by byte, so a blank comes first and capitals come before small letters.
+- If a statement is remembered under other names than the config gives, or under none, each of its recordings is compared as a whole for that one run. A statement that's remembered with no lines has no names to change, so it's compared like one that was never seen.
 - An ISRC matches with or without hyphens, and in either case. Any other recording code has to match exactly, apart from spaces and invisible characters around it.
-- A recording code of over 60 bytes is printed at the end of its row.
+- A recording code of over 60 bytes is printed at the end of its row, before any details.
 - A currency that ISO 4217 doesn't list has two decimal places. Changing the label's currency needs a new `--data` folder.
 - There's no partial report. The run fails if a page can't be had or read, a statement's `revision` or number of pages changes while it's read, or a rate is lacking.
 - A run prints its report, then saves the copy, and then is remembered. So one that has no report, or can't print it, leaves no copy. One that fails or is killed later may leave a copy and not be remembered, and the next report then shows the same changes.
