@@ -21,11 +21,11 @@ It goes to standard output, with a summary and then a table for each category. E
 
 | Category | For that distributor, quarter and recording |
 |-|-|
-| Restated | there's one line, and its converted amount differs from the last run's |
+| Restated | there's one line, and its converted amount, or the stated sum in any currency, differs from the last run's |
 | Duplicated | there's more than one line, whether or not their amounts agree |
 | New since the last run | there's one line, and the last run had none |
 | Missing from this run | there's no line, and the last run had some |
-| Matched | there's one line, with the same converted amount as in the last run |
+| Matched | there's one line, with the same converted amount and stated sums as in the last run |
 
 The next run compares with this one, so a restatement is only in one report. Runs are remembered in the `--data` folder, which is `reconcile-data` by default.
 

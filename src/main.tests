@@ -181,16 +181,17 @@ test "a second run puts each line in its category" {
       Royalty reconciliation for 2026-Q1 to 2026-Q1, in EUR
 
                               Lines before  Lines now  Before    Now  Change
-      Restated                           1          1    9.00   6.75   -2.25
+      Restated                           2          2   18.00  15.75   -2.25
       Duplicated                         1          2    1.00   2.00   +1.00
       New since the last run             0          1    0.00   3.00   +3.00
       Missing from this run              1          0    2.00   0.00   -2.00
-      Matched                            2          2   18.00  18.00    0.00
+      Matched                            1          1    9.00   9.00    0.00
       Total                              5          6   30.00  29.75   -0.25
 
       Restated
       Distributor  Period   Recording  Stated before  Stated now  Before   Now  Change
       north        2026-Q1  B                 10 USD     7.5 USD    9.00  6.75   -2.25
+      north        2026-Q1  E                  9 EUR      10 USD    9.00  9.00    0.00
 
       Duplicated
       Distributor  Period   Recording  Stated before  Stated now  Before   Now  Change
@@ -208,7 +209,6 @@ test "a second run puts each line in its category" {
       Matched
       Distributor  Period   Recording  Stated before  Stated now  Before   Now  Change
       north        2026-Q1  A                 10 USD      10 USD    9.00  9.00    0.00
-      north        2026-Q1  E                  9 EUR      10 USD    9.00  9.00    0.00
 
       """
   })
@@ -296,6 +296,15 @@ test "a statement that's taken down is remembered, and one that's emptied is mis
     expect has_row(report_for("2026-Q1 2026-Q1"), "north 2026-Q1")
     publish("north 2026-Q1", [])
     expect has_row(report_for("2026-Q1 2026-Q1"), "Missing from this run 1 0 1.00 0.00 -1.00")
+  })
+}
+
+test "a change of under a cent is a restatement" {
+  with_tool(() => {
+    publish("north 2026-Q1", ["A 0.004 USD"])
+    _ = report_for("2026-Q1 2026-Q1")
+    publish("north 2026-Q1", ["A 0.003 USD"])
+    expect has_row(report_for("2026-Q1 2026-Q1"), "Restated 1 1 0.00 0.00 0.00")
   })
 }
 

@@ -32,17 +32,41 @@ pub fn Entry.change(self) -> i128 {
   total(@fetched) - total(@earlier)
 }
 
+// Returns the sum of the amounts that are stated in `currency`, in an Amount's smallest steps.
+pub spec fn stated_sum(lines: [Line], currency: Currency) -> Int {
+  lines.sum(line => if line.currency == currency { line.amount.units } else { 0 })
+}
+
+spec fn has_same_sums(entry: Entry) -> Bool {
+  entry.fetched.sum(line => line.minor) == entry.earlier.sum(line => line.minor)
+    and every currency: Currency {
+      stated_sum(entry.fetched, currency) == stated_sum(entry.earlier, currency)
+    }
+}
+
+// A change of under a cent may be lost in rounding, so it only shows in what was stated.
+fn Entry.is_stated_alike(self) -> Bool {
+  claim result == every currency: Currency {
+    stated_sum(@fetched, currency) == stated_sum(@earlier, currency)
+  }
+
+  if @fetched == @earlier { return true }
+
+  var changes = Map<Currency, i128>()
+  for line in @fetched { changes.get_or_insert(line.currency, 0) += line.amount.units }
+  for line in @earlier { changes.get_or_insert(line.currency, 0) -= line.amount.units }
+  changes.all((_, change) => change == 0)
+}
+
 pub fn Entry.category(self) -> Category {
   // Nothing that needs the accountant's attention is passed as a match.
   claim if result is :matched {
-    @fetched.size == 1
-      and @earlier.size > 0
-      and @fetched[0].minor == @earlier.sum(line => line.minor)
+    @fetched.size == 1 and @earlier.size > 0 and has_same_sums(self)
   }
 
   // A repeated line is always called a duplicate, and there are no false alarms.
   claim (result is :duplicated) == (@fetched.size > 1)
-  claim if result is :restated { @change() != 0 }
+  claim if result is :restated { not has_same_sums(self) }
 
   // Only a line that the last run didn't have is new, and only one that's gone is missing.
   claim (result is :new) == (@fetched.size == 1 and @earlier.size == 0)
@@ -50,14 +74,13 @@ pub fn Entry.category(self) -> Category {
 
   // A single line that the last run had too is restated if its amount has changed, or else matched.
   claim if @fetched.size == 1 and @earlier.size > 0 {
-    result
-      == if @fetched[0].minor == @earlier.sum(line => line.minor) { :matched } else { :restated }
+    result == if has_same_sums(self) { :matched } else { :restated }
   }
 
   if @fetched.size > 1 { return :duplicated }
   if @fetched.is_empty() { return :missing }
   if @earlier.is_empty() { return :new }
-  if @change() == 0 { :matched } else { :restated }
+  if @change() == 0 and @is_stated_alike() { :matched } else { :restated }
 }
 
 // Returns an entry for each subject that either run has, in order of subject.

@@ -36,6 +36,32 @@ test outcome {
   [2], [1, 1]    => "matched 0"
 }
 
+// Each line is written as in "0.004 USD", and converts to nothing.
+fn category_of_stated(fetched: List<Text>, earlier: List<Text>) -> Category {
+  [entry] =
+    match_lines(stated_lines(fetched), stated_lines(earlier)) else panic("there's one subject")
+  entry.category()
+}
+
+fn stated_lines(drafts: [Text]) -> List<Line> {
+  drafts.map(draft => {
+    (amount, some(currency)) = draft.cut(' ') else panic("{draft}")
+    Line { ..lines_of([0])[0], currency, amount: Amount.read(amount) else panic("{draft}") }
+  })
+}
+
+test category_of_stated {
+  ["0.003 USD"], ["0.004 USD"]                            => :restated
+  ["0.004 USD"], ["0.004 EUR"]                            => :restated
+  ["0.004 USD"], ["0.001 USD", "0.003 USD"]               => :matched
+  ["0.004 USD"], ["0.001 USD", "0.003 EUR"]               => :restated
+  ["0.004 USD"], ["0.004 USD", "0.001 EUR"]               => :restated
+
+  // A currency with no line counts as 0.
+  ["0 USD"], ["0 EUR"]                                    => :matched
+  ["0.004 USD"], ["0.004 USD", "0.001 EUR", "-0.001 EUR"] => :matched
+}
+
 test "matches a slow model" (fetched_drafts: List<Draft>, earlier_drafts: List<Draft>) {
   fetched = fetched_drafts.map(draft => draft.line())
   earlier = earlier_drafts.map(draft => draft.line())

@@ -10,7 +10,7 @@ import random
 import subprocess
 import threading
 import time
-from collections import defaultdict
+from collections import defaultdict, namedtuple
 from fractions import Fraction
 from http.server import BaseHTTPRequestHandler, ThreadingHTTPServer
 
@@ -19,8 +19,11 @@ PAGES = 6
 PERIODS = ["2025-Q4", "2026-Q1"]
 LIMITS = {"north": 5, "south": 8, "west": 1000}  # requests in a second
 RATES = {"2025-Q4": {"USD": "0.5", "JPY": "0.006123"}, "2026-Q1": {"USD": "0.921", "JPY": "0.0059"}}
+CURRENCIES = ["EUR", "USD", "JPY"]
 BACK_OFF_SECONDS = 2
 BOOT_ID_FILE = "/proc/sys/kernel/random/boot_id"
+
+Line = namedtuple("Line", "currency amount cents")
 
 rng = random.Random(1)
 statements = {}
@@ -55,16 +58,25 @@ class Distributor(BaseHTTPRequestHandler):
 
 def random_line():
     recording = f"GBAAA{rng.randrange(LINE_COUNT // 2):07}"
-    return recording, f"{rng.randrange(-1000, 99_000) / 1000:.3f}", rng.choice(["EUR", "USD", "JPY"])
+    return recording, f"{rng.randrange(-1000, 99_000) / 1000:.3f}", rng.choice(CURRENCIES)
 
 
-def cents_by_subject():
-    cents = defaultdict(list)
+def lines_by_subject():
+    found = defaultdict(list)
     for (name, period), lines in statements.items():
         for recording, amount, currency in lines:
             exact = Fraction(amount) * Fraction(RATES[period].get(currency, 1)) * 100
-            cents[name, period, recording].append(round(exact))  # Python rounds ties to even.
-    return dict(cents)
+            # Python rounds ties to even.
+            found[name, period, recording].append(Line(currency, Fraction(amount), round(exact)))
+    return dict(found)
+
+
+def cents(lines):
+    return sum(line.cents for line in lines)
+
+
+def stated(lines, currency):
+    return sum(line.amount for line in lines if line.currency == currency)
 
 
 def category(before, now):
@@ -74,14 +86,16 @@ def category(before, now):
         return "Missing from this run"
     if not before:
         return "New since the last run"
-    return "Matched" if sum(before) == sum(now) else "Restated"
+    is_stated_alike = all(stated(before, each) == stated(now, each) for each in CURRENCIES)
+    return "Matched" if cents(before) == cents(now) and is_stated_alike else "Restated"
 
 
 def expected_rows(earlier, fetched):
     rows = {}
     for subject in earlier.keys() | fetched.keys():
-        before, now = sorted(earlier.get(subject, [])), sorted(fetched.get(subject, []))
-        rows[category(before, now), *subject] = (before, now, [sum(now) - sum(before)])
+        before, now = earlier.get(subject, []), fetched.get(subject, [])
+        columns = [sorted(line.cents for line in lines) for lines in (before, now)]
+        rows[category(before, now), *subject] = (*columns, [cents(now) - cents(before)])
     return rows
 
 
@@ -90,7 +104,7 @@ def reported_rows(report):
     for section in report.split("\n\n")[2:]:
         title, _heading, *lines = section.splitlines()
         for line in lines:
-            words = [word for word in line.split() if word not in ("EUR", "USD", "JPY")]
+            words = [word for word in line.split() if word not in CURRENCIES]
             for column, cell in zip(rows[title, *words[:3]], words[5:]):
                 if cell != "-":
                     column.append(int(cell.replace(".", "")))
@@ -127,11 +141,12 @@ with open("reconcile.json", "w") as file:
 for name in LIMITS:
     for period in PERIODS:
         statements[name, period] = [random_line() for _ in range(LINE_COUNT // len(LIMITS) // len(PERIODS))]
-first = cents_by_subject()
+first = lines_by_subject()
 first_report = reconcile()
 
 for lines in statements.values():
     lines[::10] = [random_line() for _ in lines[::10]]
+    lines[1::10] = [(recording, f"{amount}1", currency) for recording, amount, currency in lines[1::10]]
     rng.shuffle(lines)
 second_report = reconcile()
 
@@ -140,7 +155,7 @@ for name, report in {"0001.txt": first_report, "0002.txt": second_report}.items(
         assert file.read() == report.encode(), f"{name} isn't what was printed"
 
 assert reported_rows(first_report) == expected_rows({}, first)
-expected = expected_rows(first, cents_by_subject())
+expected = expected_rows(first, lines_by_subject())
 assert len({title for title, *_ in expected}) == 5, "the input should reach every category"
 assert reported_rows(second_report) == expected
 
