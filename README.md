@@ -17,7 +17,7 @@ To build it and try it on two sample distributors:
     kill $!
 
 ## The report
-It goes to standard output, with a summary and then a table for each category. Each table shows the amounts as stated and as converted, and the change.
+It goes to standard output, with a summary, the statement totals, and then a table for each category. Each of those shows the amounts as stated and as converted, and the change.
 
 | Category | For that distributor, quarter and recording |
 |-|-|
@@ -26,6 +26,8 @@ It goes to standard output, with a summary and then a table for each category. E
 | New since the last run | there's one line, and the last run had none |
 | Missing from this run | there's no line, and the last run had some |
 | Matched | there's one line, with the same converted amount and stated sums as in the last run |
+
+**Statement totals** tie the report to a payment. There's a row for each distributor, quarter and stated currency that has a line in either run. The stated sums are exact. Converted is this run's sum at the quarter's rate, rounded once, and Rounding is how much more that is than the lines' own converted amounts. So total Converted, less total Rounding, is the summary's total Now.
 
 The next run compares with this one, so a restatement is only in one report. Runs are remembered in the `--data` folder, which is `reconcile-data` by default.
 

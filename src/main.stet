@@ -14,6 +14,7 @@ import ./history
 import ./pacing
 import ./period { Period }
 import ./report { Report }
+import ./totals
 
 // Reconciles royalty statements for the quarters from FIRST to LAST, such as 2026-Q1 2026-Q4.
 data Options {
@@ -157,6 +158,7 @@ fn run(options: Options) {
     first: options.first,
     last: options.last,
     currency: label.currency,
+    totals: totals.add_up(entries, label),
     entries,
     absent: comparing.absent(statements),
   }

@@ -121,6 +121,16 @@ test "a first run converts every line at its quarter's rate" {
       Matched                            0          0    0.00   0.00    0.00
       Total                              0          7    0.00  26.02  +26.02
 
+      Statement totals
+      Distributor  Period   Currency  Stated before  Stated now  Stated change  Converted  Rounding
+      north        2026-Q1  EUR                   0       0.025         +0.025       0.02      0.00
+      north        2026-Q1  JPY                   0        1000          +1000       6.00      0.00
+      north        2026-Q1  USD                   0          10            +10       9.00      0.00
+      north        2026-Q2  EUR                   0          -2             -2      -2.00      0.00
+      north        2026-Q2  USD                   0          10            +10       8.00      0.00
+      south        2026-Q1  EUR                   0           5             +5       5.00      0.00
+      Total                                                                         26.02      0.00
+
       No statement, so not compared
       south 2026-Q2
 
@@ -188,6 +198,12 @@ test "a second run puts each line in its category" {
       Matched                            1          1    9.00   9.00    0.00
       Total                              5          6   30.00  29.75   -0.25
 
+      Statement totals
+      Distributor  Period   Currency  Stated before  Stated now  Stated change  Converted  Rounding
+      north        2026-Q1  EUR                  12           5             -7       5.00      0.00
+      north        2026-Q1  USD                  20        27.5           +7.5      24.75      0.00
+      Total                                                                         29.75      0.00
+
       Restated
       Distributor  Period   Recording  Stated before  Stated now  Before   Now  Change
       north        2026-Q1  B                 10 USD     7.5 USD    9.00  6.75   -2.25
@@ -228,6 +244,51 @@ test "the report is the same whichever page a line is on, and whoever answers fi
 
     Peers.delays_ms["south"] = 5000
     expect report_for("2026-Q1 2026-Q2 --data another") == expected
+  })
+}
+
+// ## Statement totals
+
+// Returns the rows under a table's title and headings, with one space between words.
+fn rows_under(text: Str, title: Str) -> List<Text> {
+  table = text.split_text("\n\n").first_where(each => each.starts_with("{title}\n")) else return []
+  table.lines()[2..].map(line => line.words().list().join(" "))
+}
+
+test "totals are exact and rounded once, and a currency that's gone needs no rate" {
+  with_tool(() => {
+    edit_config(`"USD": 0.9`, `"USD": 0.92`)
+    publish("north 2026-Q1", ["A 90000000000 USD", "B 90000000000 USD"])
+    expect rows_under(report_for("2026-Q1 2026-Q1"), "Statement totals") == [
+      "north 2026-Q1 USD 0 180000000000 +180000000000 165600000000.00 0.00",
+      "Total 165600000000.00 0.00",
+    ]
+
+    edit_config(`"USD": 0.92, `, "")
+    publish("north 2026-Q1", [
+      "C 0.005 EUR", "D 0.005 EUR", "E 0.005 EUR", "F 0.005 EUR", "G 0.005 EUR",
+    ])
+    expect rows_under(report_for("2026-Q1 2026-Q1"), "Statement totals") == [
+      "north 2026-Q1 EUR 0 0.025 +0.025 0.02 +0.02",
+      "north 2026-Q1 USD 180000000000 0 -180000000000 0.00 0.00",
+      "Total 0.02 +0.02",
+    ]
+  })
+}
+
+test "lines that cancel out still have a total, with their rounding" {
+  with_tool(() => {
+    publish("north 2026-Q1", ["A 0.008 EUR", "B -0.004 EUR", "C -0.004 EUR"])
+    expect rows_under(report_for("2026-Q1 2026-Q1"), "Statement totals")
+      == ["north 2026-Q1 EUR 0 0 0 0.00 -0.01", "Total 0.00 -0.01"]
+  })
+}
+
+test "a statement that isn't served has no total, and with no totals there's no table" {
+  with_restatement(() => {
+    _ = Peers.statements.swap_remove("north 2026-Q1")
+    publish("south 2026-Q1", [])
+    expect not report_for("2026-Q1 2026-Q1").contains("Statement totals")
   })
 }
 

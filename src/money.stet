@@ -1,4 +1,5 @@
 // Converts the amounts that distributors state into minor units of the label's currency.
+import big { Integer }
 import messages
 
 pub type Currency = Text
@@ -12,6 +13,7 @@ pub type Amount = Decimal(8)
 pub type Rate = Decimal(12) where it > 0
 
 // An Amount has 8 decimal places and a Rate has 12.
+const amount_places = 8
 const product_places = 20
 
 // Returns `amount * rate` in the minor units of a currency that has this many decimal places, or
@@ -37,6 +39,24 @@ pub fn convert(amount: Amount, rate: Rate, places: messages.Decimals) -> Int? {
   Int.of(product.div_round(minor_unit(places), :half_even) else never)
 }
 
+// Converts a sum of amounts, given in an Amount's smallest steps, as `convert` does one. Returns
+// none if the result doesn't fit in an i128.
+pub fn convert_sum(units: i128, rate: Rate, places: messages.Decimals) -> i128? {
+  spec exact = units * rate.units
+  spec unit = power_of_ten(8 + 12 - places)
+
+  // It's never off by more than half a unit, and a tie goes to the even neighbor.
+  claim if result is some(minor) { -unit <= 2 * (minor * unit - exact) <= unit }
+  claim if result is some(minor) and (2 * (minor * unit - exact)).abs() == unit { minor % 2 == 0 }
+
+  // Nothing that fits is refused.
+  claim if i128.min_value() * unit <= exact <= i128.max_value() * unit { result is not none }
+
+  // The product may be too large for an i128, though the result isn't.
+  product = Integer.from_i128(units).mul_int(rate.units)
+  (product.div_rounded(Integer.from_i128(minor_unit(places)), :half_even) else never).to_i128()
+}
+
 // Returns how many of the product's smallest steps make one minor unit.
 fn minor_unit(places: messages.Decimals) -> i128 {
   claim result == power_of_ten(product_places - places)
@@ -59,9 +79,15 @@ spec fn power_of_ten(exponent: Int) -> Int {
 
 // Writes minor units as a decimal number, so that 1250 is 12.50 in USD and 1250 in JPY.
 pub fn format(minor: i128, currency: Currency) -> Text {
-  places = messages.decimal_places(currency)
-  sign = if minor < 0 { "-" } else { "" }
-  digits = minor.text().trim_prefix("-").pad_start(places + 1, '0')
+  with_point(minor, messages.decimal_places(currency))
+}
+
+// Writes a sum of amounts, given in an Amount's smallest steps, with no trailing zeros.
+pub fn format_sum(units: i128) -> Text { with_point(units, amount_places).without_trailing_zeros() }
+
+fn with_point(steps: i128, places: messages.Decimals) -> Text {
+  sign = if steps < 0 { "-" } else { "" }
+  digits = steps.text().trim_prefix("-").pad_start(places + 1, '0')
   point = digits.size - places
   if places == 0 { "{sign}{digits}" } else { "{sign}{digits[..point]}.{digits[point..]}" }
 }

@@ -32,3 +32,24 @@ test format {
   -1250, "JPY" => "-1250"
   1250, "KWD"  => "1.250"
 }
+
+test "a sum of one amount is converted and written as that amount is" (amount: Amount, rate: Rate) {
+  places: messages.Decimals = each(0, 2, 3)
+  if convert(amount, rate, places) is some(minor) {
+    expect convert_sum(amount.units, rate, places) == i128(minor)
+  }
+
+  expect format_sum(amount.units) == amount.text().without_trailing_zeros()
+}
+
+test "a sum is converted even if its product with the rate needs more than 128 bits" {
+  units = i128(Amount.read("90000000000")?.units else panic("that's an amount")) * 1000
+  expect format(convert_sum(units, 1_000_000, 2) else 0, "EUR") == "90000000000000000000.00"
+}
+
+test format_sum {
+  0               => "0"
+  2_500_000       => "0.025"
+  -1              => "-0.00000001"
+  100_000_000_000 => "1000"
+}

@@ -1,8 +1,9 @@
-// Lays out the report: a summary, and then a table for each category.
+// Lays out the report: a summary, the statements' totals, and then a table for each category.
 import unicode
 import ./matching { Category, Entry, Line }
 import ./money { Currency }
 import ./period { Period }
+import ./totals { Total }
 
 // A longer code goes at the end of its row, since every row would be padded to match it.
 const max_aligned_code_bytes = 60
@@ -12,6 +13,7 @@ pub data Report {
   last: Period,
   currency: Currency,
   entries: List<Entry>,
+  totals: List<Total>,
   absent: List<(Text, Period)>,  // the distributors and periods that have no statement
 }
 
@@ -25,6 +27,7 @@ table title(category: Category) -> Str {
 
 pub fn Report.render(self) -> Text {
   var text = "Royalty reconciliation for {@first} to {@last}, in {@currency}\n\n{@summary()}"
+  if not @totals.is_empty() { text.add("\nStatement totals\n{@statement_totals()}") }
   if not @absent.is_empty() { text.add("\nNo statement, so not compared\n") }
   for (distributor, period) in @absent { text.add("{distributor} {period}\n") }
 
@@ -58,6 +61,33 @@ fn Report.summary_row(self, name: Str, entries: [Entry]) -> List<Text> {
     money.format(now, @currency),
     @signed(now - before),
   ]
+}
+
+fn Report.statement_totals(self) -> Text {
+  var rows: List<List<Text>> = [
+    [
+      "Distributor", "Period", "Currency", "Stated before", "Stated now", "Stated change",
+      "Converted", "Rounding",
+    ],
+  ]
+  for total in @totals {
+    change = total.now - total.before
+    rows.push([
+      total.account.distributor,
+      "{total.account.period}",
+      total.account.currency,
+      money.format_sum(total.before),
+      money.format_sum(total.now),
+      "{plus_sign(change)}{money.format_sum(change)}",
+      money.format(total.converted, @currency),
+      @signed(total.rounding),
+    ])
+  }
+
+  converted = money.format(@totals.sum(total => total.converted), @currency)
+  rounding = @signed(@totals.sum(total => total.rounding))
+  rows.push(["Total", "", "", "", "", "", converted, rounding])
+  unicode.format_table(rows, [:left, :left, :left, :right, :right, :right, :right, :right])
 }
 
 // Each line of either run has a cell of its own. An entry's change is on its last row.
@@ -102,7 +132,11 @@ fn Report.converted(self, cell: read Line?) -> Text {
 }
 
 fn Report.signed(self, change: i128) -> Text {
-  "{if change > 0 { "+" } else { "" }}{money.format(change, @currency)}"
+  "{plus_sign(change)}{money.format(change, @currency)}"
+}
+
+fn plus_sign(change: i128) -> Str {
+  if change > 0 { "+" } else { "" }
 }
 
 // Every entry is in exactly one of the report's sections.

@@ -19,7 +19,15 @@ test "every line has a row with its whole code, and no other line makes that lon
     drafts.filter(draft => draft.is_earlier).map(draft => draft.line()),
   )
   period = Period { year: 2026, quarter: 1 }
-  text = Report { first: period, last: period, currency: "EUR", entries, absent: [] }.render()
+  text = Report {
+    first: period,
+    last: period,
+    currency: "EUR",
+    entries,
+    totals: [],
+    absent: [],
+  }.render()
+
   for entry in entries {
     code = entry.subject.recording
     rows = text.lines().filter(row => row.contains(code))

@@ -99,9 +99,30 @@ def expected_rows(earlier, fetched):
     return rows
 
 
+def expected_totals(earlier, fetched):
+    accounts = defaultdict(lambda: ([], []))
+    for side, run in enumerate([earlier, fetched]):
+        for (name, period, *_), lines in run.items():
+            for line in lines:
+                accounts[name, period, line.currency][side].append(line)
+
+    rows = []
+    for (name, period, currency), (earlier_lines, lines) in sorted(accounts.items()):
+        before, now = stated(earlier_lines, currency), stated(lines, currency)
+        converted = round(now * Fraction(RATES[period].get(currency, 1)) * 100)
+        rounded = [Fraction(converted, 100), Fraction(converted - cents(lines), 100)]
+        rows.append([name, period, currency, before, now, now - before, *rounded])
+    return rows + [["Total", sum(row[-2] for row in rows), sum(row[-1] for row in rows)]]
+
+
+def reported_totals(report):
+    _title, _heading, *rows, total = map(str.split, report.split("\n\n")[2].splitlines())
+    return [[*row[:3], *map(Fraction, row[3:])] for row in rows] + [[total[0], *map(Fraction, total[1:])]]
+
+
 def reported_rows(report):
     rows = defaultdict(lambda: ([], [], []))
-    for section in report.split("\n\n")[2:]:
+    for section in report.split("\n\n")[3:]:
         title, _heading, *lines = section.splitlines()
         for line in lines:
             words = [word for word in line.split() if word not in CURRENCIES]
@@ -155,9 +176,12 @@ for name, report in {"0001.txt": first_report, "0002.txt": second_report}.items(
         assert file.read() == report.encode(), f"{name} isn't what was printed"
 
 assert reported_rows(first_report) == expected_rows({}, first)
-expected = expected_rows(first, lines_by_subject())
+assert reported_totals(first_report) == expected_totals({}, first)
+second = lines_by_subject()
+expected = expected_rows(first, second)
 assert len({title for title, *_ in expected}) == 5, "the input should reach every category"
 assert reported_rows(second_report) == expected
+assert reported_totals(second_report) == expected_totals(first, second)
 
 for name, limit in LIMITS.items():
     times = arrivals[name]
