@@ -3,6 +3,7 @@ import json { Json }
 import rate_limit
 import system { Setting }
 import url
+import ./details
 import ./money { Currency, Rate }
 import ./period { Period }
 
@@ -21,7 +22,7 @@ pub data Config {
 
 pub Config is Json
 
-pub data Distributor { name: Name, url: Setting, limit: Limit }
+pub data Distributor { name: Name, url: Setting, limit: Limit, details: details.Names = [] }
 
 // Returns the same text for each spelling of an address, by http or https. A url that's invalid is
 // left as it is, and is refused later.

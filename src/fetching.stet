@@ -8,6 +8,7 @@ import tasks
 import time
 import unix
 import web
+import ./details { Detail }
 import ./money { Amount, Currency }
 import ./pacing { Pacer, Stamp, Usage }
 import ./period { Period }
@@ -20,18 +21,35 @@ const max_back_offs = 20
 const max_faults = 5
 
 // `usage_file` carries the distributor's recent requests and back-off from one run to the next.
-pub data Source { name: Text, site: web.Site, limit: rate_limit.WindowLimit, usage_file: Path }
+pub data Source {
+  name: Text,
+  site: web.Site,
+  limit: rate_limit.WindowLimit,
+  usage_file: Path,
+  detail_names: List<Text> = [],
+}
 
 // `items` is none if the distributor has no statement for the period.
 pub data Statement { distributor: Text, period: Period, items: List<Item>? }
 
 // A line item as the distributor sent it.
-pub data Item { recording: Recording, amount: Amount, currency: Currency }
+pub data Item {
+  recording: Recording,
+  amount: Amount,
+  currency: Currency,
+  details: List<Detail> = [],
+}
+
+// The config chooses which fields are details, so `read_page` reads those.
+Item is Json { skip details }
 
 pub type Recording = Text where not it.is_blank(), "can't be blank"
 
 data Page { period: Period, page: Int, pages: PageCount, revision: Text = "", lines: List<Item> }
 Page is Json
+
+data RawPage { lines: List<json.RawJson> }
+RawPage is Json
 
 type PageCount = Int where it >= 1
 
@@ -68,7 +86,14 @@ fn read_boot_id() -> Text? {
 }
 
 // Makes the requests to one distributor, one at a time.
-type Fetcher { name: Text, api: web.Client, pacer: Pacer, usage_file: Path, boot_id: Text? }
+type Fetcher {
+  name: Text,
+  api: web.Client,
+  pacer: Pacer,
+  usage_file: Path,
+  boot_id: Text?,
+  detail_names: List<Text>,
+}
   claim @api.retry is none  // The pacer wouldn't count the client's own retries.
 
 fn Fetcher.new(source: Source, boot_id: Text?) -> Fetcher {
@@ -115,7 +140,14 @@ fn Fetcher.new(source: Source, boot_id: Text?) -> Fetcher {
   }
 
   pacer = Pacer.new(source.limit, usage, stamp(boot_id), Clock.monotonic())
-  Fetcher { name: source.name, api, pacer, usage_file: source.usage_file, boot_id }
+  Fetcher {
+    name: source.name,
+    api,
+    pacer,
+    usage_file: source.usage_file,
+    boot_id,
+    detail_names: source.detail_names,
+  }
 }
 
 fn stamp(boot_id: Text?) -> Stamp {
@@ -227,12 +259,25 @@ fn Fetcher.page(edit self, period: Period, number: Int) -> Page? {
     fail @failure(period, number, "it answered {response.status}")
   }
 
-  page = json.decode<Page>(response.body) catch e {
+  page = read_page(response.body, @detail_names) catch e {
     fail @failure(period, number, "the page can't be read: {e}")
   }
 
   if page.period != period or page.page != number {
     fail @failure(period, number, "it sent page {page.page} of {page.period} instead")
+  }
+
+  page
+}
+
+fn read_page(body: [u8], detail_names: [Text]) -> Page {
+  var page = json.decode<Page>(body)
+  if detail_names.is_empty() { return page }
+
+  for at, line in json.decode<RawPage>(body).lines {
+    page.lines[at].details = details.read(line, detail_names) catch e {
+      fail details.Unreadable { reason: "lines[{at}]: {e.reason}" }
+    }
   }
 
   page

@@ -841,6 +841,27 @@ test "a mistake in the config is refused, and named" {
   })
 }
 
+test "details that aren't distinct names of other fields are refused" {
+  with_tool(() => {
+    names = each(
+      `["store", "territory", "store"]`,
+      `["store", "amount"]`,
+      `["recording"]`,
+      `["currency"]`,
+      `["store", " "]`,
+      `[""]`,
+      `["\u00a0\u00ad"]`,
+      `["store", 7]`,
+      `[null]`,
+      `"store"`,
+      `{"store": "a"}`,
+      `null`,
+    )
+    edit_config(`"name": "north"`, `"name": "north", "details": ` + names)
+    expect_failure("2026-Q1 2026-Q1", 2, "details")
+  })
+}
+
 test "a distributor can't be listed twice under different names" {
   with_tool(() => {
     edit_config(peer_address("south"), peer_address("north"))

@@ -1,7 +1,7 @@
 // Turns the statements' items into lines in the label's currency.
 import messages
-import unicode
 import ./config { Config }
+import ./details
 import ./fetching { Item, Statement }
 import ./matching { Line, Subject }
 import ./money
@@ -127,7 +127,7 @@ fn value_item(statement: Statement, item: Item, rate: money.Rate, into: money.Cu
 // An ISRC is the same with or without its hyphens, and in either case. Any other code is the
 // distributor's own, so it's only trimmed of what can't be seen.
 pub fn canonical_recording(code: Str) -> Text {
-  visible = unicode.trim_where(code, each => each.is_space() or unicode.is_default_ignorable(each))
+  visible = details.trim_invisible(code)
   compact = visible.replace("-", "").upper_ascii()
   if is_isrc(compact.bytes) { compact } else { visible }
 }

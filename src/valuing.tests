@@ -1,3 +1,5 @@
+import unicode
+
 const first_quarter = Period { year: 2026, quarter: 1 }
 const second_quarter = Period { year: 2026, quarter: 2 }
 
