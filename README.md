@@ -1,6 +1,6 @@
 # Royalty statement reconciler
 
-Fetches each distributor's statements for a range of quarters, converts every line to the label's currency, and compares the lines with the last run's by distributor, quarter and recording.
+Fetches each distributor's statements for a range of quarters, converts every line to the label's currency, and compares the lines with the last run's by distributor, quarter, recording and any details, such as a store and a territory.
 
     reconcile FIRST LAST [--config FILE] [--data FOLDER]
 
@@ -17,9 +17,9 @@ To build it and try it on two sample distributors:
     kill $!
 
 ## The report
-It goes to standard output, with a summary, the statement totals, and then a table for each category. Each of those shows the amounts as stated and as converted, and the change.
+It goes to standard output, with a summary, the statement totals, and then a table for each category. Each of those shows the amounts as stated and as converted, and the change. A row ends with its line's details, as in `store=Spotify, territory=GB`.
 
-| Category | For that distributor, quarter and recording |
+| Category | For that distributor, quarter, recording and details |
 |-|-|
 | Restated | there's one line, and its converted amount, or the stated sum in any currency, differs from the last run's |
 | Duplicated | there's more than one line, whether or not their amounts agree |
@@ -40,6 +40,7 @@ This is `reconcile.json` by default, and [example/reconcile.json](example/reconc
 - `currency` is the label's currency.
 - `rates` says, for each quarter, what one unit of each other currency is worth in the label's, to at most 12 decimal places.
 - `distributors` gives each one's `name`, `url` and `limit`, which is at most so many `requests` in any window of so many `seconds`.
+- A distributor may have `details`, such as `["store", "territory"]`, which names the fields that tell its lines apart. The names are in any order. They must be distinct, and not blank, `recording`, `amount` or `currency`.
 
 **After you rename a distributor or lengthen its window, let one window pass before the next run,** or it may be sent more than its limit. Requests are remembered by the distributor's name, and only for the window that was in force at the time.
 
@@ -49,7 +50,7 @@ This is `reconcile.json` by default, and [example/reconcile.json](example/reconc
     {"period": "2026-Q1", "page": 1, "pages": 3, "revision": "7",
      "lines": [{"recording": "GBAAA2600001", "amount": 120.50, "currency": "USD"}]}
 
-An amount is a number with at most 8 decimal places, within 92 billion of zero. `revision` is an optional string, and should change whenever the statement does. A 404 for the first page means that there's no statement. A 429, or a 408 or 5xx with `Retry-After`, asks for a back-off.
+An amount is a number with at most 8 decimal places, within 92 billion of zero. A field that's named in `details` is a string, or else is absent or null, which counts as blank. Other fields are ignored. `revision` is an optional string, and should change whenever the statement does. A 404 for the first page means that there's no statement. A 429, or a 408 or 5xx with `Retry-After`, asks for a back-off.
 
 A back-off is honored however long it is, even by later runs. If a distributor asked for one by mistake, stop the run and delete `usage-NAME.json` from the `--data` folder. That also forgets its recent requests.
 

@@ -6,6 +6,7 @@ import server/scenarios {
   move_clock, set_peer, set_peer_deadline, wait, start_command, FakeResponse, PeerRequest, Peers,
   main_host, peer_address, power_loss, read_file, run_command, write_file,
 }
+import ./details { Detail }
 import ./fetching { Item }
 import ./money { Amount }
 
@@ -13,10 +14,11 @@ with scenarios
 
 // ## The fake distributors
 
-// `statements` has keys such as "north 2026-Q1". They're served two lines to a page. A request
+// `statements` has keys such as "north 2026-Q1". A request
 // spends all of its delay on the way there.
 shared type Distributors {
   statements: Map<Text, List<Item>> = Map(),
+  page_size: Int = 2,
   delays_ms: Map<Text, Int> = Map(),
   north_arrivals: List<MonotonicTime> = [],  // A simulation may move the wall clock.
   north_retry_after: Text? = none,           // for its next response only
@@ -36,18 +38,26 @@ Distributors is Peers {
     page = request.query["page"].to_int() else panic("{request.query}")
     items = @statements.get("{request.peer} {period}")
       else return FakeResponse { status: 404, delay_ms }
-    lines = items[2 * (page - 1)..].first_items(2).map(item => {
-      json.object()
+    lines = items[@page_size * (page - 1)..].first_items(@page_size).map(item => {
+      var line = json.object()
         .put("recording", item.recording)
         .put("amount", item.amount)
         .put("currency", item.currency)
-        .finish()
+      for detail in item.details {
+        line = if detail.value.to_int() is some(number) {
+          line.put(detail.name, number)
+        } else {
+          line.put(detail.name, detail.value)
+        }
+      }
+
+      line.finish()
     })
 
     body = json.object()
       .put("period", period)
       .put("page", page)
-      .put("pages", max(items.size.ceil_div(2), 1))
+      .put("pages", max(items.size.ceil_div(@page_size), 1))
       .raw_list("lines", lines)
       .finish()
     FakeResponse { body, delay_ms }
@@ -56,11 +66,15 @@ Distributors is Peers {
 
 with Peers = Distributors {}
 
-// Each line is written as in "A 1.50 USD".
-fn publish(statement: Str, lines: [Str]) {
+// Each line is written as in "A 1.50 USD", or "A 1.50 USD|Spotify|GB" with its store and territory.
+// One of those that's all digits is sent as a number.
+fn publish(statement: Str, lines: [Text]) {
   Peers.statements[statement] = lines.map(line => {
-    [recording, amount, currency] = line.split(' ').list() else panic("{line}")
-    Item { recording, amount: Amount.read(amount) else panic("{line}"), currency }
+    parts = line.split('|').list()
+    [recording, amount, currency] = parts[0].split(' ').list() else panic("{line}")
+    names: List<Text> = ["store", "territory"]
+    details = List.filled_by(parts.size - 1, at => Detail { name: names[at], value: parts[at + 1] })
+    Item { recording, amount: Amount.read(amount) else panic("{line}"), currency, details }
   })
 }
 
@@ -232,7 +246,7 @@ test "a second run puts each line in its category" {
 
 test "the report is the same whichever page a line is on, and whoever answers first" {
   with_tool(() => {
-    lines: List<Str> = ["A 1 EUR", "B 2 USD", "A 1.001 EUR", "A 0.9 EUR", "A 1 USD"]
+    lines: List<Text> = ["A 1 EUR", "B 2 USD", "A 1.001 EUR", "A 0.9 EUR", "A 1 USD"]
     for name in ["north", "south"] { publish("{name} 2026-Q1", lines) }
     Peers.delays_ms["north"] = 900
     expected = report_for("2026-Q1 2026-Q2 --data one")
@@ -289,6 +303,139 @@ test "a statement that isn't served has no total, and with no totals there's no 
     _ = Peers.statements.swap_remove("north 2026-Q1")
     publish("south 2026-Q1", [])
     expect not report_for("2026-Q1 2026-Q1").contains("Statement totals")
+  })
+}
+
+// ## Details
+
+// North's details are these names, and USD is at 0.92 in both quarters.
+fn with_details(names: Str = `["store", "territory"]`, scene: fn()) {
+  with_tool(() => {
+    edit_config(`"USD": 0.9`, `"USD": 0.92`)
+    edit_config(`"USD": 0.8`, `"USD": 0.92`)
+    edit_config(`"name": "north"`, `"name": "north", "details": ` + names)
+    scene()
+  })
+}
+
+test "lines are matched by their details, in whichever order the config names them" {
+  with_details(each(`["store", "territory"]`, `["territory", "store"]`), () => {
+    publish("south 2026-Q1", [])
+    publish("north 2026-Q1", [
+      "GBAAA2600001 10.00 USD|Spotify|GB",
+      "GBAAA2600001 20.00 USD|Spotify|US",
+      "GBAAA2600001 5.00 USD|Apple|GB",
+    ])
+    expect rows_under(report_for("2026-Q1 2026-Q1"), "New since the last run") == [
+      "north 2026-Q1 GBAAA2600001 - 5 USD - 4.60 +4.60 store=Apple, territory=GB",
+      "north 2026-Q1 GBAAA2600001 - 10 USD - 9.20 +9.20 store=Spotify, territory=GB",
+      "north 2026-Q1 GBAAA2600001 - 20 USD - 18.40 +18.40 store=Spotify, territory=US",
+    ]
+
+    publish("north 2026-Q1", [
+      "GBAAA2600001 1.00 USD|Deezer|FR",
+      "GBAAA2600001 10.00 USD|Spotify|GB",
+      "GBAAA2600001 25.00 USD|Spotify|US",
+      "GBAAA2600001 1.00 USD| Deezer |FR",
+    ])
+    expect report_for("2026-Q1 2026-Q1") == """
+      Royalty reconciliation for 2026-Q1 to 2026-Q1, in EUR
+
+                              Lines before  Lines now  Before    Now  Change
+      Restated                           1          1   18.40  23.00   +4.60
+      Duplicated                         0          2    0.00   1.84   +1.84
+      New since the last run             0          0    0.00   0.00    0.00
+      Missing from this run              1          0    4.60   0.00   -4.60
+      Matched                            1          1    9.20   9.20    0.00
+      Total                              3          4   32.20  34.04   +1.84
+
+      Statement totals
+      Distributor  Period   Currency  Stated before  Stated now  Stated change  Converted  Rounding
+      north        2026-Q1  USD                  35          37             +2      34.04      0.00
+      Total                                                                         34.04      0.00
+
+      Restated
+      Distributor  Period   Recording     Stated before  Stated now  Before    Now  Change
+      north        2026-Q1  GBAAA2600001         20 USD      25 USD   18.40  23.00   +4.60  store=Spotify, territory=US
+
+      Duplicated
+      Distributor  Period   Recording     Stated before  Stated now  Before   Now  Change
+      north        2026-Q1  GBAAA2600001              -       1 USD       -  0.92          store=Deezer, territory=FR
+      north        2026-Q1  GBAAA2600001              -       1 USD       -  0.92   +1.84  store=Deezer, territory=FR
+
+      Missing from this run
+      Distributor  Period   Recording     Stated before  Stated now  Before  Now  Change
+      north        2026-Q1  GBAAA2600001          5 USD           -    4.60    -   -4.60  store=Apple, territory=GB
+
+      Matched
+      Distributor  Period   Recording     Stated before  Stated now  Before   Now  Change
+      north        2026-Q1  GBAAA2600001         10 USD      10 USD    9.20  9.20    0.00  store=Spotify, territory=GB
+
+      """
+  })
+}
+
+test "a thousand lines of under a cent are totaled and restated, and one bad store spoils the run" {
+  with_details(scene: () => {
+    Peers.page_size = 1000
+    stores = List.filled_by(1000, at => "s{(at + 1).zero_pad(4)}")
+    publish("north 2026-Q1", stores.map(store => "A 0.004 USD|{store}"))
+    first = report_for("2026-Q1 2026-Q1")
+    expect rows_under(first, "New since the last run")
+      == stores.map(store => "north 2026-Q1 A - 0.004 USD - 0.00 0.00 store={store}, territory=")
+    expect has_row(first, "north 2026-Q1 USD 0 4 +4 3.68 +3.68")
+
+    publish("north 2026-Q1", stores.map(store => "A 0.003 USD|{store}"))
+    second = report_for("2026-Q1 2026-Q1")
+    expect rows_under(second, "Restated") == stores.map(store => {
+      "north 2026-Q1 A 0.004 USD 0.003 USD 0.00 0.00 0.00 store={store}, territory="
+    })
+
+    expect has_row(second, "north 2026-Q1 USD 4 3 -1 2.76 +2.76")
+
+    saved = read_file("reconcile-data/last-run.json")
+    publish("north 2026-Q1", ["A 0.003 USD|s0001", "A 0.003 USD|7"])
+    expect_failure("2026-Q1 2026-Q1", 1, "page 1: the page can't be read: lines[1]: \"store\"")
+    expect read_file("reconcile-data/last-run.json") == saved
+  })
+}
+
+test "values only agree if they're the same but for what can't be seen around them" {
+  with_details(scene: () => {
+    (one, another, duplicates) = each(
+      ("Spotify|GB", "\u{feff}Spotify\u{a0}|\tGB\u{200e}", 2),
+      ("Spotify", "Spotify| ", 2),
+      ("Spotify|GB", "spotify|GB", 0),
+      ("Apple Music|GB", "Apple  Music|GB", 0),
+      ("gb-aaa-26-00001", "GBAAA2600001", 0),
+      ("GB|", "|GB", 0),
+      ("a, territory=b|c", "a|b, territory=c", 0),
+    )
+    publish("north 2026-Q1", ["A 1 EUR|{one}", "A 1 EUR|{another}"])
+    expect rows_under(report_for("2026-Q1 2026-Q1"), "Duplicated").size == duplicates
+  })
+}
+
+test "a field that's not among a distributor's own details is ignored" {
+  with_details(`["store"]`, () => {
+    for name in ["north", "south"] {
+      publish("{name} 2026-Q1", ["A 1 EUR|Apple|GB", "A 2 EUR|Apple|7"])
+    }
+
+    expect rows_under(report_for("2026-Q1 2026-Q1"), "Duplicated") == [
+      "north 2026-Q1 A - 1 EUR - 1.00 store=Apple",
+      "north 2026-Q1 A - 2 EUR - 2.00 +3.00 store=Apple",
+      "south 2026-Q1 A - 1 EUR - 1.00",
+      "south 2026-Q1 A - 2 EUR - 2.00 +3.00",
+    ]
+  })
+}
+
+test "a detail can't forge a row" {
+  with_details(scene: () => {
+    publish("north 2026-Q1", ["A 1 EUR|x\nMatched\n\u{1b}[2J"])
+    text = report_for("2026-Q1 2026-Q1")
+    expect not has_row(text, "Matched") and not text.contains("\u{1b}")
   })
 }
 

@@ -1,16 +1,18 @@
 // Matches the lines that this run fetched with the ones that the last run saw.
 import json { Json }
+import ./details { Detail }
 import ./money { Amount, Currency }
 import ./period { Period }
 
-// What a line is matched by.
-pub data Subject { distributor: Text, period: Period, recording: Text }
+// What a line is matched by. Its details are in order of name.
+pub data Subject { distributor: Text, period: Period, recording: Text, details: List<Detail> = [] }
 
 // A line item. `amount` and `currency` are as the distributor stated them, and `minor` is their
 // value in minor units of the label's currency.
 pub data Line { subject: Subject, currency: Currency, amount: Amount, minor: Int }
 
 Subject is Ordered
+pub Subject is Json { omits_defaults = true }
 Line is Ordered
 pub Line is Json
 

@@ -1,11 +1,17 @@
 // There are few choices for each field, so that generated lines often share a subject.
 type Few = Int where 1 <= it <= 2
 type Cents = Int where -1 <= it <= 2
-data Draft { distributor: Few, quarter: Few, recording: Few, cents: Cents }
+data Draft { distributor: Few, quarter: Few, recording: Few, store: Few? = none, cents: Cents }
 
 fn Draft.line(self) -> Line {
   period = Period { year: 2026, quarter: @quarter }
-  subject = Subject { distributor: "d{@distributor}", period, recording: "r{@recording}" }
+  details: List<Detail> = if @store is some(n) {
+    [Detail { name: "store", value: "s{n}" }]
+  } else {
+    []
+  }
+
+  subject = Subject { distributor: "d{@distributor}", period, recording: "r{@recording}", details }
   Line { subject, currency: "EUR", amount: Amount.units(@cents * 1_000_000), minor: @cents }
 }
 

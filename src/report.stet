@@ -1,5 +1,6 @@
 // Lays out the report: a summary, the statements' totals, and then a table for each category.
 import unicode
+import ./details { Detail }
 import ./matching { Category, Entry, Line }
 import ./money { Currency }
 import ./period { Period }
@@ -33,7 +34,7 @@ pub fn Report.render(self) -> Text {
 
   for category in Category.all {
     entries = @section(category)
-    if not entries.is_empty() { text.add("\n{title(category)}\n{@details(entries)}") }
+    if not entries.is_empty() { text.add("\n{title(category)}\n{@line_table(entries)}") }
   }
 
   text
@@ -91,7 +92,7 @@ fn Report.statement_totals(self) -> Text {
 }
 
 // Each line of either run has a cell of its own. An entry's change is on its last row.
-fn Report.details(self, entries: [Entry]) -> Text {
+fn Report.line_table(self, entries: [Entry]) -> Text {
   var rows: List<List<Text>> = [
     [
       "Distributor", "Period", "Recording", "Stated before", "Stated now", "Before", "Now",
@@ -113,12 +114,21 @@ fn Report.details(self, entries: [Entry]) -> Text {
         @converted(entry.fetched.get(row)),
         if row == height - 1 { @signed(entry.change()) } else { "" },
       ]
-      if not is_aligned { cells.push(code) }
+
+      // These share the last cell, which is the only one that no other row is padded to match.
+      var ending = List<Text>()
+      if not is_aligned { ending.push(code) }
+      if not entry.subject.details.is_empty() { ending.push(listed(entry.subject.details)) }
+      if not ending.is_empty() { cells.push(ending.join("  ")) }
       rows.push(cells)
     }
   }
 
   unicode.format_table(rows, [:left, :left, :left, :right, :right, :right, :right, :right])
+}
+
+fn listed(details: [Detail]) -> Text {
+  details.map(detail => "{detail.name}={detail.value}").join(", ")
 }
 
 fn stated(cell: read Line?) -> Text {

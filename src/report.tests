@@ -1,17 +1,29 @@
 type Repeats = Int where 1 <= it <= 400
-data Draft { repeats: Repeats, amount: money.Amount, minor: Int, is_earlier: Bool }
+
+data Draft {
+  repeats: Repeats,
+  store_repeats: Repeats?,
+  amount: money.Amount,
+  minor: Int,
+  is_earlier: Bool,
+}
 
 fn Draft.line(self) -> Line {
   subject = matching.Subject {
     distributor: "north",
     period: Period { year: 2026, quarter: 1 },
     recording: "<{"é".repeat(@repeats)}>",
+    details: if @store_repeats is some(count) {
+      [Detail { name: "store", value: "<{"s".repeat(count)}>" }]
+    } else {
+      []
+    },
   }
 
   Line { subject, currency: "USD", amount: @amount, minor: @minor }
 }
 
-test "every line has a row with its whole code, and no other line makes that long" (
+test "every line has a row with its whole code and details, and no other line makes that long" (
   drafts: List<Draft>,
 ) {
   entries = matching.match_lines(
@@ -30,10 +42,14 @@ test "every line has a row with its whole code, and no other line makes that lon
 
   for entry in entries {
     code = entry.subject.recording
-    rows = text.lines().filter(row => row.contains(code))
+    ending = listed(entry.subject.details)
+    rows = text.lines().filter(row => {
+      row.contains(code) and row.ends_with(ending) and row.contains("=") != ending.is_empty()
+    })
+
     expect rows.size == max(entry.fetched.size, entry.earlier.size)
 
     // That leaves room for the widest amounts.
-    for row in rows { expect row.size <= code.size + 250 }
+    for row in rows { expect row.size <= code.size + ending.size + 250 }
   }
 }

@@ -1,7 +1,7 @@
 // Turns the statements' items into lines in the label's currency.
 import messages
 import ./config { Config }
-import ./details
+import ./details { Detail }
 import ./fetching { Item, Statement }
 import ./matching { Line, Subject }
 import ./money
@@ -100,6 +100,8 @@ spec fn is_line_for(line: Line, stated: StatedItem, label: Config) -> Bool {
     and line.subject.period == stated.period
     and canonical_recording(stated.item.recording) returns _
     and line.subject.recording == canonical_recording(stated.item.recording)
+    and trimmed(stated.item.details) returns _
+    and line.subject.details == trimmed(stated.item.details)
     and line.amount == stated.item.amount
     and line.currency == stated.item.currency
     and value_of(stated, label) == line.minor
@@ -117,11 +119,20 @@ spec fn value_of(stated: StatedItem, label: Config) -> Int? {
 }
 
 fn value_item(statement: Statement, item: Item, rate: money.Rate, into: money.Currency) -> Line {
-  recording = canonical_recording(item.recording)
-  subject = Subject { distributor: statement.distributor, period: statement.period, recording }
+  subject = Subject {
+    distributor: statement.distributor,
+    period: statement.period,
+    recording: canonical_recording(item.recording),
+    details: trimmed(item.details),
+  }
+
   minor = money.convert(item.amount, rate, messages.decimal_places(into))
     else fail ValuingFailure.too_large(subject)
   Line { subject, currency: item.currency, amount: item.amount, minor }
+}
+
+fn trimmed(sent: [Detail]) -> List<Detail> {
+  sent.map(detail => Detail { name: detail.name, value: details.trim_invisible(detail.value) })
 }
 
 // An ISRC is the same with or without its hyphens, and in either case. Any other code is the
