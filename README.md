@@ -27,6 +27,8 @@ It goes to standard output, with a summary, the statement totals, and then a tab
 | Missing from this run | there's no line, and the last run had some |
 | Matched | there's one line, with the same converted amount and stated sums as in the last run |
 
+**After you add, change or remove a distributor's `details`,** each of its statements is compared by recording the next time that it's served, and then remembered under the new names. In that one report, all of a recording's lines go in one category: Duplicated if two of this run's agree in all their details, or else New or Missing if only one run has the recording, or else Restated or Matched by the two runs' sums. Each line has its own row, the last run's first.
+
 **Statement totals** tie the report to a payment. There's a row for each distributor, quarter and stated currency that has a line in either run. The stated sums are exact. Converted is this run's sum at the quarter's rate, rounded once, and Rounding is how much more that is than the lines' own converted amounts. So total Converted, less total Rounding, is the summary's total Now.
 
 The next run compares with this one, so a restatement is only in one report. Runs are remembered in the `--data` folder, which is `reconcile-data` by default.

@@ -1,20 +1,20 @@
 // Compares the statements that were fetched with what's remembered of them.
 import ./config { Config }
 import ./fetching { Statement }
-import ./history { History, Scope }
-import ./matching { Entry, Line }
+import ./history { History }
+import ./matching { Entry, Line, Scope }
 import ./period { Period }
 import ./valuing
 
 // Returns the report's entries, and remembers the statements that were served as they are now.
 pub fn compare(statements: [Statement], label: Config, edit remembered: History) -> List<Entry> {
   spec before = (old remembered).lines
+  spec compared = before.filter(line => is_served(line, statements))
 
   claim if valuing.value_statements(statements, label) returns fetched {
     // Every fetched line is compared, and only with what's remembered of the served statements.
     succeeds
-      and result
-        == matching.match_lines(fetched, before.filter(line => is_served(line, statements)))
+      and result == matching.match_lines(fetched, compared, under_other_names(compared, label))
       and remembered.lines == before.filter(line => not is_served(line, statements)) + fetched
   }
 
@@ -36,7 +36,25 @@ pub fn compare(statements: [Statement], label: Config, edit remembered: History)
       .filter(line => not is_served(line, statements))
       .filter(line => is_served(line, statements)).size
     == 0
-  matching.match_lines(fetched, earlier)
+  matching.match_lines(fetched, earlier, under_other_names(earlier, label))
+}
+
+// Returns the statements whose lines were remembered with other details than the config now names.
+// Those lines can't be matched one by one.
+fn under_other_names(earlier: [Line], label: Config) -> Scope {
+  var scope = Scope()
+  for line in earlier {
+    if has_other_names(line, label) { scope.add((line.subject.distributor, line.subject.period)) }
+  }
+
+  scope
+}
+
+fn has_other_names(line: Line, label: Config) -> Bool {
+  label.distributors.any(distributor => {
+    distributor.name == line.subject.distributor
+      and line.subject.details.map(detail => detail.name) != distributor.detail_names()
+  })
 }
 
 // Whether the line's distributor served a statement for its quarter, even an empty one.

@@ -24,6 +24,9 @@ pub Config is Json
 
 pub data Distributor { name: Name, url: Setting, limit: Limit, details: details.Names = [] }
 
+// The order that they're written in doesn't matter.
+pub fn Distributor.detail_names(self) -> List<Text> { @details.sorted() }
+
 // Returns the same text for each spelling of an address, by http or https. A url that's invalid is
 // left as it is, and is refused later.
 fn address_key(text: Str) -> Text {

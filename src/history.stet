@@ -1,16 +1,12 @@
 // Remembers each statement's lines as they were when it was last reported.
 import io
 import json { Json }
-import ./matching { Line }
+import ./matching { Line, Scope }
 import ./money { Currency }
-import ./period { Period }
 import ./valuing
 
 pub data History { currency: Currency, lines: List<Line> }
 pub History is Json { is_saved = true }
-
-// Statements, each named by its distributor and period.
-pub type Scope = Set<(Text, Period)>
 
 fn is_in(line: Line, scope: Scope) -> Bool {
   scope.has((line.subject.distributor, line.subject.period))

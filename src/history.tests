@@ -1,4 +1,5 @@
 import ./matching
+import ./period { Period }
 
 // Each line is written as its distributor, its quarter and its cents, as in "north 1 50".
 fn lines_of(drafts: [Str]) -> List<Line> {

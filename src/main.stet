@@ -79,7 +79,7 @@ fn source_for(distributor: config.Distributor, folder: Path) -> Source {
     site,
     limit: distributor.limit.window_limit(),
     usage_file: "{folder}/usage-{distributor.name}.json",
-    detail_names: distributor.details.sorted(),
+    detail_names: distributor.detail_names(),
   }
 }
 

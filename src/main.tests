@@ -439,6 +439,139 @@ test "a detail can't forge a row" {
   })
 }
 
+// ## When the details' names change
+
+// Writes last-run.json as the version before details did. Each line is north's, and is given by its
+// quarter, recording and amount in whole USD.
+fn remember_as_older_version(lines: [(Str, Str, Int)]) {
+  written = lines.map(((period, recording, usd)) => {
+    subject = json.object()
+      .put("distributor", "north")
+      .put("period", period)
+      .put("recording", recording)
+      .finish()
+    "\{\"subject\":{subject},\"currency\":\"USD\",\"amount\":{usd}.00000000,\"minor\":{usd * 92}\}"
+  })
+
+  write_file(
+    "reconcile-data/last-run.json",
+    `{"currency":"EUR","lines":[` + written.join(",") + "]\}",
+  )
+}
+
+fn expect_compared_by_recording(text: Str, period: Str) {
+  expect rows_under(text, "Restated") == [
+    "north {period} GBAAA2600002 5 USD - 4.60 -",
+    "north {period} GBAAA2600002 5 USD - 4.60 -",
+    "north {period} GBAAA2600002 - 6 USD - 5.52 store=Apple, territory=GB",
+    "north {period} GBAAA2600002 - 5 USD - 4.60 +0.92 store=Spotify, territory=GB",
+  ]
+  expect rows_under(text, "Matched").last_items(4) == [
+    "north {period} GBAAA2600001 10 USD - 9.20 -",
+    "north {period} GBAAA2600001 20 USD - 18.40 -",
+    "north {period} GBAAA2600001 - 20 USD - 18.40 store=Apple, territory=GB",
+    "north {period} GBAAA2600001 - 10 USD - 9.20 0.00 store=Spotify, territory=GB",
+  ]
+}
+
+test "a statement that was remembered without details is compared by recording, once" {
+  with_details(scene: () => {
+    periods: List<Str> = ["2026-Q1", "2026-Q2"]
+    remember_as_older_version(periods.flat_map(period => [
+      (period, "GBAAA2600001", 10),
+      (period, "GBAAA2600001", 20),
+      (period, "GBAAA2600002", 5),
+      (period, "GBAAA2600002", 5),
+    ]))
+    for period in periods {
+      publish("north {period}", [
+        "GBAAA2600001 10.00 USD|Spotify|GB",
+        "GBAAA2600001 20.00 USD|Apple|GB",
+        "GBAAA2600002 5.00 USD|Spotify|GB",
+        "GBAAA2600002 6.00 USD|Apple|GB",
+      ])
+    }
+
+    first = report_for("2026-Q1 2026-Q1")
+    expect has_row(first, "Matched 2 2 27.60 27.60 0.00")
+    expect has_row(first, "Restated 2 2 9.20 10.12 +0.92")
+    expect_compared_by_recording(first, "2026-Q1")
+
+    edit_config(`["store", "territory"]`, `["territory", "store"]`)
+    second = report_for("2026-Q1 2026-Q2")
+    expect rows_under(second, "Matched").filter(row => row.contains("2026-Q1")) == [
+      "north 2026-Q1 GBAAA2600001 20 USD 20 USD 18.40 18.40 0.00 store=Apple, territory=GB",
+      "north 2026-Q1 GBAAA2600001 10 USD 10 USD 9.20 9.20 0.00 store=Spotify, territory=GB",
+      "north 2026-Q1 GBAAA2600002 6 USD 6 USD 5.52 5.52 0.00 store=Apple, territory=GB",
+      "north 2026-Q1 GBAAA2600002 5 USD 5 USD 4.60 4.60 0.00 store=Spotify, territory=GB",
+    ]
+    expect_compared_by_recording(second, "2026-Q2")
+  })
+}
+
+test "an older version's last run opens once there are details" {
+  with_details(`["territory", "store"]`, () => {
+    write_file(
+      "reconcile-data/last-run.json",
+      `{"currency":"EUR","lines":[{"subject":{"distributor":"north","period":"2026-Q1",`
+        + `"recording":"GBAAA2600001"},"currency":"USD","amount":0.00400000,"minor":0}]}`,
+    )
+    write_file("reconcile-data/reports", "not a folder\n")
+    expect_failure("2026-Q1 2026-Q1", 3, "reports")
+  })
+}
+
+test "under other names, all of a recording's lines go in one category" {
+  with_details(`["store"]`, () => {
+    publish("north 2026-Q1", ["A 1 EUR|x", "B 1 EUR|y", "B 2 EUR|x", "D 0.004 EUR|x"])
+    _ = report_for("2026-Q1 2026-Q1")
+
+    // A statement that isn't served keeps its old names.
+    edit_config(`["store"]`, `["territory"]`)
+    _ = Peers.statements.swap_remove("north 2026-Q1")
+    _ = report_for("2026-Q1 2026-Q1")
+
+    publish("north 2026-Q1", [
+      "A 1 EUR|x|GB", "A 1 EUR|y|GB", "A -1 EUR|x|US",
+      "C 1 EUR|x|US", "C 2 EUR|x|GB",
+      "D 0.003 EUR|x|x",
+    ])
+    text = report_for("2026-Q1 2026-Q1")
+    expect rows_under(text, "Duplicated") == [
+      "north 2026-Q1 A 1 EUR - 1.00 - store=x",
+      "north 2026-Q1 A - 1 EUR - 1.00 territory=GB",
+      "north 2026-Q1 A - 1 EUR - 1.00 territory=GB",
+      "north 2026-Q1 A - -1 EUR - -1.00 0.00 territory=US",
+    ]
+    expect rows_under(text, "Missing from this run")
+      == ["north 2026-Q1 B 2 EUR - 2.00 - store=x", "north 2026-Q1 B 1 EUR - 1.00 - -3.00 store=y"]
+    expect rows_under(text, "New since the last run") == [
+      "north 2026-Q1 C - 2 EUR - 2.00 territory=GB",
+      "north 2026-Q1 C - 1 EUR - 1.00 +3.00 territory=US",
+    ]
+    expect rows_under(text, "Restated") == [
+      "north 2026-Q1 D 0.004 EUR - 0.00 - store=x",
+      "north 2026-Q1 D - 0.003 EUR - 0.00 0.00 territory=x",
+    ]
+  })
+}
+
+test "taking the details away is a change of names, and an empty list is the same as none" {
+  with_details(scene: () => {
+    publish("north 2026-Q1", ["A 1 EUR|x|GB"])
+    _ = report_for("2026-Q1 2026-Q1")
+    edit_config(`["store", "territory"]`, `[]`)
+    expect rows_under(report_for("2026-Q1 2026-Q1"), "Matched") == [
+      "north 2026-Q1 A 1 EUR - 1.00 - store=x, territory=GB",
+      "north 2026-Q1 A - 1 EUR - 1.00 0.00",
+    ]
+
+    edit_config(`, "details": []`, "")
+    expect rows_under(report_for("2026-Q1 2026-Q1"), "Matched")
+      == ["north 2026-Q1 A 1 EUR 1 EUR 1.00 1.00 0.00"]
+  })
+}
+
 // ## Remembering the last run
 
 const restated_row = "north 2026-Q1 A 1 EUR 3 EUR 1.00 3.00 +2.00"

@@ -16,8 +16,12 @@ pub Subject is Json { omits_defaults = true }
 Line is Ordered
 pub Line is Json
 
-// All the lines about one subject, from this run and from the last.
-pub data Entry { subject: Subject, fetched: List<Line>, earlier: List<Line> }
+// Statements, each named by its distributor and period.
+pub type Scope = Set<(Text, Period)>
+
+// All the lines about one subject, from this run and from the last. A pooled entry has all of a
+// recording's lines in one statement, whatever their details, and its subject has none.
+pub data Entry { subject: Subject, fetched: List<Line>, earlier: List<Line>, is_pooled: Bool }
 
 pub type Category = restated | duplicated | new | missing | matched
 
@@ -60,63 +64,96 @@ fn Entry.is_stated_alike(self) -> Bool {
   changes.all((_, change) => change == 0)
 }
 
+spec fn has_a_repeat(lines: [Line]) -> Bool {
+  any j in 0..lines.size {
+    any i in 0..j { lines[i].subject == lines[j].subject }
+  }
+}
+
+fn Entry.has_duplicates(self) -> Bool {
+  claim result == has_a_repeat(@fetched)
+
+  if @fetched.size <= 1 { return false }
+
+  var seen = Set<Subject>()
+  for line in @fetched {
+    if seen.has(line.subject) { return true }
+    seen.add(line.subject)
+  }
+
+  false
+}
+
 pub fn Entry.category(self) -> Category {
+  spec is_in_both_runs = @fetched.size > 0 and @earlier.size > 0
+
   // Nothing that needs the accountant's attention is passed as a match.
   claim if result is :matched {
-    @fetched.size == 1 and @earlier.size > 0 and has_same_sums(self)
+    is_in_both_runs and not has_a_repeat(@fetched) and has_same_sums(self)
   }
 
   // A repeated line is always called a duplicate, and there are no false alarms.
-  claim (result is :duplicated) == (@fetched.size > 1)
+  claim (result is :duplicated) == has_a_repeat(@fetched)
   claim if result is :restated { not has_same_sums(self) }
 
-  // Only a line that the last run didn't have is new, and only one that's gone is missing.
-  claim (result is :new) == (@fetched.size == 1 and @earlier.size == 0)
+  // Only what the last run didn't have is new, and only what's gone is missing.
+  claim (result is :new)
+    == (@fetched.size > 0 and not has_a_repeat(@fetched) and @earlier.size == 0)
   claim (result is :missing) == (@fetched.size == 0)
 
-  // A single line that the last run had too is restated if its amount has changed, or else matched.
-  claim if @fetched.size == 1 and @earlier.size > 0 {
+  // What the last run had too is restated if its sums have changed, or else matched.
+  claim if is_in_both_runs and not has_a_repeat(@fetched) {
     result == if has_same_sums(self) { :matched } else { :restated }
   }
 
-  if @fetched.size > 1 { return :duplicated }
+  if @has_duplicates() { return :duplicated }
   if @fetched.is_empty() { return :missing }
   if @earlier.is_empty() { return :new }
   if @change() == 0 and @is_stated_alike() { :matched } else { :restated }
 }
 
-// Returns an entry for each subject that either run has, in order of subject.
-pub fn match_lines(fetched: [Line], earlier: [Line]) -> List<Entry> {
+// Returns an entry for each subject that either run has, in order of subject. The statements in
+// `pooled` get one for each recording instead.
+pub fn match_lines(fetched: [Line], earlier: [Line], pooled: Scope) -> List<Entry> {
   // No line is lost, repeated or made up.
   claim is_permutation(result.flat_map(entry => entry.fetched), fetched)
   claim is_permutation(result.flat_map(entry => entry.earlier), earlier)
 
-  // Two lines are in the same entry exactly when they have the same subject.
-  claim every entry in result { is_on_subject(entry) }
+  // Two lines are in the same entry exactly when they're matched by the same subject.
+  claim every entry in result { is_on_subject(entry, pooled) }
   claim every i in 1..result.size { result[i - 1].subject < result[i].subject }
 
   // No entry is made up, so one that's called missing really had a line in the last run.
   claim every entry in result { has_a_line(entry) }
 
-  merge(fetched.sorted(), earlier.sorted())
+  merge(fetched.sorted(), earlier.sorted(), pooled)
 }
 
 spec fn has_a_line(entry: Entry) -> Bool { entry.fetched.size + entry.earlier.size > 0 }
 
-spec fn is_on_subject(entry: Entry) -> Bool {
-  entry.fetched.all(line => line.subject == entry.subject)
-    and entry.earlier.all(line => line.subject == entry.subject)
+spec fn matched_by(line: Line, pooled: Scope) -> Subject {
+  if pooled.has((line.subject.distributor, line.subject.period)) {
+    Subject { ..line.subject, details: [] }
+  } else {
+    line.subject
+  }
+}
+
+spec fn is_on_subject(entry: Entry, pooled: Scope) -> Bool {
+  entry.is_pooled == pooled.has((entry.subject.distributor, entry.subject.period))
+    and entry.fetched.all(line => matched_by(line, pooled) == entry.subject)
+    and entry.earlier.all(line => matched_by(line, pooled) == entry.subject)
 }
 
 spec fn is_by_subject(lines: [Line]) -> Bool {
   every i in 1..lines.size { lines[i - 1].subject <= lines[i].subject }
 }
 
-fn merge(fetched: [Line], earlier: [Line]) -> List<Entry> {
+fn merge(fetched: [Line], earlier: [Line], pooled: Scope) -> List<Entry> {
   proved require is_by_subject(fetched), is_by_subject(earlier)
   claim result.flat_map(entry => entry.fetched) == fetched
   claim result.flat_map(entry => entry.earlier) == earlier
-  claim every entry in result { is_on_subject(entry) }
+  claim every entry in result { is_on_subject(entry, pooled) }
   claim every i in 1..result.size { result[i - 1].subject < result[i].subject }
   claim every entry in result { has_a_line(entry) }
   claim if fetched == earlier {
@@ -124,16 +161,16 @@ fn merge(fetched: [Line], earlier: [Line]) -> List<Entry> {
   }
 
   var entries = List<Entry>(), next_fetched = 0, next_earlier = 0
-  while first_subject(fetched[next_fetched..], earlier[next_earlier..]) is some(subject) {
+  while first_subject(fetched[next_fetched..], earlier[next_earlier..]) is some(first) {
     // The entries hold the lines that have been passed, and those that remain have later subjects.
     invariant entries.flat_map(entry => entry.fetched) == fetched[..next_fetched]
     invariant entries.flat_map(entry => entry.earlier) == earlier[..next_earlier]  // likewise
     invariant if entries.last() is some(last) and next_fetched < fetched.size {
-      last.subject < fetched[next_fetched].subject
+      last.subject < matched_by(fetched[next_fetched], pooled)
     }
 
     invariant if entries.last() is some(last) and next_earlier < earlier.size {
-      last.subject < earlier[next_earlier].subject
+      last.subject < matched_by(earlier[next_earlier], pooled)
     }
 
     // Equal lists are passed in step.
@@ -141,12 +178,15 @@ fn merge(fetched: [Line], earlier: [Line]) -> List<Entry> {
       next_fetched == next_earlier and every entry in entries { entry.fetched == entry.earlier }
     }
 
-    fetched_end = run_end(fetched, next_fetched, subject)
-    earlier_end = run_end(earlier, next_earlier, subject)
+    is_pooled = pooled.has((first.distributor, first.period))
+    subject = if is_pooled { Subject { ..first, details: [] } } else { first }
+    fetched_end = run_end(fetched, next_fetched, subject, is_pooled)
+    earlier_end = run_end(earlier, next_earlier, subject, is_pooled)
     entries.push(Entry {
       subject,
       fetched: copy fetched[next_fetched..fetched_end],
       earlier: copy earlier[next_earlier..earlier_end],
+      is_pooled,
     })
 
     next_fetched = fetched_end
@@ -164,16 +204,28 @@ fn first_subject(fetched: [Line], earlier: [Line]) -> Subject? {
 }
 
 // Returns where the lines about `subject` that begin at `start` end.
-fn run_end(lines: [Line], start: Int, subject: Subject) -> Int {
+fn run_end(lines: [Line], start: Int, subject: Subject, is_pooled: Bool) -> Int {
   var end = start
-  while end < lines.size and lines[end].subject == subject { end += 1 }
+  while end < lines.size and is_about(lines[end], subject, is_pooled) { end += 1 }
   end
 }
 
-pub proof fn arrival_order_is_ignored(one_order: [Line], another: [Line], earlier: [Line]) {
+fn is_about(line: Line, subject: Subject, is_pooled: Bool) -> Bool {
+  line.subject.distributor == subject.distributor
+    and line.subject.period == subject.period
+    and line.subject.recording == subject.recording
+    and (is_pooled or line.subject.details == subject.details)
+}
+
+pub proof fn arrival_order_is_ignored(
+  one_order: [Line],
+  another: [Line],
+  earlier: [Line],
+  pooled: Scope,
+) {
   require is_permutation(one_order, another)
 
-  claim match_lines(one_order, earlier) == match_lines(another, earlier)
+  claim match_lines(one_order, earlier, pooled) == match_lines(another, earlier, pooled)
 
   permutation_transitive(one_order.sorted(), one_order, another)
   permutation_transitive(one_order.sorted(), another, another.sorted())
@@ -181,10 +233,15 @@ pub proof fn arrival_order_is_ignored(one_order: [Line], another: [Line], earlie
 }
 
 // The last run's lines are remembered in the order that they arrived in then.
-pub proof fn earlier_order_is_ignored(fetched: [Line], one_order: [Line], another: [Line]) {
+pub proof fn earlier_order_is_ignored(
+  fetched: [Line],
+  one_order: [Line],
+  another: [Line],
+  pooled: Scope,
+) {
   require is_permutation(one_order, another)
 
-  claim match_lines(fetched, one_order) == match_lines(fetched, another)
+  claim match_lines(fetched, one_order, pooled) == match_lines(fetched, another, pooled)
 
   permutation_transitive(one_order.sorted(), one_order, another)
   permutation_transitive(one_order.sorted(), another, another.sorted())
@@ -192,8 +249,8 @@ pub proof fn earlier_order_is_ignored(fetched: [Line], one_order: [Line], anothe
 }
 
 // Statements that haven't changed never send the accountant looking for a change.
-pub proof fn unchanged_lines_raise_no_alarm(lines: [Line]) {
-  claim every entry in match_lines(lines, lines) {
+pub proof fn unchanged_lines_raise_no_alarm(lines: [Line], pooled: Scope) {
+  claim every entry in match_lines(lines, lines, pooled) {
     entry.category() is :matched | :duplicated and entry.change() == 0
   }
 }

@@ -20,7 +20,8 @@ fn lines_of(amounts: [Cents]) -> List<Line> {
 }
 
 fn outcome(fetched: List<Cents>, earlier: List<Cents>) -> Text {
-  [entry] = match_lines(lines_of(fetched), lines_of(earlier)) else panic("there's one subject")
+  [entry] =
+    match_lines(lines_of(fetched), lines_of(earlier), Scope()) else panic("there's one subject")
   "{entry.category()} {entry.change()}"
 }
 
@@ -44,8 +45,8 @@ test outcome {
 
 // Each line is written as in "0.004 USD", and converts to nothing.
 fn category_of_stated(fetched: List<Text>, earlier: List<Text>) -> Category {
-  [entry] =
-    match_lines(stated_lines(fetched), stated_lines(earlier)) else panic("there's one subject")
+  [entry] = match_lines(stated_lines(fetched), stated_lines(earlier), Scope())
+    else panic("there's one subject")
   entry.category()
 }
 
@@ -68,16 +69,32 @@ test category_of_stated {
   ["0.004 USD"], ["0.004 USD", "0.001 EUR", "-0.001 EUR"] => :matched
 }
 
-test "matches a slow model" (fetched_drafts: List<Draft>, earlier_drafts: List<Draft>) {
+test "matches a slow model" (
+  fetched_drafts: List<Draft>,
+  earlier_drafts: List<Draft>,
+  pooled_drafts: List<Draft>,
+) {
   fetched = fetched_drafts.map(draft => draft.line())
   earlier = earlier_drafts.map(draft => draft.line())
-  subjects = Set.of((fetched + earlier).map(line => line.subject)).keys().sorted()
+  pooled = Scope.of(pooled_drafts.first_items(2).map(draft => statement_of(draft.line().subject)))
+  subjects = Set.of((fetched + earlier).map(line => group_of(line, pooled))).keys().sorted()
   expected = subjects.map(subject => Entry {
     subject,
-    fetched: fetched.filter(line => line.subject == subject).sorted(),
-    earlier: earlier.filter(line => line.subject == subject).sorted(),
+    fetched: fetched.filter(line => group_of(line, pooled) == subject).sorted(),
+    earlier: earlier.filter(line => group_of(line, pooled) == subject).sorted(),
+    is_pooled: pooled.has(statement_of(subject)),
   })
 
-  expect match_lines(fetched, earlier) == expected
-  expect match_lines(fetched.reversed(), earlier.reversed()) == expected
+  expect match_lines(fetched, earlier, pooled) == expected
+  expect match_lines(fetched.reversed(), earlier.reversed(), pooled) == expected
+}
+
+fn statement_of(subject: Subject) -> (Text, Period) { (subject.distributor, subject.period) }
+
+fn group_of(line: Line, pooled: Scope) -> Subject {
+  if pooled.has(statement_of(line.subject)) {
+    Subject { ..line.subject, details: [] }
+  } else {
+    line.subject
+  }
 }

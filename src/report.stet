@@ -100,25 +100,30 @@ fn Report.line_table(self, entries: [Entry]) -> Text {
     ],
   ]
   for entry in entries {
-    height = max(entry.earlier.size, entry.fetched.size)
+    // A pooled entry's lines have different details, so no two of them share a row.
+    first_fetched_row = if entry.is_pooled { entry.earlier.size } else { 0 }
+    height = max(entry.earlier.size, first_fetched_row + entry.fetched.size)
     code = entry.subject.recording
     is_aligned = code.size <= max_aligned_code_bytes
     for row in 0..height {
+      earlier = entry.earlier.get(row)
+      fetched = entry.fetched.get(row - first_fetched_row)
       var cells: List<Text> = [
         entry.subject.distributor,
         "{entry.subject.period}",
         if is_aligned { code } else { "(see right)" },
-        stated(entry.earlier.get(row)),
-        stated(entry.fetched.get(row)),
-        @converted(entry.earlier.get(row)),
-        @converted(entry.fetched.get(row)),
+        stated(earlier),
+        stated(fetched),
+        @converted(earlier),
+        @converted(fetched),
         if row == height - 1 { @signed(entry.change()) } else { "" },
       ]
 
       // These share the last cell, which is the only one that no other row is padded to match.
       var ending = List<Text>()
       if not is_aligned { ending.push(code) }
-      if not entry.subject.details.is_empty() { ending.push(listed(entry.subject.details)) }
+      line = earlier else fetched else panic("every row has a line")
+      if not line.subject.details.is_empty() { ending.push(listed(line.subject.details)) }
       if not ending.is_empty() { cells.push(ending.join("  ")) }
       rows.push(cells)
     }

@@ -29,6 +29,7 @@ test "every line has a row with its whole code and details, and no other line ma
   entries = matching.match_lines(
     drafts.filter(draft => not draft.is_earlier).map(draft => draft.line()),
     drafts.filter(draft => draft.is_earlier).map(draft => draft.line()),
+    matching.Scope(),
   )
   period = Period { year: 2026, quarter: 1 }
   text = Report {
