@@ -13,6 +13,7 @@ import time
 from collections import defaultdict, namedtuple
 from fractions import Fraction
 from http.server import BaseHTTPRequestHandler, ThreadingHTTPServer
+from itertools import zip_longest
 
 LINE_COUNT = int(os.environ.get("LINE_COUNT", 60_000))
 PAGES = 6
@@ -20,10 +21,12 @@ PERIODS = ["2025-Q4", "2026-Q1"]
 LIMITS = {"north": 5, "south": 8, "west": 1000}  # requests in a second
 RATES = {"2025-Q4": {"USD": "0.5", "JPY": "0.006123"}, "2026-Q1": {"USD": "0.921", "JPY": "0.0059"}}
 CURRENCIES = ["EUR", "USD", "JPY"]
+FIRST_NAMES = {"north": ["store", "territory"], "south": [], "west": ["store"]}
+SECOND_NAMES = {"north": ["territory", "store"], "south": [], "west": ["store", "territory"]}
 BACK_OFF_SECONDS = 2
 BOOT_ID_FILE = "/proc/sys/kernel/random/boot_id"
 
-Line = namedtuple("Line", "currency amount cents")
+Line = namedtuple("Line", "details currency amount cents")
 
 rng = random.Random(1)
 statements = {}
@@ -39,8 +42,8 @@ class Distributor(BaseHTTPRequestHandler):
             return self.respond(429, b"", {"Retry-After": BACK_OFF_SECONDS})
 
         lines = ",".join(
-            f'{{"recording":"{recording}","amount":{amount},"currency":"{currency}"}}'
-            for recording, amount, currency in statements[name, period][int(page) - 1 :: PAGES]
+            f'{{"recording":"{recording}","amount":{amount},"currency":"{currency}",{json.dumps(fields)[1:]}'
+            for recording, amount, currency, fields in statements[name, period][int(page) - 1 :: PAGES]
         )
         body = f'{{"period":"{period}","page":{page},"pages":{PAGES},"lines":[{lines}]}}'
         self.respond(200, body.encode(), {})
@@ -57,17 +60,20 @@ class Distributor(BaseHTTPRequestHandler):
 
 
 def random_line():
-    recording = f"GBAAA{rng.randrange(LINE_COUNT // 2):07}"
-    return recording, f"{rng.randrange(-1000, 99_000) / 1000:.3f}", rng.choice(CURRENCIES)
+    recording = f"GBAAA{rng.randrange(LINE_COUNT // 8):07}"
+    amount = f"{rng.randrange(-1000, 99_000) / 1000:.3f}"
+    fields = {"store": rng.choice(["Spotify", " Spotify ", "Apple"]), "territory": rng.choice(["GB", "US", None])}
+    return recording, amount, rng.choice(CURRENCIES), fields
 
 
-def lines_by_subject():
+def lines_by_recording(names):
     found = defaultdict(list)
     for (name, period), lines in statements.items():
-        for recording, amount, currency in lines:
+        for recording, amount, currency, fields in lines:
+            details = ", ".join(f"{each}={(fields[each] or '').strip()}" for each in sorted(names[name]))
             exact = Fraction(amount) * Fraction(RATES[period].get(currency, 1)) * 100
             # Python rounds ties to even.
-            found[name, period, recording].append(Line(currency, Fraction(amount), round(exact)))
+            found[name, period, recording].append(Line(details, currency, Fraction(amount), round(exact)))
     return dict(found)
 
 
@@ -80,7 +86,7 @@ def stated(lines, currency):
 
 
 def category(before, now):
-    if len(now) > 1:
+    if len({line.details for line in now}) < len(now):
         return "Duplicated"
     if not now:
         return "Missing from this run"
@@ -90,12 +96,24 @@ def category(before, now):
     return "Matched" if cents(before) == cents(now) and is_stated_alike else "Restated"
 
 
-def expected_rows(earlier, fetched):
-    rows = {}
-    for subject in earlier.keys() | fetched.keys():
-        before, now = earlier.get(subject, []), fetched.get(subject, [])
-        columns = [sorted(line.cents for line in lines) for lines in (before, now)]
-        rows[category(before, now), *subject] = (*columns, [cents(now) - cents(before)])
+def expected_rows(earlier, fetched, with_other_names):
+    """Returns each row's first three cells, Before, Now, Change and details, by category."""
+    rows = defaultdict(list)
+    for recording in sorted(earlier.keys() | fetched.keys()):
+        before, now = sorted(earlier.get(recording, [])), sorted(fetched.get(recording, []))
+        if recording[0] in with_other_names:
+            groups = [(before, now, [(line, None) for line in before] + [(None, line) for line in now])]
+        else:
+            groups = []
+            for details in sorted({line.details for line in before + now}):
+                sides = [[line for line in lines if line.details == details] for lines in (before, now)]
+                groups.append((*sides, list(zip_longest(*sides))))
+
+        for before, now, pairs in groups:
+            for number, (old, new) in enumerate(pairs, 1):
+                change = [cents(now) - cents(before)] if number == len(pairs) else []
+                cells = [old and old.cents, new and new.cents, *change]
+                rows[category(before, now)].append([*recording, *cells, (old or new).details])
     return rows
 
 
@@ -121,18 +139,33 @@ def reported_totals(report):
 
 
 def reported_rows(report):
-    rows = defaultdict(lambda: ([], [], []))
+    rows = defaultdict(list)
     for section in report.split("\n\n")[3:]:
         title, _heading, *lines = section.splitlines()
         for line in lines:
-            words = [word for word in line.split() if word not in CURRENCIES]
-            for column, cell in zip(rows[title, *words[:3]], words[5:]):
-                if cell != "-":
-                    column.append(int(cell.replace(".", "")))
-    return {key: tuple(map(sorted, columns)) for key, columns in rows.items()}
+            words = [word for word in line.split() if word not in CURRENCIES and "=" not in word]
+            cells = [None if cell == "-" else int(cell.replace(".", "")) for cell in words[5:]]
+            rows[title].append([*words[:3], *cells, " ".join(word for word in line.split() if "=" in word)])
+    return rows
 
 
-def reconcile():
+def reconcile(names):
+    config = {
+        "currency": "EUR",
+        "rates": {period: {code: float(rate) for code, rate in rates.items()} for period, rates in RATES.items()},
+        "distributors": [
+            {
+                "name": name,
+                "url": f"http://127.0.0.1:{server.server_port}/{name}",
+                "limit": {"requests": limit, "seconds": 1},
+                "details": names[name],
+            }
+            for name, limit in LIMITS.items()
+        ],
+    }
+    with open("reconcile.json", "w") as file:
+        json.dump(config, file)
+
     started = time.monotonic()
     run = subprocess.run([os.environ["PROGRAM"], *PERIODS], capture_output=True, text=True, timeout=300)
     assert run.returncode == 0, run.stderr
@@ -142,44 +175,29 @@ def reconcile():
 
 server = ThreadingHTTPServer(("127.0.0.1", 0), Distributor)
 threading.Thread(target=server.serve_forever, daemon=True).start()
-with open("reconcile.json", "w") as file:
-    json.dump(
-        {
-            "currency": "EUR",
-            "rates": {period: {code: float(rate) for code, rate in rates.items()} for period, rates in RATES.items()},
-            "distributors": [
-                {
-                    "name": name,
-                    "url": f"http://127.0.0.1:{server.server_port}/{name}",
-                    "limit": {"requests": limit, "seconds": 1},
-                }
-                for name, limit in LIMITS.items()
-            ],
-        },
-        file,
-    )
 
 for name in LIMITS:
     for period in PERIODS:
         statements[name, period] = [random_line() for _ in range(LINE_COUNT // len(LIMITS) // len(PERIODS))]
-first = lines_by_subject()
-first_report = reconcile()
+first = lines_by_recording(FIRST_NAMES)
+first_report = reconcile(FIRST_NAMES)
 
 for lines in statements.values():
     lines[::10] = [random_line() for _ in lines[::10]]
-    lines[1::10] = [(recording, f"{amount}1", currency) for recording, amount, currency in lines[1::10]]
+    lines[1::10] = [(recording, f"{amount}1", *rest) for recording, amount, *rest in lines[1::10]]
     rng.shuffle(lines)
-second_report = reconcile()
+second = lines_by_recording(SECOND_NAMES)
+second_report = reconcile(SECOND_NAMES)
 
 for name, report in {"0001.txt": first_report, "0002.txt": second_report}.items():
     with open(f"reconcile-data/reports/{name}", "rb") as file:
         assert file.read() == report.encode(), f"{name} isn't what was printed"
 
-assert reported_rows(first_report) == expected_rows({}, first)
+assert reported_rows(first_report) == expected_rows({}, first, [])
 assert reported_totals(first_report) == expected_totals({}, first)
-second = lines_by_subject()
-expected = expected_rows(first, second)
-assert len({title for title, *_ in expected}) == 5, "the input should reach every category"
+expected = expected_rows(first, second, ["west"])
+reached = {(title, row[0]) for title, rows in expected.items() for row in rows}
+assert len(reached) == 5 * len(LIMITS), "each distributor's lines should reach every category"
 assert reported_rows(second_report) == expected
 assert reported_totals(second_report) == expected_totals(first, second)
 
