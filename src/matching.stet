@@ -73,7 +73,9 @@ spec fn has_a_repeat(lines: [Line]) -> Bool {
 fn Entry.has_duplicates(self) -> Bool {
   claim result == has_a_repeat(@fetched)
 
+  // These two settle any entry that isn't pooled, with no need for a set.
   if @fetched.size <= 1 { return false }
+  if @fetched[0].subject == @fetched[1].subject { return true }
 
   var seen = Set<Subject>()
   for line in @fetched {

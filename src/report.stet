@@ -27,13 +27,14 @@ table title(category: Category) -> Str {
 }
 
 pub fn Report.render(self) -> Text {
-  var text = "Royalty reconciliation for {@first} to {@last}, in {@currency}\n\n{@summary()}"
+  sections = Category.all.map(category => (category, @section(category)))
+  var text =
+    "Royalty reconciliation for {@first} to {@last}, in {@currency}\n\n{@summary(sections)}"
   if not @totals.is_empty() { text.add("\nStatement totals\n{@statement_totals()}") }
   if not @absent.is_empty() { text.add("\nNo statement, so not compared\n") }
   for (distributor, period) in @absent { text.add("{distributor} {period}\n") }
 
-  for category in Category.all {
-    entries = @section(category)
+  for (category, entries) in sections {
     if not entries.is_empty() { text.add("\n{title(category)}\n{@line_table(entries)}") }
   }
 
@@ -44,9 +45,9 @@ fn Report.section(self, category: Category) -> List<Entry> {
   @entries.filter(entry => entry.category() == category)
 }
 
-fn Report.summary(self) -> Text {
+fn Report.summary(self, sections: [(Category, List<Entry>)]) -> Text {
   var rows: List<List<Text>> = [["", "Lines before", "Lines now", "Before", "Now", "Change"]]
-  for category in Category.all { rows.push(@summary_row(title(category), @section(category))) }
+  for (category, entries) in sections { rows.push(@summary_row(title(category), entries)) }
   rows.push(@summary_row("Total", @entries))
   unicode.format_table(rows, [:left, :right, :right, :right, :right, :right])
 }
