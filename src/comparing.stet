@@ -42,6 +42,16 @@ pub fn compare(statements: [Statement], label: Config, edit remembered: History)
 // Returns the statements whose lines were remembered with other details than the config now names.
 // Those lines can't be matched one by one.
 fn under_other_names(earlier: [Line], label: Config) -> Scope {
+  claim every distributor: Text {
+    every period: Period {
+      result.has((distributor, period)) == any line in earlier {
+        line.subject.distributor == distributor
+          and line.subject.period == period
+          and has_other_names(line, label)
+      }
+    }
+  }
+
   var scope = Scope()
   for line in earlier {
     if has_other_names(line, label) { scope.add((line.subject.distributor, line.subject.period)) }

@@ -129,6 +129,12 @@ fn run(options: Options) {
     any comparing.compare(_, _, _) returned entries { entries == outcome.entries }
   }
 
+  claim before Report.render(outcome) {
+    any totals.add_up(entries, _) returned added {
+      entries == outcome.entries and added == outcome.totals
+    }
+  }
+
   claim before history.History.save(saved, _) {
     any comparing.compare(_, _, updated) returned _ { updated == saved }
   }

@@ -39,7 +39,16 @@ pub fn Entry.change(self) -> i128 {
 }
 
 // Returns the sum of the amounts that are stated in `currency`, in an Amount's smallest steps.
-pub spec fn stated_sum(lines: [Line], currency: Currency) -> Int {
+spec fn stated_sum(lines: [Line], currency: Currency) -> Int {
+  claim lines.size * Int.min_value() <= result <= lines.size * Int.max_value() by {
+    sum_bounds(
+      lines,
+      line => if line.currency == currency { line.amount.units } else { 0 },
+      Int.min_value(),
+      Int.max_value(),
+    )
+  }
+
   lines.sum(line => if line.currency == currency { line.amount.units } else { 0 })
 }
 
@@ -59,8 +68,23 @@ fn Entry.is_stated_alike(self) -> Bool {
   if @fetched == @earlier { return true }
 
   var changes = Map<Currency, i128>()
-  for line in @fetched { changes.get_or_insert(line.currency, 0) += line.amount.units }
-  for line in @earlier { changes.get_or_insert(line.currency, 0) -= line.amount.units }
+  for at, line in @fetched {
+    invariant every currency: Currency {
+      (changes.get(currency) else 0) == stated_sum(@fetched[..at], currency)
+    }
+
+    changes.get_or_insert(line.currency, 0) += line.amount.units
+  }
+
+  for at, line in @earlier {
+    invariant every currency: Currency {
+      (changes.get(currency) else 0)
+        == stated_sum(@fetched, currency) - stated_sum(@earlier[..at], currency)
+    }
+
+    changes.get_or_insert(line.currency, 0) -= line.amount.units
+  }
+
   changes.all((_, change) => change == 0)
 }
 
@@ -78,7 +102,13 @@ fn Entry.has_duplicates(self) -> Bool {
   if @fetched[0].subject == @fetched[1].subject { return true }
 
   var seen = Set<Subject>()
-  for line in @fetched {
+  for at, line in @fetched {
+    invariant every subject: Subject {
+      seen.has(subject) == any i in 0..at { @fetched[i].subject == subject }
+    }
+
+    invariant not has_a_repeat(@fetched[..at])
+
     if seen.has(line.subject) { return true }
     seen.add(line.subject)
   }
@@ -87,6 +117,10 @@ fn Entry.has_duplicates(self) -> Bool {
 }
 
 pub fn Entry.category(self) -> Category {
+  // Every entry has a category.
+  claim never panics
+  claim terminates
+
   spec is_in_both_runs = @fetched.size > 0 and @earlier.size > 0
 
   // Nothing that needs the accountant's attention is passed as a match.
@@ -128,6 +162,13 @@ pub fn match_lines(fetched: [Line], earlier: [Line], pooled: Scope) -> List<Entr
   // No entry is made up, so one that's called missing really had a line in the last run.
   claim every entry in result { has_a_line(entry) }
 
+  // If no line has changed, no entry has.
+  claim if identical(fetched, earlier) {
+    every entry in result { entry.fetched == entry.earlier }
+  }
+
+  prove if identical(fetched, earlier) { identical(fetched.sorted(), earlier.sorted()) }
+  prove if identical(fetched, earlier) { fetched.sorted() == earlier.sorted() }
   merge(fetched.sorted(), earlier.sorted(), pooled)
 }
 
@@ -229,9 +270,7 @@ pub proof fn arrival_order_is_ignored(
 
   claim match_lines(one_order, earlier, pooled) == match_lines(another, earlier, pooled)
 
-  permutation_transitive(one_order.sorted(), one_order, another)
-  permutation_transitive(one_order.sorted(), another, another.sorted())
-  permutation_sorted(one_order.sorted(), another.sorted(), (a, b) => a < b)
+  sort_alike(one_order, another)
 }
 
 // The last run's lines are remembered in the order that they arrived in then.
@@ -245,14 +284,165 @@ pub proof fn earlier_order_is_ignored(
 
   claim match_lines(fetched, one_order, pooled) == match_lines(fetched, another, pooled)
 
+  sort_alike(one_order, another)
+}
+
+proof fn sort_alike(one_order: [Line], another: [Line]) {
+  require is_permutation(one_order, another)
+
+  claim identical(one_order.sorted(), another.sorted())
+
   permutation_transitive(one_order.sorted(), one_order, another)
   permutation_transitive(one_order.sorted(), another, another.sorted())
-  permutation_sorted(one_order.sorted(), another.sorted(), (a, b) => a < b)
+  sorting_orders_neighbors(one_order)
+  sorting_orders_neighbors(another)
+  neighbors_order_all(one_order.sorted())
+  permutation_sorted(one_order.sorted(), another.sorted(), (a, b) => precedes(a, b))
+}
+
+// This is opaque, since looking inside every comparison of two lines slows the proofs down.
+spec fn precedes(one: Line, another: Line) -> Bool {
+  opaque
+  one < another
+}
+
+spec fn is_ascending(lines: [Line]) -> Bool {
+  every i in 1..lines.size {
+    precedes(lines[i - 1], lines[i]) or identical(lines[i - 1], lines[i])
+  }
+}
+
+proof fn sorting_orders_neighbors(lines: [Line]) { claim is_ascending(lines.sorted()) }
+
+proof fn precedence_is_an_order(a: Line, b: Line, c: Line) {
+  claim if precedes(a, b) and precedes(b, c) { precedes(a, c) }
+  claim not precedes(a, a)
+}
+
+proof fn ascending_pair(lines: [Line], j: Int, i: Int) {
+  require is_ascending(lines), 0 <= j <= i < lines.size
+
+  claim precedes(lines[j], lines[i]) or identical(lines[j], lines[i])
+
+  if j < i {
+    ascending_pair(lines, j, i - 1)
+    precedence_is_an_order(lines[j], lines[i - 1], lines[i])
+  }
+}
+
+proof fn neighbors_order_all(lines: [Line]) {
+  require is_ascending(lines)
+
+  claim lines.sorted((a, b) => precedes(a, b))
+
+  prove every i in 0..lines.size {
+    every j in 0..i { not precedes(lines[i], lines[j]) }
+  } by {
+    ascending_pair(lines, j, i)
+    precedence_is_an_order(lines[j], lines[i], lines[j])
+  }
 }
 
 // Statements that haven't changed never send the accountant looking for a change.
 pub proof fn unchanged_lines_raise_no_alarm(lines: [Line], pooled: Scope) {
   claim every entry in match_lines(lines, lines, pooled) {
-    entry.category() is :matched | :duplicated and entry.change() == 0
+    if entry.category() returns category {
+      category is :matched | :duplicated and entry.change() == 0
+    }
   }
+
+  prove every entry in match_lines(lines, lines, pooled) {
+    entry.fetched == entry.earlier and has_a_line(entry)
+  }
+
+  prove every entry in match_lines(lines, lines, pooled) { has_same_sums(entry) }
+}
+
+// Details never hide money: under any names, if all of a recording's entries are matched, then its
+// stated sum in each currency is as it was.
+pub proof fn a_changed_sum_is_never_wholly_matched(
+  fetched: [Line],
+  earlier: [Line],
+  pooled: Scope,
+  recording: Subject,
+  currency: Currency,
+) {
+  claim if match_lines(fetched, earlier, pooled) returns entries {
+    if is_wholly_matched(recording, entries) {
+      fetched.sum(line => share_of(line, recording, currency))
+        == earlier.sum(line => share_of(line, recording, currency))
+    }
+  } by {
+    if match_lines(fetched, earlier, pooled) returns entries {
+      if is_wholly_matched(recording, entries) {
+        entries_keep_the_sum(entries, pooled, recording, currency)
+        permutation_sum(
+          entries.flat_map(entry => entry.fetched),
+          fetched,
+          line => share_of(line, recording, currency),
+        )
+        permutation_sum(
+          entries.flat_map(entry => entry.earlier),
+          earlier,
+          line => share_of(line, recording, currency),
+        )
+      }
+    }
+  }
+}
+
+spec fn is_wholly_matched(recording: Subject, entries: [Entry]) -> Bool {
+  every entry in entries {
+    if is_same_recording(entry.subject, recording) {
+      entry.category() returns _ and entry.category() is :matched
+    }
+  }
+}
+
+spec fn is_same_recording(one: Subject, another: Subject) -> Bool {
+  one.distributor == another.distributor
+    and one.period == another.period
+    and one.recording == another.recording
+}
+
+// Returns what a line adds to a recording's stated sum in one currency.
+spec fn share_of(line: Line, recording: Subject, currency: Currency) -> Int {
+  if is_same_recording(line.subject, recording) and line.currency == currency {
+    line.amount.units
+  } else {
+    0
+  }
+}
+
+proof fn entries_keep_the_sum(
+  entries: [Entry],
+  pooled: Scope,
+  recording: Subject,
+  currency: Currency,
+) {
+  require every entry in entries { is_on_subject(entry, pooled) }
+  require every entry in entries {
+    if is_same_recording(entry.subject, recording) { has_same_sums(entry) }
+  }
+
+  claim entries.flat_map(entry => entry.fetched).sum(line => share_of(line, recording, currency))
+    == entries.flat_map(entry => entry.earlier).sum(line => share_of(line, recording, currency))
+
+  if entries.last() is some(last) {
+    entries_keep_the_sum(entries[..entries.size - 1], pooled, recording, currency)
+    shares_of_one_recording(last.fetched, last.subject, recording, currency)
+    shares_of_one_recording(last.earlier, last.subject, recording, currency)
+  }
+}
+
+proof fn shares_of_one_recording(
+  lines: [Line],
+  subject: Subject,
+  recording: Subject,
+  currency: Currency,
+) {
+  require every line in lines { is_same_recording(line.subject, subject) }
+
+  claim lines.sum(line => share_of(line, recording, currency))
+    == if is_same_recording(subject, recording) { stated_sum(lines, currency) } else { 0 }
 }

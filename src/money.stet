@@ -45,9 +45,7 @@ pub fn convert_sum(units: i128, rate: Rate, places: messages.Decimals) -> i128? 
   spec exact = units * rate.units
   spec unit = power_of_ten(8 + 12 - places)
 
-  // It's never off by more than half a unit, and a tie goes to the even neighbor.
-  claim if result is some(minor) { -unit <= 2 * (minor * unit - exact) <= unit }
-  claim if result is some(minor) and (2 * (minor * unit - exact)).abs() == unit { minor % 2 == 0 }
+  claim if result is some(minor) { is_nearest(minor, units, rate, places) }
 
   // Nothing that fits is refused.
   claim if i128.min_value() * unit <= exact <= i128.max_value() * unit { result is not none }
@@ -55,6 +53,13 @@ pub fn convert_sum(units: i128, rate: Rate, places: messages.Decimals) -> i128? 
   // The product may be too large for an i128, though the result isn't.
   product = Integer.from_i128(units).mul_int(rate.units)
   (product.div_rounded(Integer.from_i128(minor_unit(places)), :half_even) else never).to_i128()
+}
+
+// Whether `minor` is within half a unit of the exact value, and is the even neighbor in a tie.
+pub spec fn is_nearest(minor: Int, units: Int, rate: Rate, places: Int) -> Bool {
+  unit = power_of_ten(8 + 12 - places)
+  twice_off = (2 * (minor * unit - units * rate.units)).abs()
+  twice_off < unit or (twice_off == unit and minor % 2 == 0)
 }
 
 // Returns how many of the product's smallest steps make one minor unit.
