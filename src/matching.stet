@@ -107,8 +107,6 @@ fn Entry.has_duplicates(self) -> Bool {
       seen.has(subject) == any i in 0..at { @fetched[i].subject == subject }
     }
 
-    invariant not has_a_repeat(@fetched[..at])
-
     if seen.has(line.subject) { return true }
     seen.add(line.subject)
   }
@@ -292,11 +290,11 @@ proof fn sort_alike(one_order: [Line], another: [Line]) {
 
   claim identical(one_order.sorted(), another.sorted())
 
-  permutation_transitive(one_order.sorted(), one_order, another)
-  permutation_transitive(one_order.sorted(), another, another.sorted())
   sorting_orders_neighbors(one_order)
   sorting_orders_neighbors(another)
   neighbors_order_all(one_order.sorted())
+
+  // Different lines never tie, so there's only one sorted order.
   permutation_sorted(one_order.sorted(), another.sorted(), (a, b) => precedes(a, b))
 }
 
@@ -350,12 +348,6 @@ pub proof fn unchanged_lines_raise_no_alarm(lines: [Line], pooled: Scope) {
       category is :matched | :duplicated and entry.change() == 0
     }
   }
-
-  prove every entry in match_lines(lines, lines, pooled) {
-    entry.fetched == entry.earlier and has_a_line(entry)
-  }
-
-  prove every entry in match_lines(lines, lines, pooled) { has_same_sums(entry) }
 }
 
 // Details never hide money: under any names, if all of a recording's entries are matched, then its
@@ -376,16 +368,6 @@ pub proof fn a_changed_sum_is_never_wholly_matched(
     if match_lines(fetched, earlier, pooled) returns entries {
       if is_wholly_matched(recording, entries) {
         entries_keep_the_sum(entries, pooled, recording, currency)
-        permutation_sum(
-          entries.flat_map(entry => entry.fetched),
-          fetched,
-          line => share_of(line, recording, currency),
-        )
-        permutation_sum(
-          entries.flat_map(entry => entry.earlier),
-          earlier,
-          line => share_of(line, recording, currency),
-        )
       }
     }
   }

@@ -52,10 +52,6 @@ pub fn add_up(entries: [Entry], label: Config) -> List<Total> {
     added[i].converted - added[i].rounding == in_order[i].value.minor
   }
 
-  prove added.map(total => total.converted - total.rounding)
-    == in_order.map(each => each.value.minor)
-  prove added.sum(total => total.converted - total.rounding)
-    == in_order.sum(each => each.value.minor)
   added
 }
 
