@@ -17,7 +17,7 @@ To build it and try it on two sample distributors:
     kill $!
 
 ## The report
-It goes to standard output, with a summary, the statement totals, and then a table for each category. Each of those shows the amounts as stated and as converted, and the change. A row ends with its line's details, as in `store=Spotify, territory=GB`.
+It goes to standard output, with a summary, the statement totals, and then a table for each category. A category's table shows the amounts as stated and as converted, and the change. A row ends with its line's details, as in `store=Spotify, territory=GB`.
 
 | Category | For that distributor, quarter, recording and details |
 |-|-|
@@ -66,17 +66,20 @@ The proofs about results cover the calls that return. That the program doesn't p
 
 ### The lines
 Proved:
-- A range has each of its quarters once. A statement's items are the lines of all of its pages, each page once. That every distributor is asked for every quarter, and that a page's JSON is read rightly, are only tested.
-- Each item becomes its own line, with its distributor, quarter, amount and currency, converted at that quarter's rate into the minor units of the label's currency. Converting only fails for a rate that's lacking or an amount that's too large. Which spellings of a recording's code are the same, and how many decimal places a currency has, are only tested.
+- A range has each of its quarters once. A statement's items are the lines of all of its pages, each page once. That every distributor is asked for every quarter, and that a page's JSON and its details are read rightly, are only tested.
+- Each item becomes its own line, with its distributor, quarter, amount and currency, converted at that quarter's rate into the minor units of the label's currency. Converting only fails for a rate that's lacking or an amount that's too large. Which spellings of a recording's code or a detail's value are the same, and how many decimal places a currency has, are only tested.
 - A conversion is within half a minor unit of the exact value, a tie goes to even, and no amount that was read is refused if its exact value in minor units fits in 64 bits.
-- Matching loses, repeats and invents no line, and puts two lines together exactly when they have the same distributor, quarter and recording. Each such group is in exactly one category, which is the one that the table above gives. If no line has changed, nothing is restated, new or missing.
+- Matching loses, repeats and invents no line, and puts two lines together exactly when they have the same distributor, quarter, recording and details, or just the first three in a statement whose names have changed. Each such group is in exactly one category, which is the one that's given above. If no line has changed, nothing is restated, new or missing. Telling whether a remembered line's names differ from the config's is only tested.
+- Whatever the names, a recording whose stated sum has changed in any currency is never wholly Matched.
+- There's one statement total, in order, for each distributor, quarter and currency that has a line in either run. Its stated sums are exact, its Converted is within half a minor unit with a tie going to even, and its Rounding is Converted less its lines' own amounts. None of that depends on details. Total Converted, less total Rounding, is the sum of this run's converted lines.
 - The groups are the same for the items in any order, in this run or the last.
 - The lines are compared with just what's remembered of the statements that were served. Those statements then have this run's lines and no others, and every other statement's lines are kept, equal ones included.
 - The report is made from that comparison, and the run is only remembered after all of the report has been printed, and saved as a new file, without an error. A run that succeeds has been remembered.
 - A copy is only ever saved from a whole report, and saving one never replaces or deletes another.
 
 Only tested:
-- The layout of the report, with its totals and its list of statements that aren't there, and so that the printed report is the same in any order.
+- The layout of the report, with its summary, its Stated change and Total cells and its list of statements that aren't there. So too that the printed report is the same in any order, and that the summary's Total is the same under any names.
+- Mistakes in `details` are refused.
 - Two spellings of one distributor's url are refused.
 - A copy gets the right folder and number, and no other file is saved over it. A kill, a power cut or a failing disk leaves neither part of a copy nor a remembered run without one.
 - What's saved reads back the same, a failed or killed run loses no restatement, and runs that overlap take turns.
@@ -101,4 +104,4 @@ Only tested, against scripted servers, simulated crashes and disk failures, and 
 
 Checked at run time: the program panics if it ever counts a request that the window has no room for.
 
-All lines are held in memory. Two million took 18 seconds and 2.4 GB.
+All lines are held in memory. Comparing two million with two million took about 10 seconds and 3.3 GB, or 17 seconds and 6 GB with two details on each.
