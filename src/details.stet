@@ -7,10 +7,10 @@ pub data Detail { name: Text, value: Text }
 Detail is Ordered
 
 pub type Names = List<Text>
-  where Set.of(it).size == it.size, "details can't have a name twice",
-    it.all(name => not trim_invisible(name).is_empty()), "details can't have a blank name",
+  where Set.of(it).size == it.size, "can't have a name twice",
+    it.all(name => not trim_invisible(name).is_empty()), "can't have a blank name",
     not (it.has("recording") or it.has("amount") or it.has("currency")),
-    "details can't name recording, amount or currency"
+    "can't name recording, amount or currency"
 
 pub fn trim_invisible(text: Str) -> Str {
   unicode.trim_where(text, each => each.is_space() or unicode.is_default_ignorable(each))
