@@ -1,19 +1,24 @@
 # Notes
 
+## Open questions
+- Should a trial be refused if its config renames a distributor, or gives it a shorter window? Today it's accepted, and goes by its own config as any run does. Requests are remembered by name, and only for the window in force, so a real run within one window of such a trial may go over its limit. README.md says to let a window pass.
+
 ## Rules that must always hold
 1. Every line that was fetched is in the report once, in exactly one category.
 2. A converted amount is the nearest minor unit, with ties going to even, so it's never off by more than half a unit.
 3. The report is the same whatever order the pages arrive in.
-4. No distributor is sent more requests in any window than its limit, even counting retries and earlier runs, unless the machine was restarted and its date set forward too.
-5. A distributor that asks for a back-off gets it, with that same exception, and no other distributor is delayed.
+4. No distributor is sent more requests in any window than its limit, even counting retries, earlier runs and trials, unless the machine was restarted and its date set forward too.
+5. A distributor that asks for a back-off gets it, even if it asked a trial, with that same exception, and no other distributor is delayed.
 6. I never miss a restatement: a run that doesn't print its whole report isn't remembered as the last run.
 7. Every run that's remembered has left a whole copy of its report, whoever read the output and wherever a crash came. There's never part of a report under a copy's name, and no copy is changed or deleted.
 8. A `--data` folder that an earlier version wrote still opens.
 9. Details never make or hide money. Whatever names are given, in this run or the last, the summary's Total and the statement totals are the same, and a recording whose stated sum has changed is never wholly Matched.
 10. Total Converted, less total Rounding, is the summary's total Now.
+11. A trial never changes a later report. However many come between two real runs, with whatever config, and even if they fail or are killed, the second real run's report is what it would have been without them.
+12. Apart from its first line, a trial's report is exactly what a real run would have printed in its place.
 
 ## Other rules
-- The two sides are this run and the last one, so a first run lists its lines as new.
+- The two sides are this run and the last real one, so a first run lists its lines as new.
 - Lines aren't matched across distributors. Two can both owe money for one recording in one quarter, and that isn't a duplicate.
 - Every distributor serves the JSON interface in README.md, with no sign-in.
 - Rates come from the config, by quarter and currency. Lines are compared both after conversion and as stated in each currency. So correcting a rate shows its lines as restated, and so does a change of under a cent, or of currency.
@@ -30,8 +35,8 @@
 - A recording code of over 60 bytes is printed at the end of its row, before any details.
 - A currency that ISO 4217 doesn't list has two decimal places. Changing the label's currency needs a new `--data` folder.
 - There's no partial report. The run fails if a page can't be had or read, a statement's `revision` or number of pages changes while it's read, or a rate is lacking.
-- A run prints its report, then saves the copy, and then is remembered. So one that has no report, or can't print it, leaves no copy. One that fails or is killed later may leave a copy and not be remembered, and the next report then shows the same changes.
-- If `reports/` can't be made, the run names it and exits with 3, before it sends any request or prints a report.
+- A real run prints its report, then saves the copy, and then is remembered. So one that has no report, or can't print it, leaves no copy. One that fails or is killed later may leave a copy and not be remembered, and the next report then shows the same changes.
+- If `reports/` can't be made, a real run names it and exits with 3, before it sends any request or prints a report. A trial doesn't make it or look at it.
 - Any name that's four or more digits and then `.txt` counts as a copy's, even `00012.txt`. If you delete the highest, its number may be used again.
 - A distributor is sent one request at a time, which has 60 seconds to finish. Redirects aren't followed.
 - After a back-off, a 408, a 5xx or a broken connection, the wait is 1 second, doubling up to 60, or `Retry-After` if that's longer. A date there is by the response's `Date`, or by this machine's clock if it has none. The longest of several counts, up to 31 years. One page is given up after 20 back-offs or 5 other such faults.
@@ -43,4 +48,5 @@
 - Setting the date back between runs can lengthen a wait, but not beyond what was left of it when it was saved.
 - A boot id that's blank, or can't be read for any reason, counts as none. A `--data` folder that was last used on another machine counts as restarted, so the two machines' dates have to agree.
 - If a run is killed during a request, the next sends that distributor nothing until the request's 60 seconds are up, since it may still be on its way.
-- A run waits for any other that's using the same `--data` folder. Runs with different folders don't know of each other's requests.
+- A trial saves its requests and back-offs in the `--data` folder, so it makes that folder if there's none, and exits with 3 if it can't write there.
+- A run waits for any other that's using the same `--data` folder, even if either is a trial. Runs with different folders don't know of each other's requests.
