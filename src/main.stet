@@ -1,4 +1,4 @@
-// reconcile FIRST LAST [--config FILE] [--data FOLDER]
+// reconcile FIRST LAST [--config FILE] [--data FOLDER] [--trial]
 import cli
 import client
 import error
@@ -22,6 +22,7 @@ data Options {
   last: Period,
   config: cli.File?,  // the currency, rates and distributors (default: reconcile.json)
   data: cli.File?,    // the folder for the last run and the reports (default: reconcile-data)
+  trial: Bool,        // print the report, but keep no copy and don't remember this run
 } where first <= last, "FIRST is after LAST"
 
 Options is cli.Cli { first as "FIRST", last as "LAST", data as "--data FOLDER" }
@@ -113,8 +114,8 @@ fn run(options: Options) {
     any Report.render(_) returned text { kept == text.bytes }
   }
 
-  // A run that succeeds has been remembered.
-  claim if succeeds { history.History.save returned _ }
+  // A real run that succeeds has been remembered.
+  claim if succeeds and not options.trial { history.History.save returned _ }
 
   // What's printed and what's saved both come from one comparison, of all that was fetched.
   claim comparing.compare.calls.size <= 1
@@ -144,6 +145,7 @@ fn run(options: Options) {
   sources = label.distributors.map(distributor => source_for(distributor, folder))
 
   // Runs take turns, so that each knows of the lines and the requests of the one before it.
+  // A trial takes its turn too, since its requests count toward the same limits.
   io.make_folders(folder)
   _lock = io.lock("{folder}/")
   var remembered = history.load(folder, label.currency) catch history.LoadFailure(e) {
@@ -152,8 +154,10 @@ fn run(options: Options) {
 
   // No request is spent on a report that has nowhere to be kept.
   reports: Path = "{folder}/reports"
-  io.make_folders(reports) catch e {
-    fail Failure { cause: :local_io, message: "{reports} can't be made: {e.reason}" }
+  if not options.trial {
+    io.make_folders(reports) catch e {
+      fail Failure { cause: :local_io, message: "{reports} can't be made: {e.reason}" }
+    }
   }
 
   statements = fetch(sources, options.first.through(options.last))
@@ -170,10 +174,13 @@ fn run(options: Options) {
     absent: comparing.absent(statements),
   }
 
-  rendered = outcome.render()
+  var rendered = outcome.render()
+  if options.trial { report.mark_as_trial(edit rendered) }
   io.write_stdout(rendered) catch e {
     fail Failure { cause: :local_io, message: "the report is incomplete: {e.text()}" }
   }
+
+  if options.trial { return }
 
   copies.keep(reports, rendered) catch e {
     fail Failure {

@@ -725,9 +725,11 @@ test "a restatement that nobody read is still in its report's copy" {
   })
 }
 
-fn names_in_reports() -> List<Text> {
-  main_host().run_function(() => io.list_names("reconcile-data/reports") catch e { panic("{e}") })
+fn names_in(folder: Path) -> List<Text> {
+  main_host().run_function(() => io.list_names(folder) catch e { panic("{e}") })
 }
+
+fn names_in_reports() -> List<Text> { names_in("reconcile-data/reports") }
 
 fn delete(path: Path) {
   main_host().run_function(() => io.remove_tree(path) catch e { panic("{e}") })
@@ -826,6 +828,151 @@ test "whatever fails, a run that's remembered has left a whole copy, and none le
     }
 
     expect copy_named("0001.txt") == first and copy_named("0003.txt") is none
+  })
+}
+
+// ## Trials
+
+const real_title = "Royalty reconciliation for 2026-Q1 to 2026-Q1, in EUR"
+
+// USD is at 0.92, and north serves one line.
+fn with_one_line(scene: fn()) {
+  with_tool(() => {
+    edit_config(`"USD": 0.9`, `"USD": 0.92`)
+    publish("north 2026-Q1", ["GBAAA2600001 120.50 USD"])
+    scene()
+  })
+}
+
+// Writes try.json, which is the config with these replacements.
+fn write_other_config(changes: [(Str, Str)]) {
+  var text = read_file("reconcile.json") else panic("with_tool writes it")
+  for (from, to) in changes {
+    expect text.contains(from)
+    text = text.replace(from, to)
+  }
+
+  write_file("try.json", text)
+}
+
+fn expect_trial_of(trial: Str, real: Str) {
+  (title, some(rest)) = real.cut('\n') else panic("a report has several lines")
+  expect trial == "{title} (trial, not remembered)\n{rest}"
+}
+
+test "trials show a restatement without using it up, and leave no copy" {
+  with_one_line(() => {
+    first = report_for("2026-Q1 2026-Q1")
+    publish("north 2026-Q1", ["GBAAA2600001 110.50 USD"])
+    trials = List.filled_by(2, _ => report_for("2026-Q1 2026-Q1 --trial"))
+    for trial in trials {
+      expect trial.lines()[0] == "{real_title} (trial, not remembered)"
+      expect has_row(trial, "Restated 1 1 110.86 101.66 -9.20")
+    }
+
+    expect names_in_reports() == ["0001.txt"] and copy_named("0001.txt") == first
+
+    real = report_for("2026-Q1 2026-Q1")
+    expect real.lines()[0] == real_title and copy_named("0002.txt") == real
+    for trial in trials { expect_trial_of(trial, real) }
+    expect has_row(report_for("2026-Q1 2026-Q1 --trial"), "Matched 1 1 101.66 101.66 0.00")
+  })
+}
+
+test "a rate that was only tried restates nothing later" {
+  with_one_line(() => {
+    _ = report_for("2026-Q1 2026-Q1")
+    write_other_config([("0.92", "0.93")])
+    trial = report_for("2026-Q1 2026-Q1 --trial --config try.json")
+    expect has_row(trial, "Restated 1 1 110.86 112.06 +1.20")
+    expect has_row(report_for("2026-Q1 2026-Q1"), "Matched 1 1 110.86 110.86 0.00")
+  })
+}
+
+test "a trial doesn't use up the one comparison by recording" {
+  with_one_line(() => {
+    publish("north 2026-Q1", ["GBAAA2600001 10.00 USD|Spotify", "GBAAA2600001 20.00 USD|Apple"])
+    _ = report_for("2026-Q1 2026-Q1")
+    edit_config(`"name": "north"`, `"name": "north", "details": ["store"]`)
+    trial = report_for("2026-Q1 2026-Q1 --trial")
+    expect has_row(trial, "Matched 2 2 27.60 27.60 0.00") and rows_under(trial, "Matched").size == 4
+    expect_trial_of(trial, report_for("2026-Q1 2026-Q1"))
+    expect rows_under(report_for("2026-Q1 2026-Q1"), "Matched").size == 2
+  })
+}
+
+test "a trial before any real run needs no reports' folder, and doesn't settle the currency" {
+  with_one_line(() => {
+    write_file("reconcile-data/reports", "not a folder\n")
+    write_other_config([(`"EUR"`, `"GBP"`), ("0.92", "0.80")])
+    trial = report_for("2026-Q1 2026-Q1 --trial --config try.json")
+    expect has_row(trial, "New since the last run 0 1 0.00 96.40 +96.40")
+
+    delete("reconcile-data/reports")
+    real = report_for("2026-Q1 2026-Q1")
+    expect has_row(real, "New since the last run 0 1 0.00 110.86 +110.86")
+    expect names_in_reports() == ["0001.txt"] and copy_named("0001.txt") == real
+  })
+}
+
+test "a trial leaves only its record of requests, wherever the option goes" {
+  with_one_line(() => {
+    _ = report_for(
+      each(
+        "--trial 2026-Q1 2026-Q1 --data books",
+        "2026-Q1 --trial 2026-Q1 --data books",
+        "2026-Q1 2026-Q1 --trial --data books",
+        "--data books 2026-Q1 2026-Q1 --trial",
+      )
+    )
+    expect names_in("books") == ["usage-north.json", "usage-south.json"]
+  })
+}
+
+test "a trial is refused for the same mistakes as a real run" {
+  with_one_line(() => {
+    write_file("reconcile-data/last-run.json", "\{")
+    expect_failure("2026-Q1 2026-Q1 --trial", 3, "last-run.json")
+
+    write_file("books/last-run.json", `{"currency":"GBP","lines":[]}`)
+    expect_failure("--trial 2026-Q1 2026-Q1 --data books", 2, "GBP")
+
+    write_other_config([(`"name": "north"`, `"name": "north", "details": ["store", "currency"]`)])
+    expect_failure("2026-Q1 --trial 2026-Q1 --config try.json", 2, "details")
+
+    expect_failure("2026-Q2 2026-Q1 --trial", 2, "after")
+  })
+}
+
+test "a trial that meets trouble ends just as a real run does" {
+  with_one_line(() => {
+    exit_code = each(1, 2, 3)
+    match exit_code {
+      1 => set_peer("south", :status(401))
+      2 => publish("south 2026-Q1", ["A 1 GBP"])
+      else => write_file("reconcile-data/usage-south.json", "\{")
+    }
+
+    trial = run_command("2026-Q1 2026-Q1 --trial")
+    wait(10m)  // Otherwise the real run may tell of a wait.
+    expect trial.exit_code == exit_code and trial == run_command("2026-Q1 2026-Q1")
+  })
+}
+
+test "a trial whose report nobody reads exits with 3" {
+  with_one_line(() => {
+    process = start_command("2026-Q1 2026-Q1 --trial")
+    process.close_output()
+    expect process.wait_for_exit(1h) == 3 and process.stderr().contains("the report is incomplete")
+  })
+}
+
+test "the help tells of --trial, and a slip in typing it never makes a real run" {
+  with_one_line(() => {
+    expect report_for("--help").contains("--trial")
+    slip = each("--trial=false", "--trial yes", "--trail", "--data --trial", "--config --trial")
+    expect run_command("2026-Q1 2026-Q1 {slip}").exit_code == 2
+    expect Peers.north_arrivals.is_empty()
   })
 }
 

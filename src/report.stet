@@ -41,6 +41,11 @@ pub fn Report.render(self) -> Text {
   text
 }
 
+// Adds to the end of a rendered report's first line.
+pub fn mark_as_trial(edit rendered: Text) {
+  rendered.insert(rendered.bytes.find_or_end('\n'), " (trial, not remembered)")
+}
+
 fn Report.section(self, category: Category) -> List<Entry> {
   @entries.filter(entry => entry.category() == category)
 }
