@@ -976,6 +976,98 @@ test "the help tells of --trial, and a slip in typing it never makes a real run"
   })
 }
 
+test "whatever fails in a trial, the next real report is what it would have been" {
+  set_time_limit(120s)
+  with_restatement(() => {
+    whole = next_report()
+    write_other_config([(`"name": "north"`, `"name": "north", "details": ["store"]`)])
+    _ = simulate(() => run_command("2026-Q1 2026-Q1 --trial --config try.json"))
+    expect report_for("2026-Q1 2026-Q1") == whole
+    expect names_in_reports() == ["0001.txt", "0002.txt"] and copy_named("0002.txt") == whole
+  })
+}
+
+test "a trial at the same time as a real run takes nothing from it" {
+  with_restatement(() => {
+    whole = next_report()
+    commands = ["2026-Q1 2026-Q1 --trial", "2026-Q1 2026-Q1"]
+    reports = simulate(only: [], () => tasks.map_index(2, at => report_for(commands[at])))
+    expect reports[1] == whole and names_in_reports() == ["0001.txt", "0002.txt"]
+
+    // The trial came wholly before the real run, or wholly after it.
+    expect_trial_of(
+      reports[0],
+      if has_row(reports[0], restated_row) { whole } else { next_report() },
+    )
+  })
+}
+
+type Setup = usual | other_rate | no_rate | other_currency | with_details | other_name
+type Served = one_line | restated | two_stores | emptied | taken_down
+type RunKind = real | trial | killed_trial
+data Step { kind: RunKind, setup: Setup, served: Served, is_two_quarters: Bool }
+type Steps = List<Step> where it.size <= 8
+
+// Sets up the config and north's statement, and returns the command line of a real run.
+fn Step.prepare(self) -> Text {
+  write_other_config(match @setup {
+    :usual => []
+    :other_rate => [("0.92", "0.93")]
+    :no_rate => [(`"USD": 0.92, `, "")]
+    :other_currency => [(`"EUR"`, `"GBP"`)]
+    :with_details => [(`"name": "north"`, `"name": "north", "details": ["store"]`)]
+    :other_name => [(`"name": "north"`, `"name": "arctic"`)]
+  })
+
+  match @served {
+    :one_line => publish("north 2026-Q1", ["A 30 USD|Apple"])
+    :restated => publish("north 2026-Q1", ["A 31 USD|Apple", "B 1 USD|Apple"])
+    :two_stores => publish("north 2026-Q1", ["A 10 USD|Spotify", "A 20 USD|Apple"])
+    :emptied => publish("north 2026-Q1", [])
+    :taken_down => _ = Peers.statements.swap_remove("north 2026-Q1")
+  }
+
+  "2026-Q1 {if @is_two_quarters { "2026-Q2" } else { "2026-Q1" }} --config try.json"
+}
+
+// The folder `twin` has the same real runs, and no trials.
+test "a trial prints what a real run would, and no real run is different for it" (steps: Steps) {
+  with_one_line(() => {
+    publish("south 2026-Q2", ["C 5 USD"])
+    Peers.delays_ms["north"] = 2000
+    for step in steps {
+      command = step.prepare()
+      match step.kind {
+        :real => {
+          (real, expected) = (run_command(command), run_command("{command} --data twin"))
+          expect real.exit_code == expected.exit_code and real.stdout == expected.stdout
+          if real.exit_code == 0 { expect names_in_reports() == names_in("twin/reports") }
+        }
+        :trial => {
+          delete("scratch")
+          if read_file("twin/last-run.json") is some(saved) {
+            write_file("scratch/last-run.json", saved)
+          }
+
+          trial = run_command("{command} --trial")
+          real = run_command("{command} --data scratch")
+          expect trial.exit_code == real.exit_code
+          if real.exit_code == 0 {
+            expect_trial_of(trial.stdout, real.stdout)
+          } else {
+            expect trial.stdout == ""
+          }
+        }
+        :killed_trial => {
+          process = start_command("{command} --trial")
+          wait(1s)
+          process.signal(:kill)
+        }
+      }
+    }
+  })
+}
+
 // ## Limits across runs
 
 // North allows 3 requests a minute.
@@ -1072,6 +1164,48 @@ test "a back-off outlasts the run that was given it" {
     process.signal(:kill)
     run = run_command("2026-Q1 2026-Q1")
     expect run.exit_code == 0 and run.stderr.contains("the next request is in")
+    expect north_seconds() == [0, 600]
+  })
+}
+
+test "trials and real runs count each other's requests" {
+  with_tool(() => {
+    for option in ["--trial", "", "--trial"] {
+      _ = report_for("2026-Q1 2026-Q2 {option}")
+      wait(20s)
+    }
+
+    expect north_seconds() == [0, 0, 20, 60, 80, 120]
+  })
+}
+
+test "a trial and a real run at once share the limit" {
+  with_tool(() => {
+    commands = ["2026-Q1 2026-Q2 --trial", "2026-Q1 2026-Q2"]
+    _ = simulate(only: [], () => tasks.map_index(2, at => report_for(commands[at])))
+    expect Peers.north_arrivals.size == 4
+    expect_north_within_limit()
+  })
+}
+
+test "a trial with a stricter limit forgets no request that still counts" {
+  with_tool(() => {
+    _ = report_for("2026-Q1 2026-Q3")
+    write_other_config([each((`"requests": 3`, `"requests": 1`), (`: 60`, `: 90`))])
+    _ = report_for("2026-Q1 2026-Q1 --trial --config try.json")
+    _ = report_for("2026-Q1 2026-Q3")
+    expect_north_within_limit()
+  })
+}
+
+test "a back-off carries over from a trial to a real run, and the other way" {
+  with_tool(() => {
+    (earlier, later) = each(("--trial", ""), ("", "--trial"))
+    Peers.north_retry_after = "600"
+    process = start_command("2026-Q1 2026-Q1 {earlier}")
+    wait(100s)
+    process.signal(:kill)
+    _ = report_for("2026-Q1 2026-Q1 {later}")
     expect north_seconds() == [0, 600]
   })
 }

@@ -149,7 +149,7 @@ def reported_rows(report):
     return rows
 
 
-def reconcile(names):
+def reconcile(names, *options):
     config = {
         "currency": "EUR",
         "rates": {period: {code: float(rate) for code, rate in rates.items()} for period, rates in RATES.items()},
@@ -167,7 +167,7 @@ def reconcile(names):
         json.dump(config, file)
 
     started = time.monotonic()
-    run = subprocess.run([os.environ["PROGRAM"], *PERIODS], capture_output=True, text=True, timeout=300)
+    run = subprocess.run([os.environ["PROGRAM"], *options, *PERIODS], capture_output=True, text=True, timeout=300)
     assert run.returncode == 0, run.stderr
     print(f"a run took {time.monotonic() - started:.1f} s")
     return run.stdout
@@ -187,8 +187,11 @@ for lines in statements.values():
     lines[1::10] = [(recording, f"{amount}1", *rest) for recording, amount, *rest in lines[1::10]]
     rng.shuffle(lines)
 second = lines_by_recording(SECOND_NAMES)
+trial_report = reconcile(SECOND_NAMES, "--trial")
 second_report = reconcile(SECOND_NAMES)
 
+assert trial_report == second_report.replace("\n", " (trial, not remembered)\n", 1)
+assert sorted(os.listdir("reconcile-data/reports")) == ["0001.txt", "0002.txt"]
 for name, report in {"0001.txt": first_report, "0002.txt": second_report}.items():
     with open(f"reconcile-data/reports/{name}", "rb") as file:
         assert file.read() == report.encode(), f"{name} isn't what was printed"
