@@ -45,6 +45,9 @@ claim never uses pacing.Pacer.new except [fetching.Fetcher.new]
 // No run is remembered except by `run`, which keeps its report first.
 claim never uses history.History.save except [run]
 
+// Nor is a copy kept anywhere else, so what `run` claims of trials covers the whole program.
+claim never uses copies.keep except [run]
+
 // Nothing else writes or deletes a file, so nothing else can touch a copy.
 claim never uses files except [
   files.read,
@@ -116,6 +119,20 @@ fn run(options: Options) {
 
   // A real run that succeeds has been remembered.
   claim if succeeds and not options.trial { history.History.save returned _ }
+
+  // A trial isn't remembered and leaves no copy, however it ends.
+  claim if options.trial {
+    history.History.save never called and copies.keep never called
+  }
+
+  // A run prints one report, which is marked just if it's a trial's.
+  claim Report.render.calls.size <= 1 and io.write_stdout.calls.size <= 1
+  claim if succeeds { io.write_stdout returned _ }
+  claim before io.write_stdout(printed) {
+    any Report.render(_) returned text {
+      if options.trial { report.is_trial_of(printed, text.bytes) } else { printed == text.bytes }
+    }
+  }
 
   // What's printed and what's saved both come from one comparison, of all that was fetched.
   claim comparing.compare.calls.size <= 1

@@ -41,8 +41,15 @@ pub fn Report.render(self) -> Text {
   text
 }
 
-// Adds to the end of a rendered report's first line.
+// Whether the only difference is the mark at the end of the first line.
+pub spec fn is_trial_of(trial: [u8], real: [u8]) -> Bool {
+  end = real.find('\n') else real.size
+  trial == real[..end] + " (trial, not remembered)".bytes + real[end..]
+}
+
 pub fn mark_as_trial(edit rendered: Text) {
+  claim is_trial_of(rendered.bytes, (old rendered).bytes)
+
   rendered.insert(rendered.bytes.find_or_end('\n'), " (trial, not remembered)")
 }
 
