@@ -2,7 +2,7 @@
 
 Fetches each distributor's statements for a range of quarters, converts every line to the label's currency, and compares the lines with the last run's by distributor, quarter, recording and any details, such as a store and a territory.
 
-    reconcile FIRST LAST [--config FILE] [--data FOLDER]
+    reconcile FIRST LAST [--config FILE] [--data FOLDER] [--trial]
 
 To build it and try it on two sample distributors:
 
@@ -31,11 +31,23 @@ It goes to standard output, with a summary, the statement totals, and then a tab
 
 **Statement totals** tie the report to a payment. There's a row for each distributor, quarter and stated currency that has a line in either run. The stated sums are exact. Converted is this run's sum at the quarter's rate, rounded once, and Rounding is how much more that is than the lines' own converted amounts. So total Converted, less total Rounding, is the summary's total Now.
 
-The next run compares with this one, so a restatement is only in one report. Runs are remembered in the `--data` folder, which is `reconcile-data` by default.
+The next run compares with this one, so a restatement is only in one real run's report. Runs are remembered in the `--data` folder, which is `reconcile-data` by default.
 
-**A copy of each report is kept in `reports/` in that folder,** as `0001.txt`, `0002.txt` and so on. A new copy's number is one more than the highest there, and files with other names are ignored. The program never changes or deletes a copy. You may delete any, or all of `reports/`, and no later report is different for it.
+**A copy of each real run's report is kept in `reports/` in that folder,** as `0001.txt`, `0002.txt` and so on. A new copy's number is one more than the highest there, and files with other names are ignored. The program never changes or deletes a copy. You may delete any, or all of `reports/`, and no later report is different for it.
 
 It exits with 0 after a whole report, whatever is in it. Otherwise it exits with 1 for trouble with a distributor, 2 for a mistake in the arguments or the config, and 3 if it can't use its folder, print or save the copy.
+
+## Trying a run
+With `--trial`, a run fetches the statements, compares them with the last real run and prints the report that a real run would, with ` (trial, not remembered)` at the end of its first line. It isn't remembered, leaves no copy and uses up no number, so you can try as often as you need. It exits as a real run does, except that it has no need of `reports/`.
+
+To check a new rate before it counts, as here in `example` while the sample distributors are being served:
+
+    sed 's/0.92/0.93/' reconcile.json > try.json
+    ../tmp/main 2026-Q1 2026-Q1 --trial --config try.json    # shows what the rate would restate
+
+If that's right, put the rate in `reconcile.json` and run without `--trial`. If it isn't, there's nothing to undo.
+
+**A trial's requests are real,** so they count toward each distributor's limit, and a back-off that it's given is honored. The next run may have to wait for those. Give a trial the same `--data` folder as your real runs.
 
 ## The config
 This is `reconcile.json` by default, and [example/reconcile.json](example/reconcile.json) shows all of it.
@@ -44,7 +56,7 @@ This is `reconcile.json` by default, and [example/reconcile.json](example/reconc
 - `distributors` gives each one's `name`, `url` and `limit`, which is at most so many `requests` in any window of so many `seconds`.
 - A distributor may have `details`, such as `["store", "territory"]`, which names the fields that tell its lines apart. The names are in any order. They must be distinct, and not blank, `recording`, `amount` or `currency`.
 
-**After you rename a distributor or lengthen its window, let one window pass before the next run,** or it may be sent more than its limit. Requests are remembered by the distributor's name, and only for the window that was in force at the time.
+**After you rename a distributor or lengthen its window, let one window pass before the next run,** or it may be sent more than its limit. Requests are remembered by the distributor's name, and only for the window that was in force at the time. That goes for trials too, so keep the real names and limits in a config that you try.
 
 ## What a distributor serves
 `GET URL/statements/2026-Q1?page=1` returns a page, and pages count from 1:
@@ -74,12 +86,14 @@ Proved:
 - There's one statement total, in order, for each distributor, quarter and currency that has a line in either run. Its stated sums are exact, its Converted is within half a minor unit with a tie going to even, and its Rounding is Converted less its lines' own amounts. None of that depends on details. Total Converted, less total Rounding, is the sum of this run's converted lines.
 - The groups are the same for the items in any order, in this run or the last.
 - The lines are compared with just what's remembered of the statements that were served. Those statements then have this run's lines and no others, and every other statement's lines are kept, equal ones included.
-- The report is made from that comparison, and the run is only remembered after all of the report has been printed, and saved as a new file, without an error. A run that succeeds has been remembered.
+- The report is made from that comparison, and the run is only remembered after all of the report has been printed, and saved as a new file, without an error. A real run that succeeds has been remembered.
 - A copy is only ever saved from a whole report, and saving one never replaces or deletes another.
+- However it ends, a trial isn't remembered and saves no copy. Its report is made from that same comparison, and all that's added is the mark at the end of the first line.
 
 Only tested:
 - The layout of the report, with its summary, its Stated change and Total cells and its list of statements that aren't there. So too that the printed report is the same in any order, and that the summary's Total is the same under any names.
 - Mistakes in `details` are refused.
+- `--trial` is read rightly, and a trial doesn't make `reports/`. Its report and exit code agree with a real run's in its place, and the requests that it saves change no later report.
 - Two spellings of one distributor's url are refused.
 - A copy gets the right folder and number, and no other file is saved over it. A kill, a power cut or a failing disk leaves neither part of a copy nor a remembered run without one.
 - What's saved reads back the same, a failed or killed run loses no restatement, and runs that overlap take turns.
@@ -99,6 +113,7 @@ Those proofs assume that:
 Only tested, against scripted servers, simulated crashes and disk failures, and real servers:
 - A back-off delays no other distributor, and is saved even if another one's failure ends the run.
 - A request waits no longer than NOTES.md allows, and `Retry-After`, the clocks and the boot id are read rightly.
+- Trials and real runs count each other's requests and back-offs.
 - An older version's usage file still opens.
 - One try makes one request on the network, and the wait for a killed run's request lasts as long as was worked out.
 
