@@ -74,24 +74,27 @@ Limits and back-offs carry over from one run to the next. After a restart, the t
 A restart is noticed by the system's boot id, which is read from `/proc/sys/kernel/random/boot_id`. **Where there's none to be read,** as on a Mac or Windows, **or a usage file is an older version's,** a restart is only noticed if the uptime is lower than when that file was saved. Otherwise just the difference in uptime counts, so a run may wait out a window or a back-off that's already over.
 
 ## What's proved and what's tested
-The proofs about results cover the calls that return. That the program doesn't panic is only tested.
+The proofs start from the config and the pages as they were read, and cover the calls that return. Reading the arguments, the config and a page's JSON is only tested, and so is that the program doesn't panic.
 
 ### The lines
 Proved:
-- A range has each of its quarters once. A statement's items are the lines of all of its pages, each page once. That every distributor is asked for every quarter, and that a page's JSON and its details are read rightly, are only tested.
-- Each item becomes its own line, with its distributor, quarter, amount and currency, converted at that quarter's rate into the minor units of the label's currency. Converting only fails for a rate that's lacking or an amount that's too large. Which spellings of a recording's code or a detail's value are the same, and how many decimal places a currency has, are only tested.
+- A range has each of its quarters once. A statement's items are the lines of all of its pages, each page once. Asking every distributor for every quarter, and noticing that a `revision` has changed, are only tested.
+- Each item becomes its own line, with its distributor, quarter, amount and currency, converted at that quarter's rate into the minor units of the label's currency. Converting only fails for a rate that's lacking or an amount that's too large. How many decimal places a currency has is only tested.
 - A conversion is within half a minor unit of the exact value, a tie goes to even, and no amount that was read is refused if its exact value in minor units fits in 64 bits.
-- Matching loses, repeats and invents no line, and puts two lines together exactly when they have the same distributor, quarter, recording and details, or just the first three in a statement whose names have changed. Each such group is in exactly one category, which is the one that's given above. If no line has changed, nothing is restated, new or missing. Telling whether a remembered line's names differ from the config's is only tested.
-- Whatever the names, a recording whose stated sum has changed in any currency is never wholly Matched.
-- There's one statement total, in order, for each distributor, quarter and currency that has a line in either run. Its stated sums are exact, its Converted is within half a minor unit with a tie going to even, and its Rounding is Converted less its lines' own amounts. None of that depends on details. Total Converted, less total Rounding, is the sum of this run's converted lines.
+- Matching loses, repeats and invents no line. Two lines are grouped exactly when they have the same distributor, quarter, recording and details. If the names in a statement's `details` have changed, just the first three count. Noticing that change is only tested.
+- Each group is in exactly one category, by the rules under "The report". If no line has changed, nothing is restated, new or missing.
+- Whatever details are named, a recording whose stated sum has changed in any currency is never wholly Matched.
+- Each statement that was served has one total for each currency that it has a line in, in either run. Its stated sums are exact, its Converted is within half a minor unit with a tie going to even, and its Rounding is Converted less its lines' own amounts. None of that depends on details. Total Converted, less total Rounding, is the sum of this run's converted lines.
 - The groups are the same for the items in any order, in this run or the last.
 - The lines are compared with just what's remembered of the statements that were served. Those statements then have this run's lines and no others, and every other statement's lines are kept, equal ones included.
-- The report is made from that comparison, and the run is only remembered after all of the report has been printed, and saved as a new file, without an error. A real run that succeeds has been remembered.
+- A run is only remembered after its whole report has been printed, and saved as a new file, without an error. The report and what's remembered come from one comparison. A real run that succeeds has been remembered.
 - A copy is only ever saved from a whole report, and saving one never replaces or deletes another.
-- However it ends, a trial isn't remembered and saves no copy. Its report is made from that same comparison, and all that's added is the mark at the end of the first line.
+- Whether it succeeds or fails, a trial isn't remembered and saves no copy. Its report comes from the same comparison as a real run's, with just the mark added to the first line.
 
 Only tested:
-- The layout of the report, with its summary, its Stated change and Total cells and its list of statements that aren't there. So too that the printed report is the same in any order, and that the summary's Total is the same under any names.
+- **All of the report's text.** The proofs stop at the groups and the statement totals. So it's only tested that each line is printed once, under the right heading and with the right amounts. The same goes for the summary, the Change and Total cells, and the list of statements that aren't there.
+- The printed report is the same whatever order the pages come in, and the summary's Total is the same whatever details are named.
+- Which spellings of a recording's code or a detail's value count as the same. There's a known bug here: two different codes can be taken for one ISRC, as [REVIEWS.md](REVIEWS.md) shows.
 - Mistakes in `details` are refused.
 - `--trial` is read rightly, and a trial doesn't make `reports/`. Its report and exit code agree with a real run's in its place, and the requests that it saves change no later report.
 - Two spellings of one distributor's url are refused.
@@ -101,16 +104,18 @@ Only tested:
 ### Limits and back-offs
 Proved:
 - The limiter only allows a request if the last window has room for it and every back-off is over. It asks for no wait beyond a window after the latest request, or the end of a back-off if that's later.
-- Over any series of runs, even ones that are killed during a request, no window holds more requests than the limit, and none is sent during a back-off that was saved. This is proved of [a model](src/pacing_model.stet) that drives the real limiter, with the same limit in every run.
+- Over any series of runs, even ones that are killed during a request, no window holds more requests than the limit, and none is sent during a back-off that was saved. This is proved of [a model](src/pacing_model.stet) that drives the real limiter.
 - If two runs both have a boot id, the time that's counted between them after a restart is just what the date says, whichever uptime is longer. If nobody has set the date, it's all of the time that has passed.
-- The program takes each of the model's steps. A distributor's limiter starts from its configured limit and its file, after waiting for any request that a killed run left under way. Every request waits for the limiter, is saved before it's sent, is tried once and is counted after it ends. The wait that's read from a 408, 429 or 5xx is given to the limiter and saved before the next request. That the model leaves out nothing else that the program does is only tested.
+- The program takes each of the model's steps. A limiter starts from the limit and the usage file that it's given, after waiting for any request that a killed run left under way. Every request waits for the limiter, is saved before it's sent, is tried once and is counted after it ends. The wait that's read from a 408, 429 or 5xx is given to the limiter and saved before the next request. That the model leaves out nothing else that the program does is only tested.
 
 Those proofs assume that:
+- Every run and trial gives a distributor the same name and limit, and uses the same `--data` folder, one run at a time.
 - A request reaches the distributor, if at all, before it ends here. One whose run is killed arrives within 60 seconds of being saved.
 - The monotonic clock doesn't go back, and no more time is counted between runs than has passed. It's proved that it takes both a restart and a date set forward to break that, given that the uptime keeps time and the boot id changes just at a restart.
 - Nothing else changes the `--data` folder.
 
 Only tested, against scripted servers, simulated crashes and disk failures, and real servers:
+- Each distributor's limiter is given its own limit and usage file.
 - A back-off delays no other distributor, and is saved even if another one's failure ends the run.
 - A request waits no longer than NOTES.md allows, and `Retry-After`, the clocks and the boot id are read rightly.
 - Trials and real runs count each other's requests and back-offs.
