@@ -1198,6 +1198,56 @@ test "a trial with a stricter limit forgets no request that still counts" {
   })
 }
 
+const north_limit = `"requests": 3, "seconds": 60`
+
+test "a failed run with a lower limit doesn't let the next one break the real limit" {
+  with_tool(() => {
+    write_other_config([(north_limit, `"requests": 1, "seconds": 10`)])
+    edit_config(north_limit, `"requests": 5, "seconds": 10`)
+    Peers.page_size = 1
+    publish("north 2026-Q1", ["A 1 EUR", "B 1 EUR", "C 1 EUR", "D 1 EUR", "E 1 EUR"])
+    _ = report_for("2026-Q1 2026-Q1")
+
+    set_peer("south", :status(403))
+    expect_failure("2026-Q1 2026-Q1 --config try.json {each("", "--trial")}", 1, "it answered 403")
+
+    set_peer("south", :ok)
+    _ = report_for("2026-Q1 2026-Q1")
+    expect north_seconds() == [0, 0, 0, 0, 0, 10, 10, 10, 10, 10]
+  })
+}
+
+test "nor does a trial with a shorter window, which itself sends at once" {
+  with_tool(() => {
+    edit_config(north_limit, `"requests": 4, "seconds": 8`)
+    write_other_config([(`"requests": 4, "seconds": 8`, `"requests": 1, "seconds": 1`)])
+    for _ in 0..3 { _ = report_for("2026-Q1 2026-Q1") }
+    wait(1.2s)
+    _ = report_for("2026-Q1 2026-Q1 --trial --config try.json")
+    for _ in 0..3 { _ = report_for("2026-Q1 2026-Q1") }
+    expect north_seconds().first_items(5) == [0, 0, 0, 1, 8]
+  })
+}
+
+test "a window that's lengthened counts the requests that had left the old one" {
+  with_tool(() => {
+    _ = report_for("2026-Q1 2026-Q4")
+    edit_config(north_limit, `"requests": 4, "seconds": 600`)
+    _ = report_for("2026-Q1 2026-Q1")
+    expect north_seconds() == [0, 0, 0, 60, 600]
+  })
+}
+
+test "an earlier run's longer window adds no wait" {
+  with_tool(() => {
+    Peers.north_retry_after = "30"
+    _ = report_for("2026-Q1 2026-Q1")
+    edit_config(north_limit, `"requests": 2, "seconds": 10`)
+    _ = report_for("2026-Q1 2026-Q1")
+    expect north_seconds() == [0, 30, 30]
+  })
+}
+
 test "a back-off carries over from a trial to a real run, and the other way" {
   with_tool(() => {
     (earlier, later) = each(("--trial", ""), ("", "--trial"))
@@ -1231,7 +1281,7 @@ fn seconds_until_north_is_asked() -> Int {
 
 test "after a restart, a window ends by the date, even if the uptime is longer" {
   with_tool(() => {
-    edit_config(`"requests": 3, "seconds": 60`, `"requests": 2, "seconds": 86400`)
+    edit_config(north_limit, `"requests": 2, "seconds": 86400`)
     set_boot_id("first")
     wait(1h)
     _ = report_for("2026-Q1 2026-Q2")
