@@ -1248,6 +1248,55 @@ test "an earlier run's longer window adds no wait" {
   })
 }
 
+type Few = Int where 1 <= it <= 4
+
+table Window  | seconds: Int {
+  second      | 1
+  ten_seconds | 10
+  minute      | 60
+  hour        | 3600
+}
+
+// A run that sends north one request for each quarter, unless south fails it first.
+data Visit {
+  idle: Seconds,
+  requests: Few,
+  window: Window,
+  quarters: Few,
+  is_trial: Bool,
+  is_spoiled: Bool,
+}
+
+type Visits = List<Visit> where it.size <= 6
+
+test "whatever limits earlier runs had, a request waits for just its own run's" (visits: Visits) {
+  with_tool(() => {
+    // South never waits.
+    edit_config(`"requests": 5, "seconds": 10`, `"requests": 99, "seconds": 1`)
+    for visit in visits {
+      wait(1s * visit.idle)
+      limit = "\"requests\": {visit.requests}, \"seconds\": {visit.window.seconds}"
+      write_other_config([(north_limit, limit)])
+      set_peer("south", if visit.is_spoiled { :status(403) } else { :ok })
+      option = if visit.is_trial { " --trial" } else { "" }
+      (started, earlier) = (Clock.monotonic(), Peers.north_arrivals.size)
+      process = start_command("2026-Q1 2026-Q{visit.quarters} --config try.json{option}")
+      expect process.wait_for_exit(24h) == if visit.is_spoiled { 1 } else { 0 }
+
+      arrivals = Peers.north_arrivals
+      for at in earlier..arrivals.size {
+        var turn = if at == earlier { started } else { arrivals[at - 1] }
+        if arrivals.get(at - visit.requests) is some(oldest) {
+          expect arrivals[at] - oldest > 1s * visit.window.seconds
+          turn = max(turn, oldest + 1s * visit.window.seconds)
+        }
+
+        expect arrivals[at] - turn < 500ms
+      }
+    }
+  })
+}
+
 test "a back-off carries over from a trial to a real run, and the other way" {
   with_tool(() => {
     (earlier, later) = each(("--trial", ""), ("", "--trial"))

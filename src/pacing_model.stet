@@ -1,18 +1,21 @@
-// Proves the rules on limits and back-offs for any number of runs, however they end.
+// Proves the rules on limits and back-offs for any number of runs, whatever limit each is given and
+// however they end.
 //
 // The program doesn't use this module. It drives the real Pacer in the order that the claims in
 // fetching.stet require, and keeps the log that the distributor would.
-import rate_limit { WindowLimit, micros_of }
+import rate_limit { micros_of }
+import ./config { Limit }
 import ./pacing { Pacer, Stamp, Usage, requests_within }
 
 // A true time, or a length of time, of up to 2,000 years.
 pub type Micros = Int where 0 <= it <= 1 << 56
 
 // It may have arrived at any time from `start` to `end`, and was answered with this back-off.
-pub data Request { start: Micros, end: Micros, back_off: Micros }
+// `allowed` is the limit in the config of the run that sent it.
+pub data Request { start: Micros, end: Micros, back_off: Micros, allowed: Limit }
 
 pub type World {
-  pub readonly allowed: WindowLimit,
+  pub readonly allowed: Limit,
   pub readonly log: List<Request>,
   now: Micros,
   clock_start: Micros,  // when this run's monotonic clock read zero
@@ -20,11 +23,9 @@ pub type World {
   saved: Usage,
   saved_at: Micros,
 }
-  // No window, with both of its ends included, even overlaps more requests than the limit.
-  claim every opens: Int {
-    @log.count(request => request.end >= opens and request.start <= opens + @allowed.per.micros())
-      <= @allowed.n
-  }
+  // No request takes the distributor over the limit of the run that sends it, whatever limits the
+  // earlier ones were sent under.
+  claim every at in 0..@log.size { has_room(@log[..at], @log[at]) }
 
   // No request is sent until every earlier one has ended, and its back-off is over.
   claim every later in 0..@log.size {
@@ -34,19 +35,21 @@ pub type World {
   }
 
   // The rest says why: neither the pacer nor its file ever forgets a request or a back-off.
-  claim @pacer.limit.n == @allowed.n and @pacer.limit.per == @allowed.per + pacing.margin
+  claim @pacer.limit.n == @allowed.requests
+    and @pacer.limit.per == 1s * @allowed.seconds + pacing.margin
   claim @saved_at <= @now and @pacer.latest() <= @now - @clock_start
   claim every request in @log { request.end <= @now }
   claim every span: Int {
     if 0 < span <= @pacer.limit.per.micros() {
-      min(@allowed.n, ended_after(@log, @now - span))
+      min(@allowed.requests, ended_after(@log, @now - span))
         <= @pacer.ended_after(@now - @clock_start - span)
     }
   }
 
   claim every span: Int {
     if span <= @pacer.limit.per.micros() {
-      min(@allowed.n, ended_after(@log, @saved_at - span)) <= requests_within(@saved.bursts, span)
+      min(@allowed.requests, ended_after(@log, @saved_at - span))
+        <= requests_within(@saved.bursts, span)
     }
   }
 
@@ -55,6 +58,13 @@ pub type World {
       or (request.end + request.back_off <= max(@now, @clock_start + micros_of(@pacer.paused_until))
         and request.end + request.back_off <= @saved_at + @saved.pause.micros())
   }
+
+// Whether there's room for `request` in every window that it may arrive in, with both of the
+// window's ends included, however late the earlier requests arrived.
+spec fn has_room(earlier: [Request], request: Request) -> Bool {
+  opens = request.start - request.allowed.seconds * 1_000_000
+  earlier.count(each => each.end >= opens) < request.allowed.requests
+}
 
 spec fn ended_after(log: [Request], instant: Int) -> Int {
   log.count(request => request.end > instant)
@@ -87,9 +97,9 @@ fn clock_at(now: Micros, clock_start: Micros) -> MonotonicTime {
   MonotonicTime.distant_past() + 1us * ((1 << 59) + now - clock_start)
 }
 
-pub fn World.new(allowed: WindowLimit, stamp: Stamp) -> World {
+pub fn World.new(allowed: Limit, stamp: Stamp) -> World {
   saved = Usage { stamp }
-  pacer = Pacer.new(allowed, saved, stamp, clock_at(0, 0))
+  pacer = Pacer.new(allowed.window_limit(), saved, stamp, clock_at(0, 0))
   World { allowed, log: [], now: 0, clock_start: 0, pacer, saved, saved_at: 0 }
 }
 
@@ -109,8 +119,8 @@ pub fn World.request(edit self, takes: Micros, back_off: Micros, stamp: Stamp) {
 
   spec before = @log
   spec start = @now
-  prove ended_after(before, start - @pacer.limit.per.micros()) < @allowed.n
-  @log.push(Request { start: @now, end: @now + takes, back_off })
+  prove ended_after(before, start - @pacer.limit.per.micros()) < @allowed.requests
+  @log.push(Request { start: @now, end: @now + takes, back_off, allowed: @allowed })
   @now += takes
   clock = clock_at(@now, @clock_start)
   @pacer.count_request(clock)
@@ -119,12 +129,19 @@ pub fn World.request(edit self, takes: Micros, back_off: Micros, stamp: Stamp) {
   @saved_at = @now
 }
 
-// Starts another run, with a monotonic clock of its own and only the file to go on.
-pub fn World.restart(edit self, stamp: Stamp, clock_start: Micros) {
+// Saves without a request, as a run does if another distributor fails it while it's waiting.
+pub fn World.save(edit self, stamp: Stamp) {
+  @saved = @pacer.usage(stamp, clock_at(@now, @clock_start), none)
+  @saved_at = @now
+}
+
+// Starts another run, with a limit and a monotonic clock of its own, and only the file to go on.
+pub fn World.restart(edit self, allowed: Limit, stamp: Stamp, clock_start: Micros) {
   // This assumes that the stamps don't overstate the time. See `stamps_tell_the_time`.
   @now = max(@now, @saved_at + stamp.since(@saved.stamp).micros())
+  @allowed = allowed
   @clock_start = clock_start
-  @pacer = Pacer.new(@allowed, @saved, stamp, clock_at(@now, clock_start))
+  @pacer = Pacer.new(allowed.window_limit(), @saved, stamp, clock_at(@now, clock_start))
 }
 
 // Makes a request if the pacer allows one, and is killed before it can save what came of it. The
@@ -134,6 +151,7 @@ pub fn World.die_in_request(
   timeout: Micros,
   takes: Micros,
   stamp: Stamp,
+  allowed: Limit,
   next_stamp: Stamp,
   settled_stamp: Stamp,
   clock_start: Micros,
@@ -144,10 +162,11 @@ pub fn World.die_in_request(
 
   @saved = @pacer.usage(stamp, clock_at(@now, @clock_start), 1us * timeout)
   @saved_at = @now
-  @log.push(Request { start: @now, end: @now + takes, back_off: 0 })
+  @log.push(Request { start: @now, end: @now + takes, back_off: 0, allowed: @allowed })
   prove every span: Int {
     if span <= @pacer.limit.per.micros() {
-      min(@allowed.n, ended_after(@log, @saved_at - span)) <= requests_within(@saved.bursts, span)
+      min(@allowed.requests, ended_after(@log, @saved_at - span))
+        <= requests_within(@saved.bursts, span)
     }
   }
 
@@ -155,8 +174,9 @@ pub fn World.die_in_request(
   @now = max(@now, @saved_at + next_stamp.since(@saved.stamp).micros())
   @now += @saved.time_to_settle(next_stamp).micros()
   @now = max(@now, @saved_at + settled_stamp.since(@saved.stamp).micros())
+  @allowed = allowed
   @clock_start = clock_start
-  @pacer = Pacer.new(@allowed, @saved, settled_stamp, clock_at(@now, clock_start))
+  @pacer = Pacer.new(allowed.window_limit(), @saved, settled_stamp, clock_at(@now, clock_start))
   spec elapsed = settled_stamp.since(@saved.stamp).micros()
   prove every span: Int {
     ended_after(@log, @now - span) <= ended_after(@log, @saved_at - (span - elapsed))
