@@ -1,14 +1,14 @@
 # Notes
 
 ## Open questions
-- Should a trial be refused if its config renames a distributor, or gives it a shorter window? Today it's accepted, and goes by its own config as any run does. Requests are remembered by name, and only for the window in force, so a real run within one window of such a trial may go over its limit. README.md says to let a window pass.
+None.
 
 ## Rules that must always hold
 1. Every line that was fetched is in the report once, in exactly one category.
 2. A converted amount is the nearest minor unit, with ties going to even, so it's never off by more than half a unit.
 3. The report is the same whatever order the pages arrive in.
-4. No distributor is sent more requests in any window than its limit, even counting retries, earlier runs and trials, unless the machine was restarted and its date set forward too.
-5. A distributor that asks for a back-off gets it, even if it asked a trial, with that same exception, and no other distributor is delayed.
+4. No run or trial sends a request that takes a distributor over that run's limit, counting retries, earlier runs and trials, whatever limits those had. There are two exceptions: the distributor was renamed, or the machine was restarted and its date set forward too.
+5. A distributor that asks for a back-off gets it, even if it asked a trial, and no other distributor is delayed. The same two exceptions apply, so a rename drops a back-off too.
 6. I never miss a restatement: a run that doesn't print its whole report isn't remembered as the last run.
 7. Every run that's remembered has left a whole copy of its report, whoever read the output and wherever a crash came. There's never part of a report under a copy's name, and no copy is changed or deleted.
 8. A `--data` folder that an earlier version wrote still opens.
@@ -40,11 +40,12 @@
 - Any name that's four or more digits and then `.txt` counts as a copy's, even `00012.txt`. If you delete the highest, its number may be used again.
 - A distributor is sent one request at a time, which has 60 seconds to finish. Redirects aren't followed.
 - After a back-off, a 408, a 5xx or a broken connection, the wait is 1 second, doubling up to 60, or `Retry-After` if that's longer. A date there is by the response's `Date`, or by this machine's clock if it has none. The longest of several counts, up to 31 years. One page is given up after 20 back-offs or 5 other such faults.
-- If a limit is over 64 requests, a request may count for a 64th of a window longer than it has to. Every request counts for an extra 20 ms.
+- If a limit is over 64 requests, a request may count for a 64th of a window longer than it has to, or about a 32nd if an earlier run made it. Every request counts for an extra 20 ms.
 - There's no longest back-off and no largest page, so an endless response can use up the memory.
 - A run that's failing waits for the requests that are under way, in case one is answered with a back-off. So it can take 60 seconds to end.
 - A back-off is lost if the run is killed or its disk fails before that's saved, if it comes after the request's 60 seconds, or if its headers can't be read. It's saved once its response has ended. The request itself still counts.
-- An earlier run's requests all count as if they were made when its last one ended, so a run may wait longer than it had to, by up to a window.
+- No trial is refused for its limits or names.
+- A usage file that an earlier version saved only has the requests that counted toward its last run's limit, and each run's are dated at that run's end.
 - Setting the date back between runs can lengthen a wait, but not beyond what was left of it when it was saved.
 - A boot id that's blank, or can't be read for any reason, counts as none. A `--data` folder that was last used on another machine counts as restarted, so the two machines' dates have to agree.
 - If a run is killed during a request, the next sends that distributor nothing until the request's 60 seconds are up, since it may still be on its way.

@@ -56,7 +56,9 @@ This is `reconcile.json` by default, and [example/reconcile.json](example/reconc
 - `distributors` gives each one's `name`, `url` and `limit`, which is at most so many `requests` in any window of so many `seconds`.
 - A distributor may have `details`, such as `["store", "territory"]`, which names the fields that tell its lines apart. The names are in any order. They must be distinct, and not blank, `recording`, `amount` or `currency`.
 
-**After you rename a distributor or lengthen its window, let one window pass before the next run,** or it may be sent more than its limit. Requests are remembered by the distributor's name, and only for the window that was in force at the time. That goes for trials too, so keep the real names and limits in a config that you try.
+Each run or trial goes by the limit in its own config. It counts every request that earlier ones in its `--data` folder sent within that window, whatever limits they had, so you can change a limit at any time.
+
+**Renaming a distributor forgets its requests, and drops any back-off too,** since both are remembered by its name. So let one window pass before the next run, and any back-off end, or it may be sent more than its limit, or be asked too soon. That goes for trials too, so keep the real names in a config that you try.
 
 ## What a distributor serves
 `GET URL/statements/2026-Q1?page=1` returns a page, and pages count from 1:
@@ -104,12 +106,12 @@ Only tested:
 ### Limits and back-offs
 Proved:
 - The limiter only allows a request if the last window has room for it and every back-off is over. It asks for no wait beyond a window after the latest request, or the end of a back-off if that's later.
-- Over any series of runs, even ones that are killed during a request, no window holds more requests than the limit, and none is sent during a back-off that was saved. This is proved of [a model](src/pacing_model.stet) that drives the real limiter.
+- Over any series of runs, each with any limit, and even ones that are killed during a request, no request takes a distributor over the limit of the run that sends it, and none is sent during a back-off that was saved. This is proved of [a model](src/pacing_model.stet) that drives the real limiter.
 - If two runs both have a boot id, the time that's counted between them after a restart is just what the date says, whichever uptime is longer. If nobody has set the date, it's all of the time that has passed.
 - The program takes each of the model's steps. A limiter starts from the limit and the usage file that it's given, after waiting for any request that a killed run left under way. Every request waits for the limiter, is saved before it's sent, is tried once and is counted after it ends. The wait that's read from a 408, 429 or 5xx is given to the limiter and saved before the next request. That the model leaves out nothing else that the program does is only tested.
 
 Those proofs assume that:
-- Every run and trial gives a distributor the same name and limit, and uses the same `--data` folder, one run at a time.
+- Every run and trial gives a distributor the same name, and uses the same `--data` folder, one run at a time.
 - A request reaches the distributor, if at all, before it ends here. One whose run is killed arrives within 60 seconds of being saved.
 - The monotonic clock doesn't go back, and no more time is counted between runs than has passed. It's proved that it takes both a restart and a date set forward to break that, given that the uptime keeps time and the boot id changes just at a restart.
 - Nothing else changes the `--data` folder.
@@ -117,7 +119,7 @@ Those proofs assume that:
 Only tested, against scripted servers, simulated crashes and disk failures, and real servers:
 - Each distributor's limiter is given its own limit and usage file.
 - A back-off delays no other distributor, and is saved even if another one's failure ends the run.
-- A request waits no longer than NOTES.md allows, and `Retry-After`, the clocks and the boot id are read rightly.
+- A request waits no longer than NOTES.md allows, so an earlier run's longer window adds no wait. A usage file stays small, and `Retry-After`, the clocks and the boot id are read rightly.
 - Trials and real runs count each other's requests and back-offs.
 - An older version's usage file still opens.
 - One try makes one request on the network, and the wait for a killed run's request lasts as long as was worked out.

@@ -1088,7 +1088,7 @@ test "a run counts the requests of the runs before it, and waits no longer than 
     }
 
     _ = report_for("2026-Q1 2026-Q2")
-    expect north_seconds() == [0, 0, 20, 60, 80, 120]
+    expect north_seconds() == [0, 0, 20, 60, 80, 80]
   })
 }
 
@@ -1175,7 +1175,7 @@ test "trials and real runs count each other's requests" {
       wait(20s)
     }
 
-    expect north_seconds() == [0, 0, 20, 60, 80, 120]
+    expect north_seconds() == [0, 0, 20, 60, 80, 80]
   })
 }
 

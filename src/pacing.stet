@@ -11,6 +11,13 @@ import time
 // both of its ends, or its clock is coarser than ours.
 pub const margin = 20ms
 
+// A later run may have any limit, so a request is remembered for as long as a window can be.
+pub const longest_window = 366 * 24h
+
+// The usage is saved for each request, so it has to stay small. This many of the latest requests
+// keep their own times, and an older one may be taken for younger by one part in this many.
+const precision = 64
+
 // Whether a reading of the clock is within 4,000 years of its start, so that no sum is clamped.
 pub spec fn is_real(instant: MonotonicTime) -> Bool { micros_of(instant).abs() <= 1 << 57 }
 
@@ -52,7 +59,7 @@ fn Stamp.is_restarted_since(self, earlier: Stamp) -> Bool {
 pub data Usage { stamp: Stamp, bursts: List<Burst> = [], pause: time.Milliseconds = 0s }
 pub Usage is Json { is_saved = true }
 
-// One run's requests, the last of which ended `age` ago. That's negative if one is yet to end.
+// Some requests, the last of which ended `age` ago. That's negative if one is yet to end.
 pub data Burst { age: time.Milliseconds, requests: Size }
 
 // Returns how long a request that a killed run left under way may still take to arrive.
@@ -75,23 +82,31 @@ pub spec fn requests_within(bursts: [Burst], span: Int) -> Int {
   bursts.sum(burst => if burst.age.micros() < span { burst.requests } else { 0 })
 }
 
-// The ages in `inherited` are as of `started`. `ends` has the end of each of this run's requests.
+// `window` has the requests that count toward this run's limit, and `log` has all that may count
+// toward a later run's. The ages in `log` and `inherited` are as of `started`. `ends` has the end
+// of each of this run's requests.
 pub type Pacer {
   pub readonly limit: WindowLimit,
   window: Window,
+  log: List<Burst>,
   pub readonly paused_until: MonotonicTime,
-  started: MonotonicTime,
-  inherited: List<Burst>,
-  sent: Size,
+  pub readonly started: MonotonicTime,
+  inherited: ProofOnly<List<Burst>>,
   ends: ProofOnly<List<MonotonicTime>>,
 }
-  claim @limit.n >= 1 and @window.is_well_formed(@limit) and @sent == @ends.size
+  claim @limit.n >= 1 and @window.is_well_formed(@limit)
 
-  // The window never forgets a request, of this run or an earlier one, before its time is up.
+  // Unless it's full, the window has every request, of this run or an earlier one, until its time
+  // is up.
   claim every instant: Int {
-    if instant >= @latest() {
-      @ended_after(instant - @limit.per.micros()) <= @window.used_at(@limit, instant)
+    if instant >= max(@latest(), micros_of(@started)) {
+      min(@limit.n, @ended_after(instant - @limit.per.micros())) <= @window.used_at(@limit, instant)
     }
+  }
+
+  // The log has every request, whatever the limit, and makes none look older than it is.
+  claim every instant: Int {
+    @ended_after(instant) <= requests_within(@log, micros_of(@started) - instant)
   }
 
 // How many requests ended after this reading of the clock, in microseconds.
@@ -107,13 +122,13 @@ pub spec fn Pacer.latest(self) -> Int { @window.last_seen_micros() }
 pub fn Pacer.new(allowed: WindowLimit, usage: Usage, stamp: Stamp, now: MonotonicTime) -> Pacer {
   require allowed.n >= 1
   claim result.limit.n == allowed.n and result.limit.per == allowed.per + margin
-  claim result.latest() <= micros_of(now)
+  claim result.latest() <= micros_of(now) and result.started == now
 
-  // The earlier requests still count, up to a full window's worth, and so does the rest of a pause.
+  // The earlier requests all still count, and so does the rest of a pause.
   claim every span: Int {
-    if 0 < span <= result.limit.per.micros() {
+    if 0 < span <= longest_window.micros() {
       result.ended_after(micros_of(now) - span)
-        == min(allowed.n, requests_within(usage.bursts, span - stamp.since(usage.stamp).micros()))
+        == requests_within(usage.bursts, span - stamp.since(usage.stamp).micros())
     }
   }
 
@@ -121,14 +136,14 @@ pub fn Pacer.new(allowed: WindowLimit, usage: Usage, stamp: Stamp, now: Monotoni
 
   limit = WindowLimit { ..allowed, per: allowed.per + margin }
   elapsed = stamp.since(usage.stamp)
-  inherited = still_counting(aged(usage.bursts, elapsed), limit)
+  log = aged(usage.bursts, elapsed).filter(burst => burst.age < longest_window)
   Pacer {
     limit,
-    window: window_holding(inherited, limit, now),
+    window: window_holding(still_counting(log, limit), limit, now),
+    log,
     paused_until: now + (usage.pause - elapsed),
     started: now,
-    inherited,
-    sent: 0,
+    inherited: proof_only(log),
     ends: proof_only([]),
   }
 }
@@ -220,14 +235,42 @@ fn still_counting(bursts: [Burst], limit: WindowLimit) -> List<Burst> {
   kept.reversed()
 }
 
+// Joins old bursts that are close together. `elapsed` is the time since their ages were taken.
+fn thinned(bursts: [Burst], elapsed: Duration) -> List<Burst> {
+  // No request is lost, or made to look older than it is.
+  claim every span: Int {
+    requests_within(result, span) >= requests_within(bursts, span)
+  }
+
+  var kept = List<Burst>()
+  for at, burst in bursts {
+    invariant every span: Int {
+      requests_within(kept, span) >= requests_within(bursts[..at], span)
+    }
+
+    // All of `previous` came after `before`, so that gap bounds the error however often it's
+    // joined.
+    if at < bursts.size - precision
+        and kept is [.., before, previous]
+        and before.age - burst.age <= (burst.age + elapsed) / precision
+        and Size.of(previous.requests + burst.requests) is some(requests) {
+      kept[kept.size - 1] = Burst { age: min(previous.age, burst.age), requests }
+    } else {
+      kept.push(burst)
+    }
+  }
+
+  kept
+}
+
 // Returns what the next run would have to know if this one ended now. If a request is about to be
 // sent, `next_timeout` is the longest that it can take.
 pub fn Pacer.usage(self, stamp: Stamp, now: MonotonicTime, next_timeout: Duration?) -> Usage {
   require if next_timeout is some(timeout) { timeout >= 0s }
 
-  // No request that's inside the window is left out, or made to look older than it is.
+  // No request that's inside the longest window is left out, or made to look older than it is.
   claim every span: Int {
-    if @latest() <= micros_of(now) and 0 < span <= @limit.per.micros() {
+    if 0 < span <= longest_window.micros() {
       requests_within(result.bursts, span)
         >= @ended_after(micros_of(now) - span) + if next_timeout is none { 0 } else { 1 }
     }
@@ -243,33 +286,15 @@ pub fn Pacer.usage(self, stamp: Stamp, now: MonotonicTime, next_timeout: Duratio
 
   claim result.stamp == stamp and result.pause == max(@paused_until - now, 0s)
 
-  in_window = min(@sent, @limit.n - @window.remaining(@limit, now))
-  prove every span: Int {
-    // `in_window` is at least the number of this run's requests that still count.
-    if @latest() <= micros_of(now) and span <= @limit.per.micros() {
-      @ends.count(end => micros_of(end) > micros_of(now) - span) <= in_window
-    }
-  } by {
-    rate_limit.used_never_grows(@window, @limit, micros_of(now), micros_of(now))
-  }
-
-  own = if next_timeout is some(timeout) {
-    Burst { age: -timeout, requests: in_window + 1 }
-  } else {
-    Burst { age: 0s, requests: in_window }
-  }
-
-  Usage {
-    stamp,
-    bursts: aged(@inherited, now - @started) + [own],
-    pause: max(@paused_until - now, 0s),
-  }
+  var bursts = aged(@log, now - @started)
+  if next_timeout is some(timeout) { bursts.push(Burst { age: -timeout, requests: 1 }) }
+  Usage { stamp, bursts, pause: max(@paused_until - now, 0s) }
 }
 
 // Returns how long to wait before asking again, or 0s if a request may be sent now.
 pub fn Pacer.delay(self, now: MonotonicTime) -> Duration {
   // A request is only allowed if the last window has room for one more.
-  claim if result <= 0s and @latest() <= micros_of(now) and is_real(now) {
+  claim if result <= 0s and @latest() <= micros_of(now) and @started <= now and is_real(now) {
     @ended_after(micros_of(now) - @limit.per.micros()) < @limit.n
   }
 
@@ -298,11 +323,24 @@ pub fn Pacer.count_request(edit self, now: MonotonicTime) {
   }
 
   claim @latest() == max((old self).latest(), micros_of(now))
-  claim @limit == old @limit and @paused_until == old @paused_until
+  claim @limit == old @limit and @paused_until == old @paused_until and @started == old @started
 
   count(edit @window, @limit, now, 1)
-  @sent += 1
+  @log.push(Burst { age: @started - now, requests: 1 })
+  spec whole = @log
+  @log = thinned(@log, now - @started)
   @ends = proof_only(@ends + [now])
+  prove every instant: Int {
+    @ended_after(instant) <= requests_within(@log, micros_of(@started) - instant)
+  } by {
+    span = micros_of(@started) - instant
+    added = if micros_of(now) > instant { 1 } else { 0 }
+    prove (old self).ended_after(instant) <= requests_within(old @log, span)
+    prove (@started - now).micros() == micros_of(@started) - micros_of(now)
+    prove requests_within(whole, span) == requests_within(old @log, span) + added
+    prove requests_within(@log, span) >= requests_within(whole, span)
+    prove @ended_after(instant) == (old self).ended_after(instant) + added
+  }
 }
 
 // Allows no request for this long. It never shortens an earlier pause.

@@ -104,6 +104,58 @@ test "a large limit is kept, and nearly all of it is used" {
   }
 }
 
+// Sends requests with these gaps before them, under a limit that never binds, and starts a new run
+// after every so many. Returns when each ended, and what's saved after the last.
+fn send_all(gaps: [Duration], per_run: Int) -> (List<MonotonicTime>, Usage) {
+  generous = WindowLimit { n: 1_000_000, per: 1s }
+  var now = Clock.monotonic(), ends = List<MonotonicTime>(), usage = Usage { stamp: saved }
+  for run in gaps.chunks(per_run) {
+    var pacer = Pacer.new(generous, usage, saved, now)
+    for gap in run {
+      now += gap
+      pacer.count_request(now)
+      ends.push(now)
+    }
+
+    usage = pacer.usage(saved, now, none)
+  }
+
+  (ends, usage)
+}
+
+type GapBits = Int where 0 <= it <= 24
+type Hundreds = Int where 1 <= it <= 400
+data Spell { gap_bits: GapBits, requests: Hundreds }
+type Spells = List<Spell> where it.size <= 8
+
+test "a request is saved as no older than it is, and hardly any younger" (
+  spells: Spells,
+  per_run: Hundreds,
+) {
+  gaps = spells.flat_map(spell => List.filled(spell.requests, 100us * (1 << spell.gap_bits)))
+  (ends, usage) = send_all(gaps, per_run)
+  ages = usage.bursts.flat_map(burst => List.filled(burst.requests, burst.age))
+  expect ages.size == ends.size
+  for at, age in ages {
+    true_age = ends[ends.size - 1] - ends[at]
+    expect age <= true_age <= age + if at < ends.size - 64 { age / 64 } else { 0s }
+  }
+}
+
+test "what's saved stays small, however many requests there were" {
+  (gap, per_run) = each((2ms, 20_000), (20m, 4))
+  (_, usage) = send_all(List.filled(20_000, gap), per_run)
+  expect usage.bursts.sum(burst => burst.requests) == 20_000 and usage.bursts.size < 800
+}
+
+test "a request counts toward a year's window, and is forgotten after that" {
+  (_, usage) = send_all([0s, 2 * 24h, 364 * 24h, 1h, 0s], 1)
+  expect usage.bursts.map(burst => burst.age) == [364 * 24h + 1h, 1h, 0s, 0s]
+
+  now = Clock.monotonic()
+  expect Pacer.new(WindowLimit { n: 4, per: 365 * 24h }, usage, saved, now).delay(now) == 23h + 20ms
+}
+
 test "usage reads back exactly as it was saved" (usage: Usage) {
   expect json.decode_saved<Usage>(json.encode(usage)) == usage
 }

@@ -38,18 +38,17 @@ pub type World {
   claim @pacer.limit.n == @allowed.requests
     and @pacer.limit.per == 1s * @allowed.seconds + pacing.margin
   claim @saved_at <= @now and @pacer.latest() <= @now - @clock_start
+  claim micros_of(@pacer.started) <= @now - @clock_start
   claim every request in @log { request.end <= @now }
   claim every span: Int {
-    if 0 < span <= @pacer.limit.per.micros() {
-      min(@allowed.requests, ended_after(@log, @now - span))
-        <= @pacer.ended_after(@now - @clock_start - span)
+    if 0 < span <= pacing.longest_window.micros() {
+      ended_after(@log, @now - span) <= @pacer.ended_after(@now - @clock_start - span)
     }
   }
 
   claim every span: Int {
-    if span <= @pacer.limit.per.micros() {
-      min(@allowed.requests, ended_after(@log, @saved_at - span))
-        <= requests_within(@saved.bursts, span)
+    if span <= pacing.longest_window.micros() {
+      ended_after(@log, @saved_at - span) <= requests_within(@saved.bursts, span)
     }
   }
 
@@ -164,9 +163,8 @@ pub fn World.die_in_request(
   @saved_at = @now
   @log.push(Request { start: @now, end: @now + takes, back_off: 0, allowed: @allowed })
   prove every span: Int {
-    if span <= @pacer.limit.per.micros() {
-      min(@allowed.requests, ended_after(@log, @saved_at - span))
-        <= requests_within(@saved.bursts, span)
+    if span <= pacing.longest_window.micros() {
+      ended_after(@log, @saved_at - span) <= requests_within(@saved.bursts, span)
     }
   }
 
