@@ -195,6 +195,42 @@ test "a no-break space after a code doesn't hide a duplicate" {
   })
 }
 
+test "two of a distributor's own codes aren't taken for one ISRC" {
+  with_tool(() => {
+    edit_config(`"USD": 0.9`, `"USD": 0.92`)
+    publish("north 2026-Q1", [
+      "TRACK-1001-1-12 10 USD",
+      "TRACK-1001-11-2 20 USD",
+      "gb-aaa-26-00001 5 USD",
+    ])
+    expect rows_under(report_for("2026-Q1 2026-Q1"), "New since the last run") == [
+      "north 2026-Q1 GBAAA2600001 - 5 USD - 4.60 +4.60",
+      "north 2026-Q1 TRACK-1001-1-12 - 10 USD - 9.20 +9.20",
+      "north 2026-Q1 TRACK-1001-11-2 - 20 USD - 18.40 +18.40",
+    ]
+
+    publish("north 2026-Q1", ["TRACK-1001-11-2 20 USD", "GBAAA-2600001 5 USD"])
+    second = report_for("2026-Q1 2026-Q1")
+    expect rows_under(second, "Matched") == [
+      "north 2026-Q1 GBAAA2600001 5 USD 5 USD 4.60 4.60 0.00",
+      "north 2026-Q1 TRACK-1001-11-2 20 USD 20 USD 18.40 18.40 0.00",
+    ]
+    expect rows_under(second, "Missing from this run")
+      == ["north 2026-Q1 TRACK-1001-1-12 10 USD - 9.20 - -9.20"]
+  })
+}
+
+test "an own code that's remembered without its hyphens is Missing and New, once" {
+  with_tool(() => {
+    remember_as_older_version([("2026-Q1", "TRACK1001112", 10)])
+    publish("north 2026-Q1", ["TRACK-1001-1-12 10 USD"])
+    first = report_for("2026-Q1 2026-Q1")
+    expect has_row(first, "north 2026-Q1 TRACK1001112 10 USD - 9.20 - -9.20")
+    expect has_row(first, "north 2026-Q1 TRACK-1001-1-12 - 10 USD - 9.00 +9.00")
+    expect has_row(report_for("2026-Q1 2026-Q1"), "Matched 1 1 9.00 9.00 0.00")
+  })
+}
+
 test "a second run puts each line in its category" {
   with_tool(() => {
     publish("north 2026-Q1", ["A 10 USD", "B 10 USD", "C 1 EUR", "D 2 EUR", "E 9 EUR"])
