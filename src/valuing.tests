@@ -39,6 +39,24 @@ test "a code that isn't an ISRC is never changed into another" {
   expect canonical_recording(code.lower_ascii()) == code.lower_ascii()
 }
 
+const isrc_spellings: List<Text> = [
+  "gbaaa2600001", "gb-aaa2600001", "gbaaa-2600001", "gbaaa26-00001",
+  "gb-aaa-2600001", "gb-aaa26-00001", "gbaaa-26-00001", "gb-aaa-26-00001",
+]
+
+test "wherever hyphens are put, only an ISRC's own spellings match another code" {
+  (plain, hyphen) = ("gbaaa2600001", each("-", "--", "\u{2010}"))
+  for places in 0..1 << 13 {
+    var code = ""
+    for at in 0..=plain.size {
+      if ((places >> at) & 1) == 1 { code.add(hyphen) }
+      code.add(plain[at..].first_bytes(1))
+    }
+
+    expect canonical_recording(code) == if isrc_spellings.has(code) { "GBAAA2600001" } else { code }
+  }
+}
+
 test "nothing that can't be seen around a code makes it another recording" {
   for number in 0..=0x10_ffff {
     character = Char.of(u32(number)) else continue
