@@ -16,6 +16,7 @@ None.
 10. Total Converted, less total Rounding, is the summary's total Now.
 11. A trial never changes a later report. However many come between two real runs, with whatever config, and even if they fail or are killed, the second real run's report is what it would have been without them.
 12. Apart from its first line, a trial's report is exactly what a real run would have printed in its place.
+13. Two codes only match if they're the same code, or the same ISRC.
 
 ## Other rules
 - The two sides are this run and the last real one, so a first run lists its lines as new.
@@ -31,7 +32,7 @@ None.
 - A detail's name is taken exactly as it's written, and is blank if it has only spaces and invisible characters. A line that has a named field twice makes its page unreadable.
 - Details are put in order byte by byte, so a blank comes first and capitals come before small letters.
 - If a statement is remembered under other names than the config gives, or under none, each of its recordings is compared as a whole for that one run. A statement that's remembered with no lines has no names to change, so it's compared like one that was never seen.
-- An ISRC matches with or without hyphens, and in either case. Any other recording code has to match exactly, apart from spaces and invisible characters around it.
+- Spaces and invisible characters around a recording code are ignored. A code that has an ISRC's shape is taken for one, even if it's a distributor's own, as `TRACK-1001112` may be.
 - A recording code of over 60 bytes is printed at the end of its row, before any details.
 - A currency that ISO 4217 doesn't list has two decimal places. Changing the label's currency needs a new `--data` folder.
 - There's no partial report. The run fails if a page can't be had or read, a statement's `revision` or number of pages changes while it's read, or a rate is lacking.

@@ -27,6 +27,8 @@ It goes to standard output, with a summary, the statement totals, and then a tab
 | Missing from this run | there's no line, and the last run had some |
 | Matched | there's one line, with the same converted amount and stated sums as in the last run |
 
+An ISRC matches in either case, and may have a single hyphen after any of its second, fifth and seventh characters, as in `GB-AAA-26-00001`. A code with a hyphen anywhere else is the distributor's own, like any other code, and keeps its hyphens and case. If an earlier version remembered such a code without its hyphens, one report may have it as Missing and New.
+
 **After you add, change or remove a distributor's `details`,** each of its statements is compared by recording the next time that it's served, and then remembered under the new names. In that one report, all of a recording's lines go in one category: Duplicated if two of this run's agree in all their details, or else New or Missing if only one run has the recording, or else Restated or Matched by the two runs' sums. Each line has its own row, the last run's first.
 
 **Statement totals** tie the report to a payment. There's a row for each distributor, quarter and stated currency that has a line in either run. The stated sums are exact. Converted is this run's sum at the quarter's rate, rounded once, and Rounding is how much more that is than the lines' own converted amounts. So total Converted, less total Rounding, is the summary's total Now.
@@ -96,7 +98,7 @@ Proved:
 Only tested:
 - **All of the report's text.** The proofs stop at the groups and the statement totals. So it's only tested that each line is printed once, under the right heading and with the right amounts. The same goes for the summary, the Change and Total cells, and the list of statements that aren't there.
 - The printed report is the same whatever order the pages come in, and the summary's Total is the same whatever details are named.
-- Which spellings of a recording's code or a detail's value count as the same. There's a known bug here: two different codes can be taken for one ISRC, as [REVIEWS.md](REVIEWS.md) shows.
+- Which spellings of a recording's code or a detail's value count as the same.
 - Mistakes in `details` are refused.
 - `--trial` is read rightly, and a trial doesn't make `reports/`. Its report and exit code agree with a real run's in its place, and the requests that it saves change no later report.
 - Two spellings of one distributor's url are refused.

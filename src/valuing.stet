@@ -139,8 +139,17 @@ fn trimmed(sent: [Detail]) -> List<Detail> {
 // distributor's own, so it's only trimmed of what can't be seen.
 pub fn canonical_recording(code: Str) -> Text {
   visible = details.trim_invisible(code)
-  compact = visible.replace("-", "").upper_ascii()
-  if is_isrc(compact.bytes) { compact } else { visible }
+  read_isrc(visible) else visible
+}
+
+// A single hyphen may follow the country, the registrant and the year, as in GB-AAA-26-00001.
+fn read_isrc(code: Str) -> Text? {
+  var compact = code.upper_ascii()
+  for at in [2, 5, 7] {
+    if compact.get(at) == '-' { compact = compact[..at] + compact[at + 1..] }
+  }
+
+  if is_isrc(compact.bytes) { compact } else { none }
 }
 
 fn is_isrc(code: [u8]) -> Bool {
