@@ -267,6 +267,22 @@ test "of two Retry-After headers, the longer is honored" {
   expect seconds_waited("retry-after: 5\r\nretry-after: 300") == 300
 }
 
+fn seconds_waited_at_noon(retry_after: Str?) -> Int {
+  line = if retry_after is some(value) { "\r\nretry-after: {value}" } else { "" }
+  seconds_waited("date: Thu, 07 Jan 2027 12:00:00 GMT{line}")
+}
+
+test seconds_waited_at_noon {
+  "Thu, 07 Jan 2027 12:00:05 UTC"   => 5
+  "Thu, 07 Jan 2027 12:00:05 -0000" => 5
+  "Thu, 07 Jan 2027 13:00:05 +0100" => 5
+  "2027-01-07T12:00:05Z"            => 5
+  "2,5"                             => 5
+  "soon"                            => 60
+  ""                                => 1
+  none                              => 1
+}
+
 type Days = Int where 0 <= it <= 900
 type SecondOfDay = Int where 1 <= it <= 86_400
 data Ask { days: Days, seconds: SecondOfDay, is_date: Bool }

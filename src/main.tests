@@ -1204,6 +1204,15 @@ test "a back-off outlasts the run that was given it" {
   })
 }
 
+test "a run says that it couldn't read a Retry-After, and waits 60 seconds" {
+  with_tool(() => {
+    Peers.north_retry_after = "soon"
+    run = run_command("2026-Q1 2026-Q1")
+    expect run.exit_code == 0 and north_seconds() == [0, 60]
+    expect run.stderr.contains(`couldn't read its Retry-After "soon", so that counts as 60 seconds`)
+  })
+}
+
 test "trials and real runs count each other's requests" {
   with_tool(() => {
     for option in ["--trial", "", "--trial"] {
