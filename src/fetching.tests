@@ -228,7 +228,12 @@ test "a back-off may name a date, and may be for over a day" {
 }
 
 test "a back-off with no end in sight is honored too, by this run and the next" {
-  retry_after = each("Fri, 31 Dec 9999 23:59:59 GMT", "99999999999999999999999")
+  retry_after = each(
+    "Fri, 31 Dec 9999 23:59:59 GMT",
+    "99999999999999999999999",
+    "9999-12-31T23:59:59Z",
+    "1,99999999999999999999999",
+  )
   for requests in [1, 0] {
     run = fetch(arrival => if arrival.server == north {
       back_off(429, retry_after)
@@ -285,27 +290,90 @@ test seconds_waited_at_noon {
 
 type Days = Int where 0 <= it <= 900
 type SecondOfDay = Int where 1 <= it <= 86_400
-data Ask { days: Days, seconds: SecondOfDay, is_date: Bool }
+type QuarterHours = Int where -48 <= it <= 56
+type DateForm = gmt | utc | offset(QuarterHours) | iso_z | iso_utc | iso_offset(QuarterHours)
+type Form = seconds | list(is_first: Bool, is_spaced: Bool) | date(DateForm)
+data Ask { days: Days, seconds: SecondOfDay, form: Form }
+
+fn offset_text(quarters: Int, separator: Str) -> Text {
+  (hours, minutes) = (quarters.abs() / 4, quarters.abs() % 4 * 15)
+  "{if quarters > 0 { "+" } else { "-" }}{hours.zero_pad(2)}{separator}{minutes.zero_pad(2)}"
+}
+
+fn DateForm.write(self, moment: Moment) -> Text {
+  match self {
+    :gmt => time.format_http(moment)
+    :utc => time.format_http(moment).replace("GMT", "UTC")
+    :offset(quarters) => {
+      time.format_http(moment + 15m * quarters).replace("GMT", offset_text(quarters, ""))
+    }
+    :iso_z => "{time.format(moment)[..19]}Z"
+    :iso_utc => "{time.format(moment)[..19].replace("T", " ")} UTC"
+    :iso_offset(quarters) => {
+      "{time.format(moment + 15m * quarters)[..19]}{offset_text(quarters, ":")}"
+    }
+  }
+}
+
+fn Form.write(self, wait: Duration, their_time: Moment) -> Text {
+  seconds = wait.seconds()
+  match self {
+    :seconds => "{seconds}"
+    :list(is_first, is_spaced) => {
+      items = if is_first { [seconds, seconds / 2, 0] } else { [0, seconds / 2, seconds] }
+      items.map(item => "{item}").join(if is_spaced { ", " } else { "," })
+    }
+    :date(form) => form.write(their_time + wait)
+  }
+}
 
 test "a back-off lasts just as long as was asked, however that's written" (
   first: Ask,
   others: List<Ask>,
   clock_error_seconds: i32,
+  clock_form: DateForm,
 ) {
   their_time = Clock.now() + 1s * (clock_error_seconds / 4)  // up to 17 years either way
-  var headers = "date: {time.format_http(their_time)}", longest = 0s
+  var headers = "date: {clock_form.write(their_time)}", longest = 0s
   for ask in [first] + others.first_items(2) {
     wait = 24h * ask.days + 1s * ask.seconds
-    value = if ask.is_date { time.format_http(their_time + wait) } else { "{wait.seconds()}" }
-    headers.add("\r\nretry-after: {value}")
+    headers.add("\r\nretry-after: {ask.form.write(wait, their_time)}")
     longest = max(longest, wait)
   }
 
   expect seconds_waited(headers) == longest.seconds()
 }
 
+test "any other Retry-After counts as 60 seconds, even beside one that's read" {
+  value = each(
+    "soon",
+    "-5",
+    "5s",
+    "5 UTC",
+    ",",
+    "2,soon",
+    "2;4",
+    "2027-01-07",
+    "2027-01-07T12:00:05",
+    "Thu, 07 Jan 2027 12:00:05",
+    "Thu, 07 Jan 2027 12:00:05 EST",
+    "Thu, 32 Jan 2027 12:00:05 UTC",
+    "Thu, 07 Jan 2027 12:00:05 +2500",
+    "2,Thu, 07 Jan 2027 12:00:05 GMT",
+  )
+  expect seconds_waited_at_noon(value) == 60
+  expect seconds_waited_at_noon("{value}\r\nretry-after: 5") == 60
+  expect seconds_waited_at_noon("{value}\r\nretry-after: 90") == 90
+}
+
+test "so does one of any bytes with no digit among them" (bytes: List<u8>) {
+  value = bytes.filter(byte => byte >= ' ' and byte != 0x7f and not byte.is_digit())
+  run = fetch_after(concat(["HTTP/1.1 429 Wait\r\nretry-after: ", value, "\r\n\r\n"]))
+  expect run.times(north)[1] / 1000 == if value.utf8_lossy().is_blank() { 1 } else { 60 }
+}
+
 test "a back-off with no usable time gets longer waits each time" {
-  retry_after = each("", "0", "soon", "-5", "Sun, 06 Nov 1960 08:49:37 GMT")
+  retry_after = each("", "0", "Sun, 06 Nov 1960 08:49:37 GMT", "1960-11-06T08:49:37Z")
   run = fetch(arrival => if arrival.index < 3 {
     back_off(429, retry_after)
   } else {
@@ -313,6 +381,17 @@ test "a back-off with no usable time gets longer waits each time" {
   })
 
   expect run.times(north).map(time => time / 1000) == [0, 1, 3, 7]
+}
+
+test "a 403 fails the run, whatever its Retry-After" {
+  retry_after = each("5", "2,5", "soon")
+  run = fetch(arrival => if arrival.server == north {
+    back_off(403, retry_after)
+  } else {
+    serve(arrival, 1)
+  })
+
+  expect run.outcome == "north, 2026-Q1, page 1: it answered 403" and run.times(north).size == 1
 }
 
 test "a distributor that never recovers ends the run" {
