@@ -70,6 +70,8 @@ Each run or trial goes by the limit in its own config. It counts every request t
 
 An amount is a number with at most 8 decimal places, within 92 billion of zero. A field that's named in `details` is a string, or else is absent or null, which counts as blank. Other fields are ignored. `revision` is an optional string, and should change whenever the statement does. A 404 for the first page means that there's no statement. A 429, or a 408 or 5xx with `Retry-After`, asks for a back-off.
 
+`Retry-After` may be a number of seconds, a list of them such as `2,4` of which the longest counts, an HTTP date, a date that ends in `UTC` or in an offset such as `+0100`, or an ISO date and time with `Z` or an offset. **Any other value that isn't blank counts as 60 seconds,** even if the distributor meant longer, and the run says that it couldn't read it. A 403 fails the run, with or without one.
+
 A back-off is honored however long it is, even by later runs. If a distributor asked for one by mistake, stop the run and delete `usage-NAME.json` from the `--data` folder. That also forgets its recent requests.
 
 ## Waits between runs

@@ -12,6 +12,7 @@ import ./details { Detail }
 import ./money { Amount, Currency }
 import ./pacing { Pacer, Stamp, Usage }
 import ./period { Period }
+import ./retry_after
 
 const request_timeout = 60s
 const long_wait = 5s  // The user is told of any wait that's this long.
@@ -349,17 +350,23 @@ fn setback_in(sent: web.SendResult) -> Setback? {
       and (response.status is 408 | 429 or 500 <= response.status <= 599) {
     result is some(setback)
       and any Clock.now returned now {
-        setback.asked_wait == (longest_retry_after(response, now) else 0s)
+        setback.asked_wait == (retry_after.read(response.headers, now)?.wait else 0s)
       }
   }
 
   match sent {
     :response(response) if response.status is 408 | 429 | 500..=599 => {
-      asked = longest_retry_after(response, Clock.now())
+      asked = retry_after.read(response.headers, Clock.now())
+      var reason = "it answered {response.status}"
+      if asked?.unread is some(value) {
+        reason.add(" (couldn't read its Retry-After {json.quote(value)}, ")
+        reason.add("so that counts as {retry_after.unread_wait.seconds()} seconds)")
+      }
+
       Setback {
-        reason: "it answered {response.status}",
+        reason,
         is_back_off: response.status == 429 or asked is not none,
-        asked_wait: asked else 0s,
+        asked_wait: asked?.wait else 0s,
       }
     }
     :response(response) if response.status == 200 and may_be_cut_short(response) => {
@@ -376,13 +383,6 @@ fn may_be_cut_short(response: web.Response) -> Bool {
   if not response.maybe_truncated { return false }
   _ = json.parse(response.body) catch e { return e.cause is :not_json }
   false
-}
-
-// A date is by the distributor's clock, so ours is only used if the response doesn't give the time.
-fn longest_retry_after(response: web.Response, now: Moment) -> Duration? {
-  their_time = time.parse_http(response.header("date") else "", now) else now
-  values = response.headers.all("retry-after")
-  values.filter_map(value => time.parse_retry_after(value, their_time, limit: forever)).max()
 }
 
 // Every request goes through here.
