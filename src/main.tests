@@ -676,6 +676,41 @@ test "a statement that's taken down is remembered, and one that's emptied is mis
   })
 }
 
+test "a statement that's taken down shows what it last had, at the rate of that time" {
+  with_tool(() => {
+    edit_config(`"USD": 0.9`, `"USD": 0.92`)
+    for period in ["2026-Q1", "2026-Q2"] { publish("south {period}", []) }
+    lines: List<Text> = ["GBAAA2600001 1000 USD", "GBAAA2600002 10.50 USD"]
+    publish("north 2026-Q1", lines)
+    _ = report_for("2026-Q1 2026-Q2")
+
+    _ = Peers.statements.swap_remove("north 2026-Q1")
+    edit_config("0.92", "0.93")
+    for _ in 0..2 {
+      expect report_for("2026-Q1 2026-Q2") == """
+        Royalty reconciliation for 2026-Q1 to 2026-Q2, in EUR
+
+                                Lines before  Lines now  Before   Now  Change
+        Restated                           0          0    0.00  0.00    0.00
+        Duplicated                         0          0    0.00  0.00    0.00
+        New since the last run             0          0    0.00  0.00    0.00
+        Missing from this run              0          0    0.00  0.00    0.00
+        Matched                            0          0    0.00  0.00    0.00
+        Total                              0          0    0.00  0.00    0.00
+
+        No statement, so not compared
+        north 2026-Q1 (last served with 2 lines, 929.66)
+        north 2026-Q2
+
+        """
+    }
+
+    edit_config("0.93", "0.92")
+    publish("north 2026-Q1", lines)
+    expect has_row(report_for("2026-Q1 2026-Q2"), "Matched 2 2 929.66 929.66 0.00")
+  })
+}
+
 test "a change of under a cent is a restatement" {
   with_tool(() => {
     publish("north 2026-Q1", ["A 0.004 USD"])
