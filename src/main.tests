@@ -711,6 +711,40 @@ test "a statement that's taken down shows what it last had, at the rate of that 
   })
 }
 
+type Cents = Int where -300 <= it <= 300
+
+// The amounts that each of four statements is served with in one run, or none if it isn't there.
+type Round = [List<Cents>?; 4]
+
+test "whatever is served or taken down, no money drops out of the report unmentioned" (
+  rounds: [Round; 3],
+) {
+  with_tool(() => {
+    Peers.page_size = 1000
+    names: List<Text> = ["north 2026-Q1", "north 2026-Q2", "south 2026-Q1", "south 2026-Q2"]
+    var last_served = Map<Text, List<Cents>>()
+    for round in rounds {
+      var expected = List<Text>()
+      for at, name in names {
+        if round[at] is some(amounts) {
+          publish(name, amounts.map(cents => "A {money.format(cents, "EUR")} EUR"))
+          last_served[name] = amounts
+          continue
+        }
+
+        _ = Peers.statements.swap_remove(name)
+        amounts = last_served.get(name) else []
+        count = if amounts.size == 1 { "1 line" } else { "{amounts.size} lines" }
+        note = " (last served with {count}, {money.format(amounts.sum(), "EUR")})"
+        expected.push(if amounts.is_empty() { name } else { name + note })
+      }
+
+      rows = report_for("2026-Q1 2026-Q2").lines().map(row => "{row}")
+      expect rows.filter(row => names.any(name => row.starts_with(name))) == expected
+    }
+  })
+}
+
 test "a change of under a cent is a restatement" {
   with_tool(() => {
     publish("north 2026-Q1", ["A 0.004 USD"])
