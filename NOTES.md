@@ -25,7 +25,7 @@ None.
 - Rates come from the config, by quarter and currency. Lines are compared both after conversion and as stated in each currency. So correcting a rate shows its lines as restated, and so does a change of under a cent, or of currency.
 - Two distributors can't have the same url, even with another scheme, case of host, escaping or spare slashes. Two names for one host aren't noticed.
 - "The last run" is kept for each statement. A run leaves alone what's remembered of other quarters, and of distributors that are no longer in the config. Renaming a distributor makes its lines new.
-- A statement that isn't there is listed as not compared, and its remembered lines are kept. Only a statement that's served can have missing lines.
+- Only a statement that's served can have missing lines. One that was last served with no lines, and is then taken down, is listed like one that never came.
 - If the last run had duplicates, this run's line is compared with their total. So withdrawing a duplicate shows as a restatement.
 - Each line is rounded by itself, and the summary adds up the rounded lines. The statement totals convert each exact sum, and round it once.
 - Lines are matched by their details too, if the config names any for their distributor. A detail's value has to match exactly, apart from spaces and invisible characters around it.

@@ -33,6 +33,8 @@ An ISRC matches in either case, and may have a single hyphen after any of its se
 
 **Statement totals** tie the report to a payment. There's a row for each distributor, quarter and stated currency that has a line in either run. The stated sums are exact. Converted is this run's sum at the quarter's rate, rounded once, and Rounding is how much more that is than the lines' own converted amounts. So total Converted, less total Rounding, is the summary's total Now.
 
+**A statement that isn't there** is listed under "No statement, so not compared". If it has remembered lines, its row gives their number and the sum of their converted amounts as they were then, as in `north 2026-Q1 (last served with 2 lines, 929.66)`. Those lines are kept, and stay out of the summary and the totals.
+
 The next run compares with this one, so a restatement is only in one real run's report. Runs are remembered in the `--data` folder, which is `reconcile-data` by default.
 
 **A copy of each real run's report is kept in `reports/` in that folder,** as `0001.txt`, `0002.txt` and so on. A new copy's number is one more than the highest there, and files with other names are ignored. The program never changes or deletes a copy. You may delete any, or all of `reports/`, and no later report is different for it.
@@ -98,7 +100,7 @@ Proved:
 - Whether it succeeds or fails, a trial isn't remembered and saves no copy. Its report comes from the same comparison as a real run's, with just the mark added to the first line.
 
 Only tested:
-- **All of the report's text.** The proofs stop at the groups and the statement totals. So it's only tested that each line is printed once, under the right heading and with the right amounts. The same goes for the summary, the Change and Total cells, and the list of statements that aren't there.
+- **All of the report's text.** The proofs stop at the groups and the statement totals. So it's only tested that each line is printed once, under the right heading and with the right amounts. The same goes for the summary, the Change and Total cells, and the list of statements that aren't there, with what each was last served with.
 - The printed report is the same whatever order the pages come in, and the summary's Total is the same whatever details are named.
 - Which spellings of a recording's code or a detail's value count as the same.
 - Mistakes in `details` are refused.

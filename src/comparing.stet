@@ -89,13 +89,23 @@ fn served(statements: [Statement]) -> Scope {
   scope
 }
 
-// Names the statements that weren't served, in order.
-pub fn absent(statements: [Statement]) -> List<(Text, Period)> {
-  statements
-    .filter_map(statement => if statement.items is none {
-      (statement.distributor, statement.period)
-    } else {
-      none
-    })
-    .sorted()
+// A statement that wasn't served, with the number of its remembered lines and their converted sum.
+pub data Absent { distributor: Text, period: Period, lines: Size = 0, minor: i128 = 0 }
+
+// Returns the statements that weren't served, in order.
+pub fn absent(statements: [Statement], remembered: History) -> List<Absent> {
+  var found = Map<(Text, Period), Absent>()
+  for Statement { distributor, period, items } in statements {
+    if items is none {
+      found[(distributor, period)] = Absent { distributor, period }
+    }
+  }
+
+  for line in remembered.lines {
+    edit statement = found.get((line.subject.distributor, line.subject.period)) else continue
+    statement.lines += 1
+    statement.minor += line.minor
+  }
+
+  found.values().sorted_by(statement => (statement.distributor[..], statement.period))
 }

@@ -188,7 +188,7 @@ fn run(options: Options) {
     currency: label.currency,
     totals: totals.add_up(entries, label),
     entries,
-    absent: comparing.absent(statements),
+    absent: comparing.absent(statements, remembered),
   }
 
   var rendered = outcome.render()

@@ -670,7 +670,7 @@ test "one distributor's lines are kept while only another has a statement" {
 test "a statement that's taken down is remembered, and one that's emptied is missing" {
   with_restatement(() => {
     _ = Peers.statements.swap_remove("north 2026-Q1")
-    expect has_row(report_for("2026-Q1 2026-Q1"), "north 2026-Q1")
+    expect has_row(report_for("2026-Q1 2026-Q1"), "north 2026-Q1 (last served with 1 line, 1.00)")
     publish("north 2026-Q1", [])
     expect has_row(report_for("2026-Q1 2026-Q1"), "Missing from this run 1 0 1.00 0.00 -1.00")
   })

@@ -1,5 +1,6 @@
 // Lays out the report: a summary, the statements' totals, and then a table for each category.
 import unicode
+import ./comparing { Absent }
 import ./details { Detail }
 import ./matching { Category, Entry, Line }
 import ./money { Currency }
@@ -15,7 +16,7 @@ pub data Report {
   currency: Currency,
   entries: List<Entry>,
   totals: List<Total>,
-  absent: List<(Text, Period)>,  // the distributors and periods that have no statement
+  absent: List<Absent>,
 }
 
 table title(category: Category) -> Str {
@@ -32,7 +33,7 @@ pub fn Report.render(self) -> Text {
     "Royalty reconciliation for {@first} to {@last}, in {@currency}\n\n{@summary(sections)}"
   if not @totals.is_empty() { text.add("\nStatement totals\n{@statement_totals()}") }
   if not @absent.is_empty() { text.add("\nNo statement, so not compared\n") }
-  for (distributor, period) in @absent { text.add("{distributor} {period}\n") }
+  for statement in @absent { text.add("{@absent_row(statement)}\n") }
 
   for (category, entries) in sections {
     if not entries.is_empty() { text.add("\n{title(category)}\n{@line_table(entries)}") }
@@ -102,6 +103,14 @@ fn Report.statement_totals(self) -> Text {
   rounding = @signed(@totals.sum(total => total.rounding))
   rows.push(["Total", "", "", "", "", "", converted, rounding])
   unicode.format_table(rows, [:left, :left, :left, :right, :right, :right, :right, :right])
+}
+
+fn Report.absent_row(self, statement: Absent) -> Text {
+  name = "{statement.distributor} {statement.period}"
+  if statement.lines == 0 { return name }
+
+  count = if statement.lines == 1 { "1 line" } else { "{statement.lines} lines" }
+  "{name} (last served with {count}, {money.format(statement.minor, @currency)})"
 }
 
 // Each line of either run has a cell of its own. An entry's change is on its last row.
