@@ -807,6 +807,50 @@ test "a last run that can't be compared with is refused, and kept" {
   })
 }
 
+// ## A folder with no earlier run
+
+fn no_earlier_run_in(folder: Str) -> Text {
+  "reconcile: no earlier run in {folder}, so there's nothing to compare with\n"
+}
+
+const older_run = `{"currency":"EUR","lines":[{"subject":{"distributor":"north","period":"2026-Q1",`
+  + `"recording":"TRACK1001112"},"currency":"USD","amount":10.00000000,"minor":920}]}`
+
+test "the first run says that there's no earlier one, and the next two don't" {
+  with_one_line(() => {
+    first = run_command("2026-Q1 2026-Q1")
+    expect first.exit_code == 0 and first.stderr == no_earlier_run_in("reconcile-data")
+
+    _ = Peers.statements.swap_remove("north 2026-Q1")
+    for _ in 0..2 { expect run_command("2026-Q1 2026-Q1").stderr == "" }
+  })
+}
+
+test "that's said before earlier requests are looked at, even if there are old reports" {
+  with_tool(() => {
+    write_file("reconcile-data/usage-north.json", "\{")
+    if each(false, true) {
+      write_file("reconcile-data/reports/0001.txt", "an old report\n")
+    }
+
+    expect_failure("2026-Q1 2026-Q1", 3, no_earlier_run_in("reconcile-data"))
+
+    write_file("reconcile-data/last-run.json", older_run)
+    run = run_command("2026-Q1 2026-Q1")
+    expect run.exit_code == 3 and run.stdout == "" and run.stderr.contains("usage-north.json")
+    expect not run.stderr.contains("no earlier run")
+  })
+}
+
+test "a trial says so too, and names the folder as it was given" {
+  with_tool(() => {
+    write_file("reconcile-data/last-run.json", older_run)
+    write_file("books/usage-north.json", "\{")
+    folder = each("books", "books/", "./books")
+    expect_failure("2026-Q1 2026-Q1 --trial --data {folder}", 3, no_earlier_run_in(folder))
+  })
+}
+
 // ## Copies of the reports
 
 fn copy_named(name: Str) -> Text? { read_file("reconcile-data/reports/{name}") }
