@@ -851,6 +851,36 @@ test "a trial says so too, and names the folder as it was given" {
   })
 }
 
+data Attempt { is_trial: Bool, is_spoiled: Bool, has_lines: Bool, is_elsewhere: Bool }
+
+test "a run says so just if no real run has succeeded in its folder" (attempts: [Attempt; 5]) {
+  with_tool(() => {
+    var with_a_run = Set<Text>()
+    for attempt in attempts {
+      folder = if attempt.is_elsewhere { "books" } else { "reconcile-data" }
+      publish("north 2026-Q1", if attempt.has_lines { ["A 1 EUR"] } else { [] })
+      set_peer("south", if attempt.is_spoiled { :status(403) } else { :ok })
+      option = if attempt.is_trial { " --trial" } else { "" }
+      run = run_command("2026-Q1 2026-Q1 --data {folder}{option}")
+      expect run.exit_code == if attempt.is_spoiled { 1 } else { 0 }
+      if with_a_run.has(folder) {
+        expect not run.stderr.contains("no earlier run")
+      } else {
+        expect run.stderr.starts_with(no_earlier_run_in(folder))
+      }
+
+      if not attempt.is_trial and not attempt.is_spoiled { with_a_run.add(folder) }
+    }
+  })
+}
+
+test "of two first runs at once, just one says so" {
+  with_tool(() => {
+    runs = simulate(only: [], () => tasks.map_index(2, _ => run_command("2026-Q1 2026-Q1")))
+    expect runs.count(run => run.stderr.contains("no earlier run")) == 1
+  })
+}
+
 // ## Copies of the reports
 
 fn copy_named(name: Str) -> Text? { read_file("reconcile-data/reports/{name}") }
