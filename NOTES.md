@@ -19,7 +19,7 @@ None.
 13. Two codes only match if they're the same code, or the same ISRC.
 
 ## Other rules
-- The two sides are this run and the last real one, so a first run lists its lines as new.
+- The two sides are this run and the last real one, so a first run lists its lines as new. A remembered run counts as an earlier one even if it had no lines, but trials, failed runs and copies in `reports/` don't.
 - Lines aren't matched across distributors. Two can both owe money for one recording in one quarter, and that isn't a duplicate.
 - Every distributor serves the JSON interface in README.md, with no sign-in.
 - Rates come from the config, by quarter and currency. Lines are compared both after conversion and as stated in each currency. So correcting a rate shows its lines as restated, and so does a change of under a cent, or of currency.

@@ -35,7 +35,9 @@ An ISRC matches in either case, and may have a single hyphen after any of its se
 
 **A statement that isn't there** is listed under "No statement, so not compared". If it has remembered lines, its row gives their number and the sum of their converted amounts as they were then, as in `north 2026-Q1 (last served with 2 lines, 929.66)`. Those lines are kept, and stay out of the summary and the totals.
 
-The next run compares with this one, so a restatement is only in one real run's report. Runs are remembered in the `--data` folder, which is `reconcile-data` by default.
+The next run compares with this one, so a restatement is only in one real run's report. Runs are remembered in the `--data` folder, which is `reconcile-data` by default. If no real run is remembered there, a run or a trial says so on standard error before it sends anything, and carries on. If you didn't expect this, you may be in the wrong folder:
+
+    reconcile: no earlier run in reconcile-data, so there's nothing to compare with
 
 **A copy of each real run's report is kept in `reports/` in that folder,** as `0001.txt`, `0002.txt` and so on. A new copy's number is one more than the highest there, and files with other names are ignored. The program never changes or deletes a copy. You may delete any, or all of `reports/`, and no later report is different for it.
 
@@ -105,6 +107,7 @@ Only tested:
 - Which spellings of a recording's code or a detail's value count as the same.
 - Mistakes in `details` are refused.
 - `--trial` is read rightly, and a trial doesn't make `reports/`. Its report and exit code agree with a real run's in its place, and the requests that it saves change no later report.
+- A run says that there's no earlier one just if no real run is remembered.
 - Two spellings of one distributor's url are refused.
 - A copy gets the right folder and number, and no other file is saved over it. A kill, a power cut or a failing disk leaves neither part of a copy nor a remembered run without one.
 - What's saved reads back the same, a failed or killed run loses no restatement, and runs that overlap take turns.

@@ -54,10 +54,10 @@ pub LoadFailure is Shown {
   }
 }
 
-// Only a file that isn't there counts as a first run.
-pub fn load(folder: Path, currency: Currency) -> History {
+// Returns none if no run is remembered. Only a file that isn't there counts as that.
+pub fn load(folder: Path, currency: Currency) -> History? {
   contents = io.read("{folder}/last-run.json") catch io.Error { reason: :missing, .. } {
-    return History { currency, lines: [] }
+    return none
   }
 
   var saved = json.decode_saved<History>(contents) catch e { fail LoadFailure.damaged("{e}") }

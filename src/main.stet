@@ -140,7 +140,7 @@ fn run(options: Options) {
     last fetching.fetch_statements returned statements
       and statements == compared
       and last history.load returned loaded
-      and loaded == earlier
+      and if loaded is some(saved) { saved == earlier } else { earlier.lines.is_empty() }
   }
 
   claim before Report.render(outcome) {
@@ -165,9 +165,17 @@ fn run(options: Options) {
   // A trial takes its turn too, since its requests count toward the same limits.
   io.make_folders(folder)
   _lock = io.lock("{folder}/")
-  var remembered = history.load(folder, label.currency) catch history.LoadFailure(e) {
+  last_run = history.load(folder, label.currency) catch history.LoadFailure(e) {
     fail Failure { cause: if e is :damaged(_) { :local_io } else { :setup }, message: "{e}" }
   }
+
+  // This may be the wrong folder, which would hide restatements and earlier requests.
+  if last_run is none {
+    name = system.unquoted_line("{folder}")
+    Log.line("reconcile: no earlier run in {name}, so there's nothing to compare with")
+  }
+
+  var remembered = last_run else history.History { currency: label.currency, lines: [] }
 
   // No request is spent on a report that has nowhere to be kept.
   reports: Path = "{folder}/reports"
