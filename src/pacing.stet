@@ -334,12 +334,9 @@ pub fn Pacer.count_request(edit self, now: MonotonicTime) {
     @ended_after(instant) <= requests_within(@log, micros_of(@started) - instant)
   } by {
     span = micros_of(@started) - instant
-    added = if micros_of(now) > instant { 1 } else { 0 }
     prove (old self).ended_after(instant) <= requests_within(old @log, span)
     prove (@started - now).micros() == micros_of(@started) - micros_of(now)
-    prove requests_within(whole, span) == requests_within(old @log, span) + added
     prove requests_within(@log, span) >= requests_within(whole, span)
-    prove @ended_after(instant) == (old self).ended_after(instant) + added
   }
 }
 
