@@ -41,7 +41,7 @@ None.
 - Any name that's four or more digits and then `.txt` counts as a copy's, even `00012.txt`. If you delete the highest, its number may be used again.
 - A distributor is sent one request at a time, which has 60 seconds to finish. Redirects aren't followed.
 - After a back-off, a 408, a 5xx or a broken connection, the wait is 1 second, doubling up to 60, or `Retry-After` if that's longer. A date there is by the response's `Date`, which is read in the same forms, or by this machine's clock if it has none that can be read. The longest of several counts, up to 31 years. One page is given up after 20 back-offs or 5 other such faults.
-- A `Retry-After` can't be read if it's a date with no zone or another zone's name, such as `EST`, or a list with anything in it but seconds and blanks. One that can't be read is still a back-off, even on a 408 or 5xx.
+- Among the `Retry-After` values that can't be read are an ISO date with no offset, a date that ends in a name such as `EST`, and a list with anything in it but seconds and blanks. One that can't be read is still a back-off, even on a 408 or 5xx.
 - If a limit is over 64 requests, a request may count for a 64th of a window longer than it has to, or about a 32nd if an earlier run made it. Every request counts for an extra 20 ms.
 - There's no longest back-off and no largest page, so an endless response can use up the memory.
 - A run that's failing waits for the requests that are under way, in case one is answered with a back-off. So it can take 60 seconds to end.

@@ -123,7 +123,7 @@ Those proofs assume that:
 - Every run and trial gives a distributor the same name, and uses the same `--data` folder, one run at a time.
 - A request reaches the distributor, if at all, before it ends here. One whose run is killed arrives within 60 seconds of being saved.
 - The monotonic clock doesn't go back, and no more time is counted between runs than has passed. It's proved that it takes both a restart and a date set forward to break that, given that the uptime keeps time and the boot id changes just at a restart.
-- Nothing else changes the `--data` folder.
+- Nothing else changes the `--data` folder. That includes an earlier version, which only kept the requests that counted toward its own limit.
 
 Only tested, against scripted servers, simulated crashes and disk failures, and real servers:
 - Each distributor's limiter is given its own limit and usage file.
