@@ -1,8 +1,5 @@
 # Notes
 
-## Open questions
-None.
-
 ## Rules that must always hold
 1. Every line that was fetched is in the report once, in exactly one category.
 2. A converted amount is the nearest minor unit, with ties going to even, so it's never off by more than half a unit.
@@ -19,37 +16,38 @@ None.
 13. Two codes only match if they're the same code, or the same ISRC.
 
 ## Other rules
-- The two sides are this run and the last real one, so a first run lists its lines as new. A remembered run counts as an earlier one even if it had no lines, but trials, failed runs and copies in `reports/` don't.
-- Lines aren't matched across distributors. Two can both owe money for one recording in one quarter, and that isn't a duplicate.
-- Every distributor serves the JSON interface in README.md, with no sign-in.
-- Rates come from the config, by quarter and currency. Lines are compared both after conversion and as stated in each currency. So correcting a rate shows its lines as restated, and so does a change of under a cent, or of currency.
-- Two distributors can't have the same url, even with another scheme, case of host, escaping or spare slashes. Two names for one host aren't noticed.
+
+### What's compared
+- A first run lists its lines as new. A remembered run counts as an earlier one even if it had no lines, but trials, failed runs and copies in `reports/` don't.
 - "The last run" is kept for each statement. A run leaves alone what's remembered of other quarters, and of distributors that are no longer in the config. Renaming a distributor makes its lines new.
-- Only a statement that's served can have missing lines. One that was last served with no lines, and is then taken down, is listed like one that never came.
+- A statement that was last served with no lines is treated like one that never came, both when it's taken down and when its details' names change.
 - If the last run had duplicates, this run's line is compared with their total. So withdrawing a duplicate shows as a restatement.
-- Each line is rounded by itself, and the summary adds up the rounded lines. The statement totals convert each exact sum, and round it once.
-- Lines are matched by their details too, if the config names any for their distributor. A detail's value has to match exactly, apart from spaces and invisible characters around it.
-- A detail's name is taken exactly as it's written, and is blank if it has only spaces and invisible characters. A line that has a named field twice makes its page unreadable.
+- Each line is rounded by itself, and the summary adds up the rounded lines.
+- Spaces and invisible characters around a recording's code or a detail's value are ignored, and a value has to match exactly apart from those. A code that has an ISRC's shape is taken for one, even if it's a distributor's own, as `TRACK-1001112` may be.
 - Details are put in order byte by byte, so a blank comes first and capitals come before small letters.
-- If a statement is remembered under other names than the config gives, or under none, each of its recordings is compared as a whole for that one run. A statement that's remembered with no lines has no names to change, so it's compared like one that was never seen.
-- Spaces and invisible characters around a recording code are ignored. A code that has an ISRC's shape is taken for one, even if it's a distributor's own, as `TRACK-1001112` may be.
-- A recording code of over 60 bytes is printed at the end of its row, before any details.
+- A recording's code of over 60 bytes is printed at the end of its row, before any details.
+
+### The config
+- Two distributors can't have the same url, even with another scheme, case of host, escaping or spare slashes. Two names for one host aren't noticed.
+- A detail's name is taken exactly as it's written, and is blank if it has only spaces and invisible characters. A line that has a named field twice makes its page unreadable.
 - A currency that ISO 4217 doesn't list has two decimal places. Changing the label's currency needs a new `--data` folder.
+
+### Failures and the folder
 - There's no partial report. The run fails if a page can't be had or read, a statement's `revision` or number of pages changes while it's read, or a rate is lacking.
 - A real run prints its report, then saves the copy, and then is remembered. So one that has no report, or can't print it, leaves no copy. One that fails or is killed later may leave a copy and not be remembered, and the next report then shows the same changes.
-- If `reports/` can't be made, a real run names it and exits with 3, before it sends any request or prints a report. A trial doesn't make it or look at it.
+- Before it sends anything, a run or a trial makes the `--data` folder if there's none, and waits for any other that's using it. Either exits with 3 if it can't write there. A real run makes `reports/` too, or else names it and exits with 3, but a trial doesn't look at that.
 - Any name that's four or more digits and then `.txt` counts as a copy's, even `00012.txt`. If you delete the highest, its number may be used again.
-- A distributor is sent one request at a time, which has 60 seconds to finish. Redirects aren't followed.
-- After a back-off, a 408, a 5xx or a broken connection, the wait is 1 second, doubling up to 60, or `Retry-After` if that's longer. A date there is by the response's `Date`, which is read in the same forms, or by this machine's clock if it has none that can be read. The longest of several counts, up to 31 years. One page is given up after 20 back-offs or 5 other such faults.
-- Among the `Retry-After` values that can't be read are an ISO date with no offset, a date that ends in a name such as `EST`, and a list with anything in it but seconds and blanks. One that can't be read is still a back-off, even on a 408 or 5xx.
-- If a limit is over 64 requests, a request may count for a 64th of a window longer than it has to, or about a 32nd if an earlier run made it. Every request counts for an extra 20 ms.
-- There's no longest back-off and no largest page, so an endless response can use up the memory.
-- A run that's failing waits for the requests that are under way, in case one is answered with a back-off. So it can take 60 seconds to end.
-- A back-off is lost if the run is killed or its disk fails before that's saved, if it comes after the request's 60 seconds, or if its headers can't be read. It's saved once its response has ended. The request itself still counts.
-- No trial is refused for its limits or names.
-- A usage file that an earlier version saved only has the requests that counted toward its last run's limit, and each run's are dated at that run's end.
+
+### Requests and waits
+- A distributor is sent one request at a time, with no sign-in, and it has 60 seconds to finish. Redirects aren't followed. There's no largest page, so an endless response can use up the memory.
+- After a back-off, a 408, a 5xx or a broken connection, the wait is 1 second, doubling up to 60, or `Retry-After` if that's longer. One page is given up after 20 back-offs or 5 other such faults.
+- Of several `Retry-After` values the longest counts, up to 31 years. A date there is by the response's `Date`, which is read in the same forms, or by this machine's clock if it has none that can be read. An ISO date with no offset, a date that ends in a name such as `EST`, and a list with anything in it but seconds and blanks are among the values that can't be read. Those are still back-offs, even on a 408 or 5xx.
+- A back-off is saved once its response has ended. It's lost if the run is killed or its disk fails before that, if it comes after the request's 60 seconds, or if its headers can't be read. The request itself still counts.
+- A run that's failing waits for the requests that are under way, in case one is answered with a back-off, so it can take 60 seconds to end. If a run is killed during a request, the next sends that distributor nothing until the request's 60 seconds are up, since it may still be on its way.
+- Every request counts for an extra 20 ms. If a limit is over 64 requests, a request may count for a 64th of a window longer than it has to, or about a 32nd if an earlier run made it.
+- Runs with different `--data` folders don't know of each other's requests.
+
+### Clocks and earlier versions
 - Setting the date back between runs can lengthen a wait, but not beyond what was left of it when it was saved.
 - A boot id that's blank, or can't be read for any reason, counts as none. A `--data` folder that was last used on another machine counts as restarted, so the two machines' dates have to agree.
-- If a run is killed during a request, the next sends that distributor nothing until the request's 60 seconds are up, since it may still be on its way.
-- A trial saves its requests and back-offs in the `--data` folder, so it makes that folder if there's none, and exits with 3 if it can't write there.
-- A run waits for any other that's using the same `--data` folder, even if either is a trial. Runs with different folders don't know of each other's requests.
+- A usage file that an earlier version saved only has the requests that counted toward its last run's limit, and each run's are dated at that run's end.
