@@ -21,7 +21,7 @@ shared type Distributors {
   page_size: Int = 2,
   delays_ms: Map<Text, Int> = Map(),
   north_arrivals: List<MonotonicTime> = [],  // A simulation may move the wall clock.
-  north_retry_after: Text? = none,           // for its next response only
+  north_refusals: List<FakeResponse> = [],   // It sends these first, one for each request.
 }
 
 Distributors is Peers {
@@ -29,9 +29,7 @@ Distributors is Peers {
     delay_ms = @delays_ms.get(request.peer) else 0
     if request.peer == "north" {
       @north_arrivals.push(Clock.monotonic() + 1ms * delay_ms)
-      if @north_retry_after.take() is some(seconds) {
-        return FakeResponse { status: 429, headers: [("retry-after", seconds)] }
-      }
+      if not @north_refusals.is_empty() { return @north_refusals.remove(0) }
     }
 
     ["GET", "statements", period] = request.route else panic("{request.route}")
@@ -76,6 +74,11 @@ fn publish(statement: Str, lines: [Text]) {
     details = List.filled_by(parts.size - 1, at => Detail { name: names[at], value: parts[at + 1] })
     Item { recording, amount: Amount.read(amount) else panic("{line}"), currency, details }
   })
+}
+
+// North answers its next request with a 429.
+fn have_north_back_off(retry_after: Str) {
+  Peers.north_refusals = [FakeResponse { status: 429, headers: [("retry-after", retry_after)] }]
 }
 
 // ## Running the tool
@@ -467,6 +470,20 @@ test "a field that's not among a distributor's own details is ignored" {
   })
 }
 
+test "a code of over 60 bytes goes at the end of its row, before the details" {
+  with_details(`["store"]`, () => {
+    (short, long) = ("a".repeat(60), "b".repeat(61))
+    publish("north 2026-Q1", ["{short} 10 USD|Apple", "{long} 5 USD|Apple"])
+    text = report_for("2026-Q1 2026-Q1")
+    expect rows_under(text, "New since the last run") == [
+      "north 2026-Q1 {short} - 10 USD - 9.20 +9.20 store=Apple",
+      "north 2026-Q1 (see right) - 5 USD - 4.60 +4.60 {long} store=Apple",
+    ]
+    expect text.contains(" +9.20  store=Apple\n")
+    expect text.ends_with(" +4.60  {long}  store=Apple\n")
+  })
+}
+
 test "a detail can't forge a row" {
   with_details(scene: () => {
     publish("north 2026-Q1", ["A 1 EUR|x\nMatched\n\u{1b}[2J"])
@@ -667,6 +684,28 @@ test "one distributor's lines are kept while only another has a statement" {
   })
 }
 
+test "a distributor that's taken out of the config is remembered, and isn't mentioned" {
+  with_tool(() => {
+    edit_config(`"USD": 0.9`, `"USD": 0.92`)
+    publish("north 2026-Q1", ["GBAAA2600001 10 USD"])
+    publish("south 2026-Q1", ["GBAAA2600001 5 USD"])
+    _ = report_for("2026-Q1 2026-Q1")
+
+    south = "\{\"name\": \"south\", \"url\": \"{peer_address("south")}\", "
+      + `"limit": {"requests": 5, "seconds": 10}}`
+    write_other_config([(",\n    {south}", "")])
+    north_row = "north 2026-Q1 GBAAA2600001 10 USD 10 USD 9.20 9.20 0.00"
+    without = report_for("2026-Q1 2026-Q1 --config try.json")
+    expect rows_under(without, "Matched") == [north_row] and not without.contains("south")
+
+    publish("south 2026-Q1", ["GBAAA2600001 4 USD"])
+    restored = report_for("2026-Q1 2026-Q1")
+    expect rows_under(restored, "Matched") == [north_row]
+    expect rows_under(restored, "Restated")
+      == ["south 2026-Q1 GBAAA2600001 5 USD 4 USD 4.60 3.68 -0.92"]
+  })
+}
+
 test "a statement that's taken down is remembered, and one that's emptied is missing" {
   with_restatement(() => {
     _ = Peers.statements.swap_remove("north 2026-Q1")
@@ -708,6 +747,26 @@ test "a statement that's taken down shows what it last had, at the rate of that 
     edit_config("0.93", "0.92")
     publish("north 2026-Q1", lines)
     expect has_row(report_for("2026-Q1 2026-Q2"), "Matched 2 2 929.66 929.66 0.00")
+  })
+}
+
+test "a statement that's taken down shows the sum of its rounded lines, even in a trial" {
+  with_tool(() => {
+    edit_config(`"EUR"`, `"KWD"`)
+    edit_config(`"USD": 0.9`, `"USD": 0.3075`)
+    publish("south 2026-Q1", [])
+    publish("north 2026-Q1", ["GBAAA2600001 1 USD", "GBAAA2600002 -3 USD"])
+    real = report_for("2026-Q1 2026-Q1")
+    expect rows_under(real, "New since the last run") == [
+      "north 2026-Q1 GBAAA2600001 - 1 USD - 0.308 +0.308",
+      "north 2026-Q1 GBAAA2600002 - -3 USD - -0.922 -0.922",
+    ]
+    expect has_row(real, "north 2026-Q1 USD 0 -2 -2 -0.615 -0.001")
+
+    _ = Peers.statements.swap_remove("north 2026-Q1")
+    expect report_for("2026-Q1 2026-Q1 --trial").ends_with(
+      "\nNo statement, so not compared\nnorth 2026-Q1 (last served with 2 lines, -0.614)\n"
+    )
   })
 }
 
@@ -1337,7 +1396,7 @@ test "a run that failed leaves no request for the next to wait for" {
 
 test "a back-off outlasts the run that was given it" {
   with_tool(() => {
-    Peers.north_retry_after = "600"
+    have_north_back_off("600")
     process = start_command("2026-Q1 2026-Q1")
     wait(100s)
     process.signal(:kill)
@@ -1349,10 +1408,31 @@ test "a back-off outlasts the run that was given it" {
 
 test "a run says that it couldn't read a Retry-After, and waits 60 seconds" {
   with_tool(() => {
-    Peers.north_retry_after = "soon"
+    have_north_back_off("soon")
     run = run_command("2026-Q1 2026-Q1")
     expect run.exit_code == 0 and north_seconds() == [0, 60]
     expect run.stderr.contains(`couldn't read its Retry-After "soon", so that counts as 60 seconds`)
+  })
+}
+
+test "five 503s with a Retry-After that can't be read are back-offs, so there's a sixth try" {
+  with_tool(() => {
+    edit_config(north_limit, `"requests": 99, "seconds": 1`)
+    publish("north 2026-Q1", ["A 1 EUR"])
+    refusal = FakeResponse { status: 503, headers: [("retry-after", "soon")] }
+    Peers.north_refusals = List.filled(5, refusal)
+    expect has_row(report_for("2026-Q1 2026-Q1"), "Total 0 1 0.00 1.00 +1.00")
+    expect north_seconds() == [0, 60, 120, 180, 240, 300]
+  })
+}
+
+test "five 503s with no Retry-After get longer waits each time, and then end the run" {
+  with_tool(() => {
+    edit_config(north_limit, `"requests": 99, "seconds": 1`)
+    publish("north 2026-Q1", ["A 1 EUR"])
+    Peers.north_refusals = List.filled(5, FakeResponse { status: 503 })
+    expect_failure("2026-Q1 2026-Q1", 1, "gave up after 5 tries: it answered 503")
+    expect north_seconds() == [0, 1, 3, 7, 15]
   })
 }
 
@@ -1428,7 +1508,7 @@ test "a window that's lengthened counts the requests that had left the old one" 
 
 test "an earlier run's longer window adds no wait" {
   with_tool(() => {
-    Peers.north_retry_after = "30"
+    have_north_back_off("30")
     _ = report_for("2026-Q1 2026-Q1")
     edit_config(north_limit, `"requests": 2, "seconds": 10`)
     _ = report_for("2026-Q1 2026-Q1")
@@ -1488,7 +1568,7 @@ test "whatever limits earlier runs had, a request waits for just its own run's" 
 test "a back-off carries over from a trial to a real run, and the other way" {
   with_tool(() => {
     (earlier, later) = each(("--trial", ""), ("", "--trial"))
-    Peers.north_retry_after = "600"
+    have_north_back_off("600")
     process = start_command("2026-Q1 2026-Q1 {earlier}")
     wait(100s)
     process.signal(:kill)
@@ -1535,7 +1615,7 @@ test "after a restart, a window ends by the date, even if the uptime is longer" 
 test "without a restart, setting the date forward doesn't shorten a back-off" {
   with_tool(() => {
     set_boot_id("first")
-    Peers.north_retry_after = "3600"
+    have_north_back_off("3600")
     process = start_command("2026-Q1 2026-Q1")
     wait(1s)
     process.signal(:kill)
@@ -1610,7 +1690,7 @@ fn Hold.start(self) {
   match self {
     :full_window => _ = report_for("2026-Q1 2026-Q3")
     :back_off => {
-      Peers.north_retry_after = "60"
+      have_north_back_off("60")
       process = start_command("2026-Q1 2026-Q1")
       wait(200ms)  // That's long enough to save it.
       process.signal(:kill)
@@ -1668,6 +1748,20 @@ test "a range that's backward or misspelled is refused" {
   })
 }
 
+test "the help gives the usage and every option" {
+  with_tool(() => {
+    expect report_for("--help") == """
+      usage: reconcile [options] FIRST LAST
+      Reconciles royalty statements for the quarters from FIRST to LAST, such as 2026-Q1 2026-Q4.
+        --config PATH  the currency, rates and distributors (default: reconcile.json)
+        --data FOLDER  the folder for the last run and the reports (default: reconcile-data)
+        --trial        print the report, but keep no copy and don't remember this run
+        -h, --help
+
+      """
+  })
+}
+
 test "a mistake in the config is refused, and named" {
   with_tool(() => {
     expect_failure("2026-Q1 2026-Q1 --config other.json", 2, "other.json")
@@ -1686,6 +1780,27 @@ test "a mistake in the config is refused, and named" {
     )
     edit_config(from, to)
     expect_failure("2026-Q1 2026-Q1", 2, message)
+  })
+}
+
+test "a config with no distributors is refused" {
+  with_tool(() => {
+    write_file(
+      "reconcile.json",
+      `{"currency": "EUR", "rates": {"2026-Q1": {"USD": 0.92}}, "distributors": []}`,
+    )
+    expect_failure("2026-Q1 2026-Q1", 2, "there are no distributors")
+  })
+}
+
+test "a window may be 365 days, and no longer" {
+  with_tool(() => {
+    // If the config is accepted, the run stops at this file, and calls nobody.
+    write_file("reconcile-data/usage-north.json", "\{")
+    (seconds, exit_code, message) =
+      each((31_536_000, 3, "usage-north.json is damaged"), (31_536_001, 2, "seconds"))
+    edit_config(north_limit, "\"requests\": 5, \"seconds\": {seconds}")
+    expect_failure("2026-Q1 2026-Q1", exit_code, message)
   })
 }
 
