@@ -83,11 +83,12 @@ fn have_north_back_off(retry_after: Str) {
 
 // ## Running the tool
 
+// Every test starts with this config, so USD is at 0.92 in 2026-Q1 unless the test edits that.
 fn with_tool(scene: fn()) {
   config_text = """
     \{
       "currency": "EUR",
-      "rates": \{"2026-Q1": \{"USD": 0.9, "JPY": 0.006\}, "2026-Q2": \{"USD": 0.8\}\},
+      "rates": \{"2026-Q1": \{"USD": 0.92, "JPY": 0.006\}, "2026-Q2": \{"USD": 0.8\}\},
       "distributors": [
         \{"name": "north", "url": "{peer_address("north")}", "limit": \{"requests": 3, "seconds": 60\}\},
         \{"name": "south", "url": "{peer_address("south")}", "limit": \{"requests": 5, "seconds": 10\}\}
@@ -133,20 +134,20 @@ test "a first run converts every line at its quarter's rate" {
                               Lines before  Lines now  Before    Now  Change
       Restated                           0          0    0.00   0.00    0.00
       Duplicated                         0          2    0.00  -2.00   -2.00
-      New since the last run             0          5    0.00  28.02  +28.02
+      New since the last run             0          5    0.00  28.22  +28.22
       Missing from this run              0          0    0.00   0.00    0.00
       Matched                            0          0    0.00   0.00    0.00
-      Total                              0          7    0.00  26.02  +26.02
+      Total                              0          7    0.00  26.22  +26.22
 
       Statement totals
       Distributor  Period   Currency  Stated before  Stated now  Stated change  Converted  Rounding
       north        2026-Q1  EUR                   0       0.025         +0.025       0.02      0.00
       north        2026-Q1  JPY                   0        1000          +1000       6.00      0.00
-      north        2026-Q1  USD                   0          10            +10       9.00      0.00
+      north        2026-Q1  USD                   0          10            +10       9.20      0.00
       north        2026-Q2  EUR                   0          -2             -2      -2.00      0.00
       north        2026-Q2  USD                   0          10            +10       8.00      0.00
       south        2026-Q1  EUR                   0           5             +5       5.00      0.00
-      Total                                                                         26.02      0.00
+      Total                                                                         26.22      0.00
 
       No statement, so not compared
       south 2026-Q2
@@ -159,7 +160,7 @@ test "a first run converts every line at its quarter's rate" {
       New since the last run
       Distributor  Period   Recording  Stated before  Stated now  Before   Now  Change
       north        2026-Q1  A                      -   0.025 EUR       -  0.02   +0.02
-      north        2026-Q1  B                      -      10 USD       -  9.00   +9.00
+      north        2026-Q1  B                      -      10 USD       -  9.20   +9.20
       north        2026-Q1  C                      -    1000 JPY       -  6.00   +6.00
       north        2026-Q2  B                      -      10 USD       -  8.00   +8.00
       south        2026-Q1  B                      -       5 EUR       -  5.00   +5.00
@@ -171,8 +172,8 @@ test "a first run converts every line at its quarter's rate" {
 test "a label whose currency has no cents gets whole units" {
   with_tool(() => {
     edit_config(`"EUR"`, `"ISK"`)
-    publish("north 2026-Q1", ["A 15 USD"])
-    expect has_row(report_for("2026-Q1 2026-Q1"), "north 2026-Q1 A - 15 USD - 14 +14")
+    publish("north 2026-Q1", ["A 12.5 USD"])
+    expect has_row(report_for("2026-Q1 2026-Q1"), "north 2026-Q1 A - 12.5 USD - 12 +12")
   })
 }
 
@@ -200,7 +201,6 @@ test "a no-break space after a code doesn't hide a duplicate" {
 
 test "two of a distributor's own codes aren't taken for one ISRC" {
   with_tool(() => {
-    edit_config(`"USD": 0.9`, `"USD": 0.92`)
     publish("north 2026-Q1", [
       "TRACK-1001-1-12 10 USD",
       "TRACK-1001-11-2 20 USD",
@@ -229,14 +229,14 @@ test "an own code that's remembered without its hyphens is Missing and New, once
     publish("north 2026-Q1", ["TRACK-1001-1-12 10 USD"])
     first = report_for("2026-Q1 2026-Q1")
     expect has_row(first, "north 2026-Q1 TRACK1001112 10 USD - 9.20 - -9.20")
-    expect has_row(first, "north 2026-Q1 TRACK-1001-1-12 - 10 USD - 9.00 +9.00")
-    expect has_row(report_for("2026-Q1 2026-Q1"), "Matched 1 1 9.00 9.00 0.00")
+    expect has_row(first, "north 2026-Q1 TRACK-1001-1-12 - 10 USD - 9.20 +9.20")
+    expect has_row(report_for("2026-Q1 2026-Q1"), "Matched 1 1 9.20 9.20 0.00")
   })
 }
 
 test "a second run puts each line in its category" {
   with_tool(() => {
-    publish("north 2026-Q1", ["A 10 USD", "B 10 USD", "C 1 EUR", "D 2 EUR", "E 9 EUR"])
+    publish("north 2026-Q1", ["A 10 USD", "B 10 USD", "C 1 EUR", "D 2 EUR", "E 9.2 EUR"])
     _ = report_for("2026-Q1 2026-Q1")
     publish("north 2026-Q1", ["F 3 EUR", "C 1 EUR", "B 7.5 USD", "A 10 USD", "C 1 EUR", "E 10 USD"])
     publish("south 2026-Q1", [])
@@ -244,23 +244,23 @@ test "a second run puts each line in its category" {
       Royalty reconciliation for 2026-Q1 to 2026-Q1, in EUR
 
                               Lines before  Lines now  Before    Now  Change
-      Restated                           2          2   18.00  15.75   -2.25
+      Restated                           2          2   18.40  16.10   -2.30
       Duplicated                         1          2    1.00   2.00   +1.00
       New since the last run             0          1    0.00   3.00   +3.00
       Missing from this run              1          0    2.00   0.00   -2.00
-      Matched                            1          1    9.00   9.00    0.00
-      Total                              5          6   30.00  29.75   -0.25
+      Matched                            1          1    9.20   9.20    0.00
+      Total                              5          6   30.60  30.30   -0.30
 
       Statement totals
       Distributor  Period   Currency  Stated before  Stated now  Stated change  Converted  Rounding
-      north        2026-Q1  EUR                  12           5             -7       5.00      0.00
-      north        2026-Q1  USD                  20        27.5           +7.5      24.75      0.00
-      Total                                                                         29.75      0.00
+      north        2026-Q1  EUR                12.2           5           -7.2       5.00      0.00
+      north        2026-Q1  USD                  20        27.5           +7.5      25.30      0.00
+      Total                                                                         30.30      0.00
 
       Restated
       Distributor  Period   Recording  Stated before  Stated now  Before   Now  Change
-      north        2026-Q1  B                 10 USD     7.5 USD    9.00  6.75   -2.25
-      north        2026-Q1  E                  9 EUR      10 USD    9.00  9.00    0.00
+      north        2026-Q1  B                 10 USD     7.5 USD    9.20  6.90   -2.30
+      north        2026-Q1  E                9.2 EUR      10 USD    9.20  9.20    0.00
 
       Duplicated
       Distributor  Period   Recording  Stated before  Stated now  Before   Now  Change
@@ -277,7 +277,7 @@ test "a second run puts each line in its category" {
 
       Matched
       Distributor  Period   Recording  Stated before  Stated now  Before   Now  Change
-      north        2026-Q1  A                 10 USD      10 USD    9.00  9.00    0.00
+      north        2026-Q1  A                 10 USD      10 USD    9.20  9.20    0.00
 
       """
   })
@@ -310,7 +310,6 @@ fn rows_under(text: Str, title: Str) -> List<Text> {
 
 test "totals are exact and rounded once, and a currency that's gone needs no rate" {
   with_tool(() => {
-    edit_config(`"USD": 0.9`, `"USD": 0.92`)
     publish("north 2026-Q1", ["A 90000000000 USD", "B 90000000000 USD"])
     expect rows_under(report_for("2026-Q1 2026-Q1"), "Statement totals") == [
       "north 2026-Q1 USD 0 180000000000 +180000000000 165600000000.00 0.00",
@@ -347,11 +346,9 @@ test "a statement that isn't served has no total, and with no totals there's no 
 
 // ## Details
 
-// North's details are these names, and USD is at 0.92 in both quarters.
+// North's details are these names.
 fn with_details(names: Str = `["store", "territory"]`, scene: fn()) {
   with_tool(() => {
-    edit_config(`"USD": 0.9`, `"USD": 0.92`)
-    edit_config(`"USD": 0.8`, `"USD": 0.92`)
     edit_config(`"name": "north"`, `"name": "north", "details": ` + names)
     scene()
   })
@@ -529,6 +526,7 @@ fn expect_compared_by_recording(text: Str, period: Str) {
 
 test "a statement that was remembered without details is compared by recording, once" {
   with_details(scene: () => {
+    edit_config(`"USD": 0.8`, `"USD": 0.92`)  // Both quarters then have the same rows.
     periods: List<Str> = ["2026-Q1", "2026-Q2"]
     remember_as_older_version(periods.flat_map(period => [
       (period, "GBAAA2600001", 10),
@@ -686,7 +684,6 @@ test "one distributor's lines are kept while only another has a statement" {
 
 test "a distributor that's taken out of the config is remembered, and isn't mentioned" {
   with_tool(() => {
-    edit_config(`"USD": 0.9`, `"USD": 0.92`)
     publish("north 2026-Q1", ["GBAAA2600001 10 USD"])
     publish("south 2026-Q1", ["GBAAA2600001 5 USD"])
     _ = report_for("2026-Q1 2026-Q1")
@@ -717,7 +714,6 @@ test "a statement that's taken down is remembered, and one that's emptied is mis
 
 test "a statement that's taken down shows what it last had, at the rate of that time" {
   with_tool(() => {
-    edit_config(`"USD": 0.9`, `"USD": 0.92`)
     for period in ["2026-Q1", "2026-Q2"] { publish("south {period}", []) }
     lines: List<Text> = ["GBAAA2600001 1000 USD", "GBAAA2600002 10.50 USD"]
     publish("north 2026-Q1", lines)
@@ -753,7 +749,7 @@ test "a statement that's taken down shows what it last had, at the rate of that 
 test "a statement that's taken down shows the sum of its rounded lines, even in a trial" {
   with_tool(() => {
     edit_config(`"EUR"`, `"KWD"`)
-    edit_config(`"USD": 0.9`, `"USD": 0.3075`)
+    edit_config("0.92", "0.3075")
     publish("south 2026-Q1", [])
     publish("north 2026-Q1", ["GBAAA2600001 1 USD", "GBAAA2600002 -3 USD"])
     real = report_for("2026-Q1 2026-Q1")
@@ -817,8 +813,8 @@ test "a corrected rate restates its lines" {
   with_tool(() => {
     publish("north 2026-Q1", ["A 10 USD"])
     _ = report_for("2026-Q1 2026-Q1")
-    edit_config("0.9", "0.95")
-    expect has_row(report_for("2026-Q1 2026-Q1"), "north 2026-Q1 A 10 USD 10 USD 9.00 9.50 +0.50")
+    edit_config("0.92", "0.95")
+    expect has_row(report_for("2026-Q1 2026-Q1"), "north 2026-Q1 A 10 USD 10 USD 9.20 9.50 +0.30")
   })
 }
 
@@ -946,7 +942,6 @@ fn copy_named(name: Str) -> Text? { read_file("reconcile-data/reports/{name}") }
 
 test "a restatement that nobody read is still in its report's copy" {
   with_tool(() => {
-    edit_config(`"USD": 0.9`, `"USD": 0.92`)
     publish("north 2026-Q1", ["GBAAA2600001 120.50 USD"])
     first = report_for("2026-Q1 2026-Q1")
     expect copy_named("0001.txt") == first
@@ -1073,10 +1068,9 @@ test "whatever fails, a run that's remembered has left a whole copy, and none le
 
 const real_title = "Royalty reconciliation for 2026-Q1 to 2026-Q1, in EUR"
 
-// USD is at 0.92, and north serves one line.
+// North serves one line.
 fn with_one_line(scene: fn()) {
   with_tool(() => {
-    edit_config(`"USD": 0.9`, `"USD": 0.92`)
     publish("north 2026-Q1", ["GBAAA2600001 120.50 USD"])
     scene()
   })
@@ -1735,7 +1729,7 @@ test "every rate that's lacking is named" {
 
 test "an amount that's too large to convert is refused" {
   with_tool(() => {
-    edit_config("0.9", "9000000")
+    edit_config("0.92", "9000000")
     publish("north 2026-Q1", ["A 92000000000 USD"])
     expect_failure("2026-Q1 2026-Q1", 1, "north, 2026-Q1: the amount for A is too large")
   })
@@ -1769,8 +1763,8 @@ test "a mistake in the config is refused, and named" {
     (from, to, message) = each(
       (`"EUR"`, `"eur"`, "three capital letters"),
       (`"EUR"`, `"USD"`, "own currency"),
-      ("0.9", "0", ":3: a value must be more than 0"),
-      ("0.9", "0.9000000000001", "at most 12 digits"),
+      ("0.92", "0", ":3: a value must be more than 0"),
+      ("0.92", "0.9200000000001", "at most 12 digits"),
       ("2026-Q2", "2026-Q5", "must be a quarter"),
       (`"south"`, `"north"`, "the same name"),
       (`"south"`, `"../south"`, "lower-case letters"),
