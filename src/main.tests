@@ -76,6 +76,8 @@ fn publish(statement: Str, lines: [Text]) {
   })
 }
 
+fn take_down(statement: Str) { _ = Peers.statements.swap_remove(statement) }
+
 // North answers its next request with a 429.
 fn have_north_back_off(retry_after: Str) {
   Peers.north_refusals = [FakeResponse { status: 429, headers: [("retry-after", retry_after)] }]
@@ -98,11 +100,20 @@ fn with_tool(scene: fn()) {
   scenarios.run(main, autostart: false, files: [("reconcile.json", config_text)], scene)
 }
 
-fn edit_config(from: Str, to: Str) {
-  text = read_file("reconcile.json") else panic("with_tool writes it")
-  expect text.contains(from)
-  write_file("reconcile.json", text.replace(from, to))
+// Returns the config with each of these texts replaced.
+fn config_with(changes: [(Str, Str)]) -> Text {
+  var text = read_file("reconcile.json") else panic("with_tool writes it")
+  for (from, to) in changes {
+    expect text.contains(from)
+    text = text.replace(from, to)
+  }
+
+  text
 }
+
+fn edit_config(from: Str, to: Str) { write_file("reconcile.json", config_with([(from, to)])) }
+
+fn write_other_config(changes: [(Str, Str)]) { write_file("try.json", config_with(changes)) }
 
 fn expect_failure(arguments: Str, exit_code: Int, message: Str) {
   run = run_command(arguments)
@@ -338,7 +349,7 @@ test "lines that cancel out still have a total, with their rounding" {
 
 test "a statement that isn't served has no total, and with no totals there's no table" {
   with_restatement(() => {
-    _ = Peers.statements.swap_remove("north 2026-Q1")
+    take_down("north 2026-Q1")
     publish("south 2026-Q1", [])
     expect not report_for("2026-Q1 2026-Q1").contains("Statement totals")
   })
@@ -492,15 +503,16 @@ test "a detail can't forge a row" {
 // ## When the details' names change
 
 // Writes last-run.json as the version before details did. Each line is north's, and is given by its
-// quarter, recording and amount in whole USD.
-fn remember_as_older_version(lines: [(Str, Str, Int)]) {
+// quarter, its recording and its amount in USD, which is converted at 0.92 and rounded toward 0.
+fn remember_as_older_version(lines: [(Str, Str, Amount)]) {
   written = lines.map(((period, recording, usd)) => {
     subject = json.object()
       .put("distributor", "north")
       .put("period", period)
       .put("recording", recording)
       .finish()
-    "\{\"subject\":{subject},\"currency\":\"USD\",\"amount\":{usd}.00000000,\"minor\":{usd * 92}\}"
+    cents = (usd * 92).units / Amount(1).units
+    "\{\"subject\":{subject},\"currency\":\"USD\",\"amount\":{usd},\"minor\":{cents}\}"
   })
 
   write_file(
@@ -562,11 +574,7 @@ test "a statement that was remembered without details is compared by recording, 
 
 test "an older version's last run opens once there are details" {
   with_details(`["territory", "store"]`, () => {
-    write_file(
-      "reconcile-data/last-run.json",
-      `{"currency":"EUR","lines":[{"subject":{"distributor":"north","period":"2026-Q1",`
-        + `"recording":"GBAAA2600001"},"currency":"USD","amount":0.00400000,"minor":0}]}`,
-    )
+    remember_as_older_version([("2026-Q1", "GBAAA2600001", 0.004)])
     write_file("reconcile-data/reports", "not a folder\n")
     expect_failure("2026-Q1 2026-Q1", 3, "reports")
   })
@@ -579,7 +587,7 @@ test "under other names, all of a recording's lines go in one category" {
 
     // A statement that isn't served keeps its old names.
     edit_config(`["store"]`, `["territory"]`)
-    _ = Peers.statements.swap_remove("north 2026-Q1")
+    take_down("north 2026-Q1")
     _ = report_for("2026-Q1 2026-Q1")
 
     publish("north 2026-Q1", [
@@ -675,7 +683,7 @@ test "running again and again neither doubles a line nor drops one of two equal 
 test "one distributor's lines are kept while only another has a statement" {
   with_restatement(() => {
     publish("south 2026-Q1", ["A 5 EUR"])
-    _ = Peers.statements.swap_remove("north 2026-Q1")
+    take_down("north 2026-Q1")
     expect has_row(report_for("2026-Q1 2026-Q1"), "Total 0 1 0.00 5.00 +5.00")
     publish("north 2026-Q1", ["A 3 EUR"])
     expect has_row(report_for("2026-Q1 2026-Q1"), restated_row)
@@ -705,7 +713,7 @@ test "a distributor that's taken out of the config is remembered, and isn't ment
 
 test "a statement that's taken down is remembered, and one that's emptied is missing" {
   with_restatement(() => {
-    _ = Peers.statements.swap_remove("north 2026-Q1")
+    take_down("north 2026-Q1")
     expect has_row(report_for("2026-Q1 2026-Q1"), "north 2026-Q1 (last served with 1 line, 1.00)")
     publish("north 2026-Q1", [])
     expect has_row(report_for("2026-Q1 2026-Q1"), "Missing from this run 1 0 1.00 0.00 -1.00")
@@ -719,7 +727,7 @@ test "a statement that's taken down shows what it last had, at the rate of that 
     publish("north 2026-Q1", lines)
     _ = report_for("2026-Q1 2026-Q2")
 
-    _ = Peers.statements.swap_remove("north 2026-Q1")
+    take_down("north 2026-Q1")
     edit_config("0.92", "0.93")
     for _ in 0..2 {
       expect report_for("2026-Q1 2026-Q2") == """
@@ -759,7 +767,7 @@ test "a statement that's taken down shows the sum of its rounded lines, even in 
     ]
     expect has_row(real, "north 2026-Q1 USD 0 -2 -2 -0.615 -0.001")
 
-    _ = Peers.statements.swap_remove("north 2026-Q1")
+    take_down("north 2026-Q1")
     expect report_for("2026-Q1 2026-Q1 --trial").ends_with(
       "\nNo statement, so not compared\nnorth 2026-Q1 (last served with 2 lines, -0.614)\n"
     )
@@ -787,7 +795,7 @@ test "whatever is served or taken down, no money drops out of the report unmenti
           continue
         }
 
-        _ = Peers.statements.swap_remove(name)
+        take_down(name)
         amounts = last_served.get(name) else []
         count = if amounts.size == 1 { "1 line" } else { "{amounts.size} lines" }
         note = " (last served with {count}, {money.format(amounts.sum(), "EUR")})"
@@ -827,7 +835,7 @@ test "a run that another distributor spoils doesn't use up a restatement" {
   })
 }
 
-test "nor does a run whose report nobody reads" {
+test "a run whose report nobody reads doesn't use up a restatement" {
   with_restatement(() => {
     process = start_command("2026-Q1 2026-Q1")
     process.close_output()
@@ -868,20 +876,17 @@ fn no_earlier_run_in(folder: Str) -> Text {
   "reconcile: no earlier run in {folder}, so there's nothing to compare with\n"
 }
 
-const older_run = `{"currency":"EUR","lines":[{"subject":{"distributor":"north","period":"2026-Q1",`
-  + `"recording":"TRACK1001112"},"currency":"USD","amount":10.00000000,"minor":920}]}`
-
 test "the first run says that there's no earlier one, and the next two don't" {
   with_one_line(() => {
     first = run_command("2026-Q1 2026-Q1")
     expect first.exit_code == 0 and first.stderr == no_earlier_run_in("reconcile-data")
 
-    _ = Peers.statements.swap_remove("north 2026-Q1")
+    take_down("north 2026-Q1")
     for _ in 0..2 { expect run_command("2026-Q1 2026-Q1").stderr == "" }
   })
 }
 
-test "that's said before earlier requests are looked at, even if there are old reports" {
+test "a run says that there's no earlier one before it reads a usage file, despite old reports" {
   with_tool(() => {
     write_file("reconcile-data/usage-north.json", "\{")
     if each(false, true) {
@@ -890,16 +895,16 @@ test "that's said before earlier requests are looked at, even if there are old r
 
     expect_failure("2026-Q1 2026-Q1", 3, no_earlier_run_in("reconcile-data"))
 
-    write_file("reconcile-data/last-run.json", older_run)
+    remember_as_older_version([("2026-Q1", "TRACK1001112", 10)])
     run = run_command("2026-Q1 2026-Q1")
     expect run.exit_code == 3 and run.stdout == "" and run.stderr.contains("usage-north.json")
     expect not run.stderr.contains("no earlier run")
   })
 }
 
-test "a trial says so too, and names the folder as it was given" {
+test "a trial says that there's no earlier run, and names the folder as it was given" {
   with_tool(() => {
-    write_file("reconcile-data/last-run.json", older_run)
+    remember_as_older_version([("2026-Q1", "TRACK1001112", 10)])
     write_file("books/usage-north.json", "\{")
     folder = each("books", "books/", "./books")
     expect_failure("2026-Q1 2026-Q1 --trial --data {folder}", 3, no_earlier_run_in(folder))
@@ -908,7 +913,9 @@ test "a trial says so too, and names the folder as it was given" {
 
 data Attempt { is_trial: Bool, is_spoiled: Bool, has_lines: Bool, is_elsewhere: Bool }
 
-test "a run says so just if no real run has succeeded in its folder" (attempts: [Attempt; 5]) {
+test "a run says that there's no earlier one just if no real run has succeeded in its folder" (
+  attempts: [Attempt; 5],
+) {
   with_tool(() => {
     var with_a_run = Set<Text>()
     for attempt in attempts {
@@ -929,7 +936,7 @@ test "a run says so just if no real run has succeeded in its folder" (attempts: 
   })
 }
 
-test "of two first runs at once, just one says so" {
+test "of two first runs at once, just one says that there's no earlier run" {
   with_tool(() => {
     runs = simulate(only: [], () => tasks.map_index(2, _ => run_command("2026-Q1 2026-Q1")))
     expect runs.count(run => run.stderr.contains("no earlier run")) == 1
@@ -1074,17 +1081,6 @@ fn with_one_line(scene: fn()) {
     publish("north 2026-Q1", ["GBAAA2600001 120.50 USD"])
     scene()
   })
-}
-
-// Writes try.json, which is the config with these replacements.
-fn write_other_config(changes: [(Str, Str)]) {
-  var text = read_file("reconcile.json") else panic("with_tool writes it")
-  for (from, to) in changes {
-    expect text.contains(from)
-    text = text.replace(from, to)
-  }
-
-  write_file("try.json", text)
 }
 
 fn expect_trial_of(trial: Str, real: Str) {
@@ -1256,7 +1252,7 @@ fn Step.prepare(self) -> Text {
     :restated => publish("north 2026-Q1", ["A 31 USD|Apple", "B 1 USD|Apple"])
     :two_stores => publish("north 2026-Q1", ["A 10 USD|Spotify", "A 20 USD|Apple"])
     :emptied => publish("north 2026-Q1", [])
-    :taken_down => _ = Peers.statements.swap_remove("north 2026-Q1")
+    :taken_down => take_down("north 2026-Q1")
   }
 
   "2026-Q1 {if @is_two_quarters { "2026-Q2" } else { "2026-Q1" }} --config try.json"
@@ -1363,7 +1359,7 @@ test "a request that's still on its way when its run is killed counts from when 
   })
 }
 
-test "so does one that's on its way when the power fails" {
+test "a request that's still on its way when the power fails counts from when it arrives" {
   with_tool(() => {
     Peers.delays_ms["north"] = 2000
     _ = start_command("2026-Q1 2026-Q3")
@@ -1479,7 +1475,7 @@ test "a failed run with a lower limit doesn't let the next one break the real li
   })
 }
 
-test "nor does a trial with a shorter window, which itself sends at once" {
+test "a trial with a shorter window sends at once, and the next run keeps to the real limit" {
   with_tool(() => {
     edit_config(north_limit, `"requests": 4, "seconds": 8`)
     write_other_config([(`"requests": 4, "seconds": 8`, `"requests": 1, "seconds": 1`)])
@@ -1826,7 +1822,7 @@ test "a distributor can't be listed twice under different names" {
   })
 }
 
-test "nor with a slash after its url" {
+test "a distributor can't be listed twice by putting a slash after its url" {
   with_tool(() => {
     edit_config(peer_address("south"), "{peer_address("north")}/")
     expect_failure("2026-Q1 2026-Q1", 2, "the same url")
