@@ -177,8 +177,15 @@ test "wherever a response breaks off, it's asked for again, and a whole one neve
 
 // ## Limits and back-offs
 
+// The head of a response that asks for a wait. It has these header lines, and the body's length if
+// that's given.
+fn back_off_head(headers: Str, length: Int? = 0, code: Int = 429) -> Text {
+  length_line = if length is some(size) { "content-length: {size}\r\n" } else { "" }
+  "HTTP/1.1 {code} Wait\r\n{headers}\r\n{length_line}\r\n"
+}
+
 fn back_off(code: Int, retry_after: Str, length: Int = 0) -> List<Step> {
-  head = "HTTP/1.1 {code} Wait\r\nretry-after: {retry_after}\r\ncontent-length: {length}\r\n\r\n"
+  head = back_off_head("retry-after: {retry_after}", length, code)
   [test_peers.send(10, head), Step { action: :close }]
 }
 
@@ -227,7 +234,7 @@ test "a back-off may name a date, and may be for over a day" {
   expect run.times(north).map(time => time / 1000) == [0, seconds]
 }
 
-test "a back-off with no end in sight is honored too, by this run and the next" {
+test "a back-off with no end in sight is honored, by this run and the next" {
   retry_after = each(
     "Fri, 31 Dec 9999 23:59:59 GMT",
     "99999999999999999999999",
@@ -247,7 +254,7 @@ test "a back-off with no end in sight is honored too, by this run and the next" 
 
 // Returns how many whole seconds north is left alone after a 429 with these header lines.
 fn seconds_waited(headers: Str) -> Int {
-  head = "HTTP/1.1 429 Wait\r\n{headers}\r\ncontent-length: 0\r\n\r\n"
+  head = back_off_head(headers)
   run = fetch(arrival => if arrival.server == north and arrival.index == 0 {
     [test_peers.send(10, head)]
   } else {
@@ -344,7 +351,7 @@ test "a back-off lasts just as long as was asked, however that's written" (
   expect seconds_waited(headers) == longest.seconds()
 }
 
-test "any other Retry-After counts as 60 seconds, even beside one that's read" {
+test "a Retry-After that can't be read counts as 60 seconds, even beside one that can" {
   value = each(
     "soon",
     "-5",
@@ -366,9 +373,9 @@ test "any other Retry-After counts as 60 seconds, even beside one that's read" {
   expect seconds_waited_at_noon("{value}\r\nretry-after: 90") == 90
 }
 
-test "so does one of any bytes with no digit among them" (bytes: List<u8>) {
+test "a Retry-After with no digit counts as 60 seconds, unless it's blank" (bytes: List<u8>) {
   value = bytes.filter(byte => byte >= ' ' and byte != 0x7f and not byte.is_digit())
-  run = fetch_after(concat(["HTTP/1.1 429 Wait\r\nretry-after: ", value, "\r\n\r\n"]))
+  run = fetch_after(back_off_head("retry-after: VALUE", length: none).bytes.replace("VALUE", value))
   expect run.times(north)[1] / 1000 == if value.utf8_lossy().is_blank() { 1 } else { 60 }
 }
 
@@ -472,7 +479,7 @@ test "a back-off is saved even if another distributor ends the run just then" {
 }
 
 test "a back-off whose body never comes is honored" {
-  head = "HTTP/1.1 429 Wait\r\nretry-after: 300\r\ncontent-length: 99\r\n\r\n"
+  head = back_off_head("retry-after: 300", length: 99)
   run = fetch(arrival => if arrival.index == 0 {
     [test_peers.send(10, head)]
   } else {
@@ -484,7 +491,7 @@ test "a back-off whose body never comes is honored" {
 }
 
 test "a back-off is kept if another distributor ends the run while its body is on the way" {
-  head = "HTTP/1.1 429 Wait\r\nretry-after: 300\r\ncontent-length: 4\r\n\r\n"
+  head = back_off_head("retry-after: 300", length: 4)
   first = fetch(arrival => if arrival.server == north {
     [test_peers.send(10, head), test_peers.send(1000, "wait")]
   } else {
@@ -501,7 +508,7 @@ type SyncNumber = Int where 1 <= it <= 8  // Each distributor saves twice, with 
 data Timing { head: Tenths, body: Tenths, failure: Tenths, slow_sync: SyncNumber, stall: Tenths }
 
 test "whenever another distributor ends the run, the next run honors a back-off" (timing: Timing) {
-  head = "HTTP/1.1 429 Wait\r\nretry-after: 300\r\ncontent-length: 4\r\n\r\n"
+  head = back_off_head("retry-after: 300", length: 4)
   var north_arrivals = List<MonotonicTime>()
   stall = "slow(Disk.sync_yielding, {timing.slow_sync}, {100 * timing.stall + 1}ms)"
   first = simulate(replay: stall, () => fetch(arrival => {
