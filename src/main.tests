@@ -83,7 +83,7 @@ fn have_north_back_off(retry_after: Str) {
   Peers.north_refusals = [FakeResponse { status: 429, headers: [("retry-after", retry_after)] }]
 }
 
-// ## Running the tool
+// ## How a test starts
 
 // Every test starts with this config, so USD is at 0.92 in 2026-Q1 unless the test edits that.
 fn with_tool(scene: fn()) {
@@ -100,6 +100,30 @@ fn with_tool(scene: fn()) {
   scenarios.run(main, autostart: false, files: [("reconcile.json", config_text)], scene)
 }
 
+// North serves one line.
+fn with_one_line(scene: fn()) {
+  with_tool(() => {
+    publish("north 2026-Q1", ["GBAAA2600001 120.50 USD"])
+    scene()
+  })
+}
+
+const restated_row = "north 2026-Q1 A 1 EUR 3 EUR 1.00 3.00 +2.00"
+
+// Runs once, and then has north restate its line.
+fn with_restatement(scene: fn()) {
+  with_tool(() => {
+    publish("north 2026-Q1", ["A 1 EUR"])
+    _ = report_for("2026-Q1 2026-Q1")
+    publish("north 2026-Q1", ["A 3 EUR"])
+    scene()
+  })
+}
+
+// ## The config
+
+const north_limit = `"requests": 3, "seconds": 60`
+
 // Returns the config with each of these texts replaced.
 fn config_with(changes: [(Str, Str)]) -> Text {
   var text = read_file("reconcile.json") else panic("with_tool writes it")
@@ -115,6 +139,8 @@ fn edit_config(from: Str, to: Str) { write_file("reconcile.json", config_with([(
 
 fn write_other_config(changes: [(Str, Str)]) { write_file("try.json", config_with(changes)) }
 
+// ## Running the tool
+
 fn expect_failure(arguments: Str, exit_code: Int, message: Str) {
   run = run_command(arguments)
   expect run.stderr.contains(message)
@@ -127,10 +153,72 @@ fn report_for(arguments: Str) -> Text {
   run.stdout
 }
 
+// Returns the report that the next run would print, by running on a copy of what's remembered.
+fn next_report() -> Text {
+  write_file("twin/last-run.json", read_file("reconcile-data/last-run.json") else panic("no run"))
+  report_for("2026-Q1 2026-Q1 --data twin")
+}
+
+// ## Reading a report
+
 // Whether a line of the report has these words, however they're spaced.
 fn has_row(text: Str, row: Str) -> Bool {
   text.lines().any(line => line.words().list().join(" ") == row)
 }
+
+// Returns the rows under a table's title and headings, with one space between words.
+fn rows_under(text: Str, title: Str) -> List<Text> {
+  table = text.split_text("\n\n").first_where(each => each.starts_with("{title}\n")) else return []
+  table.lines()[2..].map(line => line.words().list().join(" "))
+}
+
+// ## The data folder
+
+// Writes last-run.json as the version before details did. Each line is north's, and is given by its
+// quarter, its recording and its amount in USD, which is converted at 0.92 and rounded toward 0.
+fn remember_as_older_version(lines: [(Str, Str, Amount)]) {
+  written = lines.map(((period, recording, usd)) => {
+    subject = json.object()
+      .put("distributor", "north")
+      .put("period", period)
+      .put("recording", recording)
+      .finish()
+    cents = (usd * 92).units / Amount(1).units
+    "\{\"subject\":{subject},\"currency\":\"USD\",\"amount\":{usd},\"minor\":{cents}\}"
+  })
+
+  write_file(
+    "reconcile-data/last-run.json",
+    `{"currency":"EUR","lines":[` + written.join(",") + "]\}",
+  )
+}
+
+fn copy_named(name: Str) -> Text? { read_file("reconcile-data/reports/{name}") }
+
+fn names_in(folder: Path) -> List<Text> {
+  main_host().run_function(() => io.list_names(folder) catch e { panic("{e}") })
+}
+
+fn names_in_reports() -> List<Text> { names_in("reconcile-data/reports") }
+
+fn delete(path: Path) {
+  main_host().run_function(() => io.remove_tree(path) catch e { panic("{e}") })
+}
+
+// ## North's requests
+
+// North allows 3 requests a minute.
+fn expect_north_within_limit() {
+  arrivals = Peers.north_arrivals
+  for start in arrivals { expect arrivals.count(at => start <= at <= start + 60s) <= 3 }
+}
+
+fn north_seconds() -> List<Int> {
+  Peers.north_arrivals.map(at => (at - Peers.north_arrivals[0]).seconds())
+}
+
+// A wait that may end on either side of north's window.
+type Seconds = Int where 0 <= it <= 90
 
 // ## The report
 
@@ -312,12 +400,6 @@ test "the report is the same whichever page a line is on, and whoever answers fi
 }
 
 // ## Statement totals
-
-// Returns the rows under a table's title and headings, with one space between words.
-fn rows_under(text: Str, title: Str) -> List<Text> {
-  table = text.split_text("\n\n").first_where(each => each.starts_with("{title}\n")) else return []
-  table.lines()[2..].map(line => line.words().list().join(" "))
-}
 
 test "totals are exact and rounded once, and a currency that's gone needs no rate" {
   with_tool(() => {
@@ -502,25 +584,6 @@ test "a detail can't forge a row" {
 
 // ## When the details' names change
 
-// Writes last-run.json as the version before details did. Each line is north's, and is given by its
-// quarter, its recording and its amount in USD, which is converted at 0.92 and rounded toward 0.
-fn remember_as_older_version(lines: [(Str, Str, Amount)]) {
-  written = lines.map(((period, recording, usd)) => {
-    subject = json.object()
-      .put("distributor", "north")
-      .put("period", period)
-      .put("recording", recording)
-      .finish()
-    cents = (usd * 92).units / Amount(1).units
-    "\{\"subject\":{subject},\"currency\":\"USD\",\"amount\":{usd},\"minor\":{cents}\}"
-  })
-
-  write_file(
-    "reconcile-data/last-run.json",
-    `{"currency":"EUR","lines":[` + written.join(",") + "]\}",
-  )
-}
-
 fn expect_compared_by_recording(text: Str, period: Str) {
   expect rows_under(text, "Restated") == [
     "north {period} GBAAA2600002 5 USD - 4.60 -",
@@ -632,18 +695,6 @@ test "taking the details away is a change of names, and an empty list is the sam
 }
 
 // ## Remembering the last run
-
-const restated_row = "north 2026-Q1 A 1 EUR 3 EUR 1.00 3.00 +2.00"
-
-// Runs once, and then has north restate its line.
-fn with_restatement(scene: fn()) {
-  with_tool(() => {
-    publish("north 2026-Q1", ["A 1 EUR"])
-    _ = report_for("2026-Q1 2026-Q1")
-    publish("north 2026-Q1", ["A 3 EUR"])
-    scene()
-  })
-}
 
 test "a restatement is reported once" {
   with_restatement(() => {
@@ -945,8 +996,6 @@ test "of two first runs at once, just one says that there's no earlier run" {
 
 // ## Copies of the reports
 
-fn copy_named(name: Str) -> Text? { read_file("reconcile-data/reports/{name}") }
-
 test "a restatement that nobody read is still in its report's copy" {
   with_tool(() => {
     publish("north 2026-Q1", ["GBAAA2600001 120.50 USD"])
@@ -963,16 +1012,6 @@ test "a restatement that nobody read is still in its report's copy" {
     expect copy_named("0003.txt") == third
     expect copy_named("0001.txt") == first and copy_named("0002.txt") == second
   })
-}
-
-fn names_in(folder: Path) -> List<Text> {
-  main_host().run_function(() => io.list_names(folder) catch e { panic("{e}") })
-}
-
-fn names_in_reports() -> List<Text> { names_in("reconcile-data/reports") }
-
-fn delete(path: Path) {
-  main_host().run_function(() => io.remove_tree(path) catch e { panic("{e}") })
 }
 
 test "copies are numbered on from the highest, and a run with no report leaves none" {
@@ -1045,12 +1084,6 @@ test "runs at once each leave their own copy, in the order that they ran" {
   })
 }
 
-// Returns the report that the next run would print, by running on a copy of what's remembered.
-fn next_report() -> Text {
-  write_file("twin/last-run.json", read_file("reconcile-data/last-run.json") else panic("no run"))
-  report_for("2026-Q1 2026-Q1 --data twin")
-}
-
 test "whatever fails, a run that's remembered has left a whole copy, and none leaves a part" {
   set_time_limit(120s)
   with_restatement(() => {
@@ -1074,14 +1107,6 @@ test "whatever fails, a run that's remembered has left a whole copy, and none le
 // ## Trials
 
 const real_title = "Royalty reconciliation for 2026-Q1 to 2026-Q1, in EUR"
-
-// North serves one line.
-fn with_one_line(scene: fn()) {
-  with_tool(() => {
-    publish("north 2026-Q1", ["GBAAA2600001 120.50 USD"])
-    scene()
-  })
-}
 
 fn expect_trial_of(trial: Str, real: Str) {
   (title, some(rest)) = real.cut('\n') else panic("a report has several lines")
@@ -1298,16 +1323,6 @@ test "a trial prints what a real run would, and no real run is different for it"
 
 // ## Limits across runs
 
-// North allows 3 requests a minute.
-fn expect_north_within_limit() {
-  arrivals = Peers.north_arrivals
-  for start in arrivals { expect arrivals.count(at => start <= at <= start + 60s) <= 3 }
-}
-
-fn north_seconds() -> List<Int> {
-  Peers.north_arrivals.map(at => (at - Peers.north_arrivals[0]).seconds())
-}
-
 test "a run counts the requests of the runs before it, and waits no longer than it must" {
   with_tool(() => {
     for _ in 0..2 {
@@ -1455,8 +1470,6 @@ test "a trial with a stricter limit forgets no request that still counts" {
     expect_north_within_limit()
   })
 }
-
-const north_limit = `"requests": 3, "seconds": 60`
 
 test "a failed run with a lower limit doesn't let the next one break the real limit" {
   with_tool(() => {
@@ -1668,7 +1681,6 @@ test "whatever fails, and though the date is then set forward, the next run keep
 
 type Hold = full_window | back_off
 type Boot = same | new_and_up_longer | new_and_up_less
-type Seconds = Int where 0 <= it <= 90
 type SecondsEitherWay = Int where -90 <= it <= 90
 
 // What happens between two runs. The machine is on for part of the time, and off for the rest if
