@@ -16,15 +16,15 @@ with scenarios
 
 // `statements` has keys such as "north 2026-Q1". A request
 // spends all of its delay on the way there.
-shared type Distributors {
-  statements: Map<Text, List<Item>> = Map(),
-  page_size: Int = 2,
-  delays_ms: Map<Text, Int> = Map(),
-  north_arrivals: List<MonotonicTime> = [],  // A simulation may move the wall clock.
-  north_refusals: List<FakeResponse> = [],   // It sends these first, one for each request.
+pub shared type Distributors {
+  pub statements: Map<Text, List<Item>> = Map(),
+  pub page_size: Int = 2,
+  pub delays_ms: Map<Text, Int> = Map(),
+  pub north_arrivals: List<MonotonicTime> = [],  // A simulation may move the wall clock.
+  pub north_refusals: List<FakeResponse> = [],   // It sends these first, one for each request.
 }
 
-Distributors is Peers {
+pub Distributors is Peers {
   fn respond(edit self, request: PeerRequest) -> FakeResponse {
     delay_ms = @delays_ms.get(request.peer) else 0
     if request.peer == "north" {
@@ -66,7 +66,7 @@ with Peers = Distributors {}
 
 // Each line is written as in "A 1.50 USD", or "A 1.50 USD|Spotify|GB" with its store and territory.
 // One of those that's all digits is sent as a number.
-fn publish(statement: Str, lines: [Text]) {
+pub fn publish(statement: Str, lines: [Text]) {
   Peers.statements[statement] = lines.map(line => {
     parts = line.split('|').list()
     [recording, amount, currency] = parts[0].split(' ').list() else panic("{line}")
@@ -76,7 +76,7 @@ fn publish(statement: Str, lines: [Text]) {
   })
 }
 
-fn take_down(statement: Str) { _ = Peers.statements.swap_remove(statement) }
+pub fn take_down(statement: Str) { _ = Peers.statements.swap_remove(statement) }
 
 // North answers its next request with a 429.
 fn have_north_back_off(retry_after: Str) {
@@ -86,7 +86,7 @@ fn have_north_back_off(retry_after: Str) {
 // ## How a test starts
 
 // Every test starts with this config, so USD is at 0.92 in 2026-Q1 unless the test edits that.
-fn with_tool(scene: fn()) {
+pub fn with_tool(scene: fn()) {
   config_text = """
     \{
       "currency": "EUR",
@@ -111,7 +111,7 @@ fn with_one_line(scene: fn()) {
 const restated_row = "north 2026-Q1 A 1 EUR 3 EUR 1.00 3.00 +2.00"
 
 // Runs once, and then has north restate its line.
-fn with_restatement(scene: fn()) {
+pub fn with_restatement(scene: fn()) {
   with_tool(() => {
     publish("north 2026-Q1", ["A 1 EUR"])
     _ = report_for("2026-Q1 2026-Q1")
@@ -135,7 +135,7 @@ fn config_with(changes: [(Str, Str)]) -> Text {
   text
 }
 
-fn edit_config(from: Str, to: Str) { write_file("reconcile.json", config_with([(from, to)])) }
+pub fn edit_config(from: Str, to: Str) { write_file("reconcile.json", config_with([(from, to)])) }
 
 fn write_other_config(changes: [(Str, Str)]) { write_file("try.json", config_with(changes)) }
 
@@ -147,7 +147,7 @@ fn expect_failure(arguments: Str, exit_code: Int, message: Str) {
   expect run.exit_code == exit_code and run.stdout == ""
 }
 
-fn report_for(arguments: Str) -> Text {
+pub fn report_for(arguments: Str) -> Text {
   run = run_command(arguments)
   expect run.exit_code == 0
   run.stdout
@@ -162,12 +162,12 @@ fn next_report() -> Text {
 // ## Reading a report
 
 // Whether a line of the report has these words, however they're spaced.
-fn has_row(text: Str, row: Str) -> Bool {
+pub fn has_row(text: Str, row: Str) -> Bool {
   text.lines().any(line => line.words().list().join(" ") == row)
 }
 
 // Returns the rows under a table's title and headings, with one space between words.
-fn rows_under(text: Str, title: Str) -> List<Text> {
+pub fn rows_under(text: Str, title: Str) -> List<Text> {
   table = text.split_text("\n\n").first_where(each => each.starts_with("{title}\n")) else return []
   table.lines()[2..].map(line => line.words().list().join(" "))
 }
@@ -176,7 +176,7 @@ fn rows_under(text: Str, title: Str) -> List<Text> {
 
 // Writes last-run.json as the version before details did. Each line is north's, and is given by its
 // quarter, its recording and its amount in USD, which is converted at 0.92 and rounded toward 0.
-fn remember_as_older_version(lines: [(Str, Str, Amount)]) {
+pub fn remember_as_older_version(lines: [(Str, Str, Amount)]) {
   written = lines.map(((period, recording, usd)) => {
     subject = json.object()
       .put("distributor", "north")
@@ -219,223 +219,6 @@ fn north_seconds() -> List<Int> {
 
 // A wait that may end on either side of north's window.
 type Seconds = Int where 0 <= it <= 90
-
-// ## The report
-
-test "a first run converts every line at its quarter's rate" {
-  with_tool(() => {
-    publish("north 2026-Q1", ["B 10 USD", "A 0.025 EUR", "C 1000 JPY"])
-    publish("north 2026-Q2", ["B 10 USD", "gb-aaa-26-00001 1 EUR", "GBAAA2600001 -3 EUR"])
-    publish("south 2026-Q1", ["B 5 EUR"])
-    expect report_for("2026-Q1 2026-Q2") == """
-      Royalty reconciliation for 2026-Q1 to 2026-Q2, in EUR
-
-                              Lines before  Lines now  Before    Now  Change
-      Restated                           0          0    0.00   0.00    0.00
-      Duplicated                         0          2    0.00  -2.00   -2.00
-      New since the last run             0          5    0.00  28.22  +28.22
-      Missing from this run              0          0    0.00   0.00    0.00
-      Matched                            0          0    0.00   0.00    0.00
-      Total                              0          7    0.00  26.22  +26.22
-
-      Statement totals
-      Distributor  Period   Currency  Stated before  Stated now  Stated change  Converted  Rounding
-      north        2026-Q1  EUR                   0       0.025         +0.025       0.02      0.00
-      north        2026-Q1  JPY                   0        1000          +1000       6.00      0.00
-      north        2026-Q1  USD                   0          10            +10       9.20      0.00
-      north        2026-Q2  EUR                   0          -2             -2      -2.00      0.00
-      north        2026-Q2  USD                   0          10            +10       8.00      0.00
-      south        2026-Q1  EUR                   0           5             +5       5.00      0.00
-      Total                                                                         26.22      0.00
-
-      No statement, so not compared
-      south 2026-Q2
-
-      Duplicated
-      Distributor  Period   Recording     Stated before  Stated now  Before    Now  Change
-      north        2026-Q2  GBAAA2600001              -      -3 EUR       -  -3.00
-      north        2026-Q2  GBAAA2600001              -       1 EUR       -   1.00   -2.00
-
-      New since the last run
-      Distributor  Period   Recording  Stated before  Stated now  Before   Now  Change
-      north        2026-Q1  A                      -   0.025 EUR       -  0.02   +0.02
-      north        2026-Q1  B                      -      10 USD       -  9.20   +9.20
-      north        2026-Q1  C                      -    1000 JPY       -  6.00   +6.00
-      north        2026-Q2  B                      -      10 USD       -  8.00   +8.00
-      south        2026-Q1  B                      -       5 EUR       -  5.00   +5.00
-
-      """
-  })
-}
-
-test "a label whose currency has no cents gets whole units" {
-  with_tool(() => {
-    edit_config(`"EUR"`, `"ISK"`)
-    publish("north 2026-Q1", ["A 12.5 USD"])
-    expect has_row(report_for("2026-Q1 2026-Q1"), "north 2026-Q1 A - 12.5 USD - 12 +12")
-  })
-}
-
-test "a recording's code can't forge a row" {
-  with_tool(() => {
-    publish("north 2026-Q1", ["A\nMatched\n\u{1b}[2J 1 EUR"])
-    text = report_for("2026-Q1 2026-Q1")
-    expect not has_row(text, "Matched") and not text.contains("\u{1b}")
-  })
-}
-
-test "one very long code doesn't widen the other rows" {
-  with_tool(() => {
-    publish("north 2026-Q1", ["A 1 EUR", "{"x".repeat(5000)} 2 EUR", "z 3 EUR"])
-    expect report_for("2026-Q1 2026-Q1").lines().count(line => line.size > 200) == 1
-  })
-}
-
-test "a no-break space after a code doesn't hide a duplicate" {
-  with_tool(() => {
-    publish("north 2026-Q1", ["GBAAA2600001 1 EUR", "GBAAA2600001\u{a0} 1 EUR"])
-    expect has_row(report_for("2026-Q1 2026-Q1"), "Duplicated 0 2 0.00 2.00 +2.00")
-  })
-}
-
-test "two of a distributor's own codes aren't taken for one ISRC" {
-  with_tool(() => {
-    publish("north 2026-Q1", [
-      "TRACK-1001-1-12 10 USD",
-      "TRACK-1001-11-2 20 USD",
-      "gb-aaa-26-00001 5 USD",
-    ])
-    expect rows_under(report_for("2026-Q1 2026-Q1"), "New since the last run") == [
-      "north 2026-Q1 GBAAA2600001 - 5 USD - 4.60 +4.60",
-      "north 2026-Q1 TRACK-1001-1-12 - 10 USD - 9.20 +9.20",
-      "north 2026-Q1 TRACK-1001-11-2 - 20 USD - 18.40 +18.40",
-    ]
-
-    publish("north 2026-Q1", ["TRACK-1001-11-2 20 USD", "GBAAA-2600001 5 USD"])
-    second = report_for("2026-Q1 2026-Q1")
-    expect rows_under(second, "Matched") == [
-      "north 2026-Q1 GBAAA2600001 5 USD 5 USD 4.60 4.60 0.00",
-      "north 2026-Q1 TRACK-1001-11-2 20 USD 20 USD 18.40 18.40 0.00",
-    ]
-    expect rows_under(second, "Missing from this run")
-      == ["north 2026-Q1 TRACK-1001-1-12 10 USD - 9.20 - -9.20"]
-  })
-}
-
-test "an own code that's remembered without its hyphens is Missing and New, once" {
-  with_tool(() => {
-    remember_as_older_version([("2026-Q1", "TRACK1001112", 10)])
-    publish("north 2026-Q1", ["TRACK-1001-1-12 10 USD"])
-    first = report_for("2026-Q1 2026-Q1")
-    expect has_row(first, "north 2026-Q1 TRACK1001112 10 USD - 9.20 - -9.20")
-    expect has_row(first, "north 2026-Q1 TRACK-1001-1-12 - 10 USD - 9.20 +9.20")
-    expect has_row(report_for("2026-Q1 2026-Q1"), "Matched 1 1 9.20 9.20 0.00")
-  })
-}
-
-test "a second run puts each line in its category" {
-  with_tool(() => {
-    publish("north 2026-Q1", ["A 10 USD", "B 10 USD", "C 1 EUR", "D 2 EUR", "E 9.2 EUR"])
-    _ = report_for("2026-Q1 2026-Q1")
-    publish("north 2026-Q1", ["F 3 EUR", "C 1 EUR", "B 7.5 USD", "A 10 USD", "C 1 EUR", "E 10 USD"])
-    publish("south 2026-Q1", [])
-    expect report_for("2026-Q1 2026-Q1") == """
-      Royalty reconciliation for 2026-Q1 to 2026-Q1, in EUR
-
-                              Lines before  Lines now  Before    Now  Change
-      Restated                           2          2   18.40  16.10   -2.30
-      Duplicated                         1          2    1.00   2.00   +1.00
-      New since the last run             0          1    0.00   3.00   +3.00
-      Missing from this run              1          0    2.00   0.00   -2.00
-      Matched                            1          1    9.20   9.20    0.00
-      Total                              5          6   30.60  30.30   -0.30
-
-      Statement totals
-      Distributor  Period   Currency  Stated before  Stated now  Stated change  Converted  Rounding
-      north        2026-Q1  EUR                12.2           5           -7.2       5.00      0.00
-      north        2026-Q1  USD                  20        27.5           +7.5      25.30      0.00
-      Total                                                                         30.30      0.00
-
-      Restated
-      Distributor  Period   Recording  Stated before  Stated now  Before   Now  Change
-      north        2026-Q1  B                 10 USD     7.5 USD    9.20  6.90   -2.30
-      north        2026-Q1  E                9.2 EUR      10 USD    9.20  9.20    0.00
-
-      Duplicated
-      Distributor  Period   Recording  Stated before  Stated now  Before   Now  Change
-      north        2026-Q1  C                  1 EUR       1 EUR    1.00  1.00
-      north        2026-Q1  C                      -       1 EUR       -  1.00   +1.00
-
-      New since the last run
-      Distributor  Period   Recording  Stated before  Stated now  Before   Now  Change
-      north        2026-Q1  F                      -       3 EUR       -  3.00   +3.00
-
-      Missing from this run
-      Distributor  Period   Recording  Stated before  Stated now  Before  Now  Change
-      north        2026-Q1  D                  2 EUR           -    2.00    -   -2.00
-
-      Matched
-      Distributor  Period   Recording  Stated before  Stated now  Before   Now  Change
-      north        2026-Q1  A                 10 USD      10 USD    9.20  9.20    0.00
-
-      """
-  })
-}
-
-test "the report is the same whichever page a line is on, and whoever answers first" {
-  with_tool(() => {
-    lines: List<Text> = ["A 1 EUR", "B 2 USD", "A 1.001 EUR", "A 0.9 EUR", "A 1 USD"]
-    for name in ["north", "south"] { publish("{name} 2026-Q1", lines) }
-    Peers.delays_ms["north"] = 900
-    expected = report_for("2026-Q1 2026-Q2 --data one")
-
-    turn = each(1..5)
-    for name in ["north", "south"] {
-      publish("{name} 2026-Q1", lines[turn..].reversed() + lines[..turn])
-    }
-
-    Peers.delays_ms["south"] = 5000
-    expect report_for("2026-Q1 2026-Q2 --data another") == expected
-  })
-}
-
-// ## Statement totals
-
-test "totals are exact and rounded once, and a currency that's gone needs no rate" {
-  with_tool(() => {
-    publish("north 2026-Q1", ["A 90000000000 USD", "B 90000000000 USD"])
-    expect rows_under(report_for("2026-Q1 2026-Q1"), "Statement totals") == [
-      "north 2026-Q1 USD 0 180000000000 +180000000000 165600000000.00 0.00",
-      "Total 165600000000.00 0.00",
-    ]
-
-    edit_config(`"USD": 0.92, `, "")
-    publish("north 2026-Q1", [
-      "C 0.005 EUR", "D 0.005 EUR", "E 0.005 EUR", "F 0.005 EUR", "G 0.005 EUR",
-    ])
-    expect rows_under(report_for("2026-Q1 2026-Q1"), "Statement totals") == [
-      "north 2026-Q1 EUR 0 0.025 +0.025 0.02 +0.02",
-      "north 2026-Q1 USD 180000000000 0 -180000000000 0.00 0.00",
-      "Total 0.02 +0.02",
-    ]
-  })
-}
-
-test "lines that cancel out still have a total, with their rounding" {
-  with_tool(() => {
-    publish("north 2026-Q1", ["A 0.008 EUR", "B -0.004 EUR", "C -0.004 EUR"])
-    expect rows_under(report_for("2026-Q1 2026-Q1"), "Statement totals")
-      == ["north 2026-Q1 EUR 0 0 0 0.00 -0.01", "Total 0.00 -0.01"]
-  })
-}
-
-test "a statement that isn't served has no total, and with no totals there's no table" {
-  with_restatement(() => {
-    take_down("north 2026-Q1")
-    publish("south 2026-Q1", [])
-    expect not report_for("2026-Q1 2026-Q1").contains("Statement totals")
-  })
-}
 
 // ## Details
 
