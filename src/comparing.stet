@@ -1,9 +1,9 @@
 // Compares the statements that were fetched with what's remembered of them.
 import ./config { Config }
-import ./fetching { Statement }
 import ./history { History }
 import ./matching { Entry, Line, Scope }
 import ./period { Period }
+import ./statement { Statement }
 import ./valuing
 
 // Returns the report's entries, and remembers the statements that were served as they are now.

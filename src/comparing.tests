@@ -1,8 +1,8 @@
 // These tests compare two runs of generated lines, each under any names.
 import ./details { Detail }
-import ./fetching { Item }
 import ./money { Amount }
 import ./report { Report }
+import ./statement { Item }
 import ./totals
 
 // There are few choices for each field, so that generated lines often agree.

@@ -1,18 +1,18 @@
 // Fetches the distributors' statements, a page at a time.
 import backoff
 import io
-import json { Json }
+import json
 import rate_limit
 import system
 import tasks
 import time
 import unix
 import web
-import ./details { Detail }
-import ./money { Amount, Currency }
 import ./pacing { Pacer, Stamp, Usage }
+import ./page { Page }
 import ./period { Period }
 import ./retry_after
+import ./statement { Item, Statement }
 
 const request_timeout = 60s
 const long_wait = 5s  // The user is told of any wait that's this long.
@@ -29,30 +29,6 @@ pub data Source {
   usage_file: Path,
   detail_names: List<Text> = [],
 }
-
-// `items` is none if the distributor has no statement for the period.
-pub data Statement { distributor: Text, period: Period, items: List<Item>? }
-
-// A line item as the distributor sent it.
-pub data Item {
-  recording: Recording,
-  amount: Amount,
-  currency: Currency,
-  details: List<Detail> = [],
-}
-
-// The config chooses which fields are details, so `read_page` reads those.
-Item is Json { skip details }
-
-pub type Recording = Text where not it.is_blank(), "can't be blank"
-
-data Page { period: Period, page: Int, pages: PageCount, revision: Text = "", lines: List<Item> }
-Page is Json
-
-data RawPage { lines: List<json.RawJson> }
-RawPage is Json
-
-type PageCount = Int where it >= 1
 
 pub data FetchFailure { distributor: Text, period: Period, page: Int, reason: Text }
 
@@ -260,25 +236,12 @@ fn Fetcher.page(edit self, period: Period, number: Int) -> Page? {
     fail @failure(period, number, "it answered {response.status}")
   }
 
-  page = read_page(response.body, @detail_names) catch e {
+  page = Page.read(response.body, @detail_names) catch e {
     fail @failure(period, number, "the page can't be read: {e}")
   }
 
   if page.period != period or page.page != number {
     fail @failure(period, number, "it sent page {page.page} of {page.period} instead")
-  }
-
-  page
-}
-
-fn read_page(body: [u8], detail_names: [Text]) -> Page {
-  var page = json.decode<Page>(body)
-  if detail_names.is_empty() { return page }
-
-  for at, line in json.decode<RawPage>(body).lines {
-    page.lines[at].details = details.read(line, detail_names) catch e {
-      fail details.Unreadable { reason: "lines[{at}]: {e.reason}" }
-    }
   }
 
   page

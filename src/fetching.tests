@@ -119,36 +119,6 @@ test "a page that doesn't belong, or can't be read exactly, is refused" {
   expect run.outcome.starts_with("north, 2026-Q1, page 2: ") and run.outcome.contains(reason)
 }
 
-// Reads the second line of a page, which has these fields besides the usual ones.
-fn details_in(fields: Str) -> Text {
-  usual = `"recording":"A","amount":1,"currency":"EUR"`
-  body = `{"period":"2026-Q1","page":1,"pages":1,"lines":[{` + usual + "\},\{{usual},{fields}\}]\}"
-  page = read_page(body, ["details", "store"]) catch e { return "{e}" }
-  page.lines[1].details.map(detail => "{detail.name}={detail.value}").join(",")
-}
-
-test details_in {
-  `"store":"Spotify","details":"x"` => "details=x,store=Spotify"
-  `"store":null`                    => "details=,store="
-  `"Store":"Spotify"`               => "details=,store="
-  `"st\u006fre":"\u00e9"`           => "details=,store=é"
-  `"store":7`                       => `lines[1]: "store": must be a string`
-  `"store":false`                   => `lines[1]: "store": must be a string`
-  `"store":["a"]`                   => `lines[1]: "store": must be a string`
-  `"store":{}`                      => `lines[1]: "store": must be a string`
-  `"store":"a","store":"b"`         => `lines[1]: "store": appears twice`
-}
-
-test "a field that isn't named is ignored, whatever it holds" {
-  other = each(`7`, `1,"x":2`, `{"store":1,"store":2}`, "[".repeat(300) + "]".repeat(300))
-  expect details_in(`"store":"a","x":` + other) == "details=,store=a"
-}
-
-test "a field called details is ignored unless it's named" {
-  body = page_body(1, 1).replace(`"amount"`, `"details":[{"name":"a","value":"b"}],"amount"`)
-  expect read_page(body, []).lines[0].details.is_empty()
-}
-
 // North's first response is just these bytes, and then it closes the connection.
 fn fetch_after(start: [u8]) -> Run {
   fetch(arrival => if arrival.server == north and arrival.index == 0 {

@@ -9,11 +9,12 @@ import web
 import ./comparing
 import ./config { Config }
 import ./copies
-import ./fetching { Source, Statement }
+import ./fetching { Source }
 import ./history
 import ./pacing
 import ./period { Period }
 import ./report { Report }
+import ./statement { Statement }
 import ./totals
 
 // Reconciles royalty statements for the quarters from FIRST to LAST, such as 2026-Q1 2026-Q4.

@@ -5,8 +5,8 @@ import server/scenarios {
   FakeResponse, PeerRequest, Peers, main_host, peer_address, read_file, run_command, write_file,
 }
 import ./details { Detail }
-import ./fetching { Item }
 import ./money { Amount }
+import ./statement { Item }
 
 with scenarios
 

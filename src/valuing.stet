@@ -2,10 +2,10 @@
 import messages
 import ./config { Config }
 import ./details { Detail }
-import ./fetching { Item, Statement }
 import ./matching { Line, Subject }
 import ./money
 import ./period { Period }
+import ./statement { Item, Statement }
 
 pub type ValuingFailure = no_rates(List<(Period, Text)>) | too_large(Subject)
 
