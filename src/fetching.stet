@@ -11,7 +11,7 @@ import web
 import ./pacing { Pacer, Stamp, Usage }
 import ./page { Page }
 import ./period { Period }
-import ./retry_after
+import ./setback { setback_in }
 import ./statement { Item, Statement }
 
 const request_timeout = 60s
@@ -20,6 +20,11 @@ const long_wait = 5s  // The user is told of any wait that's this long.
 // How many of each one page may meet before the run gives up.
 const max_back_offs = 20
 const max_faults = 5
+
+// The wait after a setback doubles each time, from the first of these up to the second. A
+// Retry-After can make it longer.
+const first_retry_wait = 1s
+const longest_retry_wait = 60s
 
 // `usage_file` carries the distributor's recent requests and back-off from one run to the next.
 pub data Source {
@@ -274,8 +279,8 @@ fn Fetcher.get(edit self, path: Url) -> web.Response {
     }
 
     if setback.is_back_off { back_offs += 1 } else { faults += 1 }
-    wait = max(setback.asked_wait, backoff.delay_after(back_offs + faults, 1s, 60s))
-    @pacer.pause(wait, Clock.monotonic())
+    retry_wait = backoff.delay_after(back_offs + faults, first_retry_wait, longest_retry_wait)
+    @pacer.pause(max(setback.asked_wait, retry_wait), Clock.monotonic())
 
     // The next run has to know of this, even if another distributor's failure is ending this one.
     tasks.uncanceled(forever, () => @save_usage())
@@ -302,50 +307,6 @@ spec fn are_pauses_saved() -> Bool {
         and any Fetcher.save_usage(saved, _) returned _ { identical(saved.pacer, paused) }
     }
   }
-}
-
-// A reason to ask again later. `is_back_off` means that the distributor said so itself.
-data Setback { reason: Text, is_back_off: Bool = false, asked_wait: Duration = 0s }
-
-fn setback_in(sent: web.SendResult) -> Setback? {
-  // A back-off is never overlooked, and it asks for all of its Retry-After.
-  claim if sent is :response(response)
-      and (response.status is 408 | 429 or 500 <= response.status <= 599) {
-    result is some(setback)
-      and any Clock.now returned now {
-        setback.asked_wait == (retry_after.read(response.headers, now)?.wait else 0s)
-      }
-  }
-
-  match sent {
-    :response(response) if response.status is 408 | 429 | 500..=599 => {
-      asked = retry_after.read(response.headers, Clock.now())
-      var reason = "it answered {response.status}"
-      if asked?.unread is some(value) {
-        reason.add(" (couldn't read its Retry-After {json.quote(value)}, ")
-        reason.add("so that counts as {retry_after.unread_wait.seconds()} seconds)")
-      }
-
-      Setback {
-        reason,
-        is_back_off: response.status == 429 or asked is not none,
-        asked_wait: asked?.wait else 0s,
-      }
-    }
-    :response(response) if response.status == 200 and may_be_cut_short(response) => {
-      Setback { reason: "the page broke off, or isn't JSON" }
-    }
-    :not_sent(cause) if cause.is_lasting() => none
-    :not_sent(_) | :truncated(_, _) | :lost(_) | :timed_out => Setback { reason: sent.describe() }
-    :response(_) | :too_large(_, _) | :invalid(_) | :canceled(_) => none
-  }
-}
-
-// A body with no length ends when the connection does, so only its JSON shows whether it's whole.
-fn may_be_cut_short(response: web.Response) -> Bool {
-  if not response.maybe_truncated { return false }
-  _ = json.parse(response.body) catch e { return e.cause is :not_json }
-  false
 }
 
 // Every request goes through here.
