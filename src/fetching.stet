@@ -1,18 +1,16 @@
 // Fetches the distributors' statements, a page at a time.
 import backoff
 import io
-import json
 import rate_limit
 import system
 import tasks
-import time
-import unix
 import web
-import ./pacing { Pacer, Stamp, Usage }
+import ./pacing { Pacer, Usage }
 import ./page { Page }
 import ./period { Period }
 import ./setback { setback_in }
 import ./statement { Item, Statement }
+import ./usage_file { stamp }
 
 const request_timeout = 60s
 const long_wait = 5s  // The user is told of any wait that's this long.
@@ -41,12 +39,10 @@ pub FetchFailure is Shown {
   fn text(self) -> Text { "{@distributor}, {@period}, page {@page}: {@reason}" }
 }
 
-pub data DamagedUsage { message: Text }
-
 // Returns every source's statement for every period. Each source has a task of its own, so that
 // one's waits don't hold up another.
 pub fn fetch_statements(sources: [Source], periods: [Period]) -> List<Statement> {
-  boot_id = read_boot_id()
+  boot_id = usage_file.read_boot_id()
   by_source = tasks.map(sources, source => {
     var fetcher = Fetcher.new(source, boot_id)
     periods.map(period => Statement {
@@ -59,12 +55,6 @@ pub fn fetch_statements(sources: [Source], periods: [Period]) -> List<Statement>
   var statements = List<Statement>()
   for batch in take by_source { statements.append(batch) }
   statements
-}
-
-// Only Linux has this file. Any failure counts as having no id, since that can't break a limit.
-fn read_boot_id() -> Text? {
-  text = io.read_text("/proc/sys/kernel/random/boot_id") catch _ { return none }
-  if text.is_blank() { none } else { text.trim() }
 }
 
 // Makes the requests to one distributor, one at a time.
@@ -93,7 +83,7 @@ fn Fetcher.new(source: Source, boot_id: Text?) -> Fetcher {
     limit == source.limit
       and stamp returned stamped
       and Clock.monotonic returned now
-      and any load_usage(file, _) returned loaded {
+      and any usage_file.load(file, _) returned loaded {
         identical(file, source.usage_file) and loaded == usage
       }
   }
@@ -116,7 +106,7 @@ fn Fetcher.new(source: Source, boot_id: Text?) -> Fetcher {
   // and the pacer wouldn't count that one.
   network = web.Network { reuse: :never }
   api = web.Client { site: source.site, timeout: request_timeout, network }
-  usage = load_usage(source.usage_file, boot_id)
+  usage = usage_file.load(source.usage_file, boot_id)
   if not sleep_before_request(source.name, usage.time_to_settle(stamp(boot_id))) {
     fail io.error(source.usage_file, :canceled)
   }
@@ -132,52 +122,17 @@ fn Fetcher.new(source: Source, boot_id: Text?) -> Fetcher {
   }
 }
 
-fn stamp(boot_id: Text?) -> Stamp {
-  Stamp {
-    date: Clock.now(),
-    uptime: Duration.from_ms(unix.Process.read_clock(:since_boot) / 1_000_000),
-    boot_id,
-  }
-}
-
-fn load_usage(file: Path, boot_id: Text?) -> Usage {
-  // Earlier runs are only taken to have sent nothing if there's no file.
-  claim before io.read(path, _) { identical(path, file) }
-  claim if succeeds {
-    io.read failed io.Error { reason: :missing, .. } or any io.read(_, _) returned contents {
-      json.decode_saved<Usage>(contents) returns saved and saved == result
-    }
-  }
-
-  contents = io.read(file) catch io.Error { reason: :missing, .. } {
-    return Usage { stamp: stamp(boot_id) }
-  }
-
-  json.decode_saved<Usage>(contents) catch e {
-    fail DamagedUsage { message: "{file} is damaged: {e}" }
-  }
-}
-
 fn Fetcher.save_usage(self, next_timeout: Duration? = none) {
-  // What's saved is this pacer's usage, in this distributor's file.
-  claim if succeeds {
-    any Pacer.usage(pacer, _, _, timeout) returned usage {
-      identical(pacer, @pacer)
-        and timeout == next_timeout
-        and any io.save(file, contents, _) returned _ {
-          identical(file, @usage_file) and contents == json.encode(usage).bytes
-        }
-    }
+  // It's this distributor's pacer that's saved, in its own file, and nothing else is.
+  claim if succeeds { usage_file.save returned _ }
+  claim before usage_file.save(file, boot_id, pacer, timeout) {
+    identical(file, @usage_file)
+      and boot_id == @boot_id
+      and identical(pacer, @pacer)
+      and timeout == next_timeout
   }
 
-  // The stamp is read last, so that a stall in between can only make the next run wait longer.
-  claim before stamp { Clock.monotonic called }
-  claim before Pacer.usage(_, stamped, now, _) {
-    stamp returned stamped and stamped.boot_id == @boot_id and Clock.monotonic returned now
-  }
-
-  now = Clock.monotonic()
-  io.save(@usage_file, json.encode(@pacer.usage(stamp(@boot_id), now, next_timeout)))
+  usage_file.save(@usage_file, @boot_id, @pacer, next_timeout)
 }
 
 fn Fetcher.items(edit self, period: Period) -> List<Item>? {

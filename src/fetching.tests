@@ -1,6 +1,7 @@
 // These tests fetch from scripted servers, on a simulated network and clock.
 import client
 import fake_net
+import json
 import sim
 import system { FakeDisk }
 import test_peers { Step, with_peers }

@@ -16,6 +16,7 @@ import ./period { Period }
 import ./report { Report }
 import ./statement { Statement }
 import ./totals
+import ./usage_file
 
 // Reconciles royalty statements for the quarters from FIRST to LAST, such as 2026-Q1 2026-Q4.
 data Options {
@@ -92,7 +93,7 @@ fn fetch(sources: [Source], periods: [Period]) -> List<Statement> {
   fetching.fetch_statements(sources, periods) catch e {
     fail match e {
       fetching.FetchFailure(failure) => Failure { cause: :distributor, message: "{failure}" }
-      fetching.DamagedUsage(damage) => Failure { cause: :local_io, message: damage.message }
+      usage_file.Damaged(damage) => Failure { cause: :local_io, message: damage.message }
       io.Error(reason) => Failure { cause: :local_io, message: reason.text() }
     }
   }
