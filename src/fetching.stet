@@ -58,14 +58,7 @@ pub fn fetch_statements(sources: [Source], periods: [Period]) -> List<Statement>
 }
 
 // Makes the requests to one distributor, one at a time.
-type Fetcher {
-  name: Text,
-  api: web.Client,
-  pacer: Pacer,
-  usage_file: Path,
-  boot_id: Text?,
-  detail_names: List<Text>,
-}
+type Fetcher { source: Source, boot_id: Text?, api: web.Client, pacer: Pacer }
   claim @api.retry is none  // The pacer wouldn't count the client's own retries.
 
 fn Fetcher.new(source: Source, boot_id: Text?) -> Fetcher {
@@ -73,7 +66,7 @@ fn Fetcher.new(source: Source, boot_id: Text?) -> Fetcher {
   claim if succeeds {
     last Pacer.new returned pacer
       and identical(result.pacer, pacer)
-      and identical(result.usage_file, source.usage_file)
+      and identical(result.source, source)
       and result.boot_id == boot_id
   }
 
@@ -112,27 +105,20 @@ fn Fetcher.new(source: Source, boot_id: Text?) -> Fetcher {
   }
 
   pacer = Pacer.new(source.limit, usage, stamp(boot_id), Clock.monotonic())
-  Fetcher {
-    name: source.name,
-    api,
-    pacer,
-    usage_file: source.usage_file,
-    boot_id,
-    detail_names: source.detail_names,
-  }
+  Fetcher { source, boot_id, api, pacer }
 }
 
 fn Fetcher.save_usage(self, next_timeout: Duration? = none) {
   // It's this distributor's pacer that's saved, in its own file, and nothing else is.
   claim if succeeds { usage_file.save returned _ }
   claim before usage_file.save(file, boot_id, pacer, timeout) {
-    identical(file, @usage_file)
+    identical(file, @source.usage_file)
       and boot_id == @boot_id
       and identical(pacer, @pacer)
       and timeout == next_timeout
   }
 
-  usage_file.save(@usage_file, @boot_id, @pacer, next_timeout)
+  usage_file.save(@source.usage_file, @boot_id, @pacer, next_timeout)
 }
 
 fn Fetcher.items(edit self, period: Period) -> List<Item>? {
@@ -196,7 +182,7 @@ fn Fetcher.page(edit self, period: Period, number: Int) -> Page? {
     fail @failure(period, number, "it answered {response.status}")
   }
 
-  page = Page.read(response.body, @detail_names) catch e {
+  page = Page.read(response.body, @source.detail_names) catch e {
     fail @failure(period, number, "the page can't be read: {e}")
   }
 
@@ -243,7 +229,7 @@ fn Fetcher.get(edit self, path: Url) -> web.Response {
       fail NoAnswer { reason: "gave up after {back_offs + faults} tries: {setback.reason}" }
     }
 
-    Log.line("{@name}: {system.unquoted_line(setback.reason)}, and will be asked again")
+    Log.line("{@source.name}: {system.unquoted_line(setback.reason)}, and will be asked again")
   }
 }
 
@@ -322,7 +308,7 @@ fn Fetcher.wait_for_turn(self) -> Bool {
   loop {
     delay = @pacer.delay(Clock.monotonic())
     if delay <= 0s { return true }
-    if not sleep_before_request(@name, delay) { return false }
+    if not sleep_before_request(@source.name, delay) { return false }
   }
 }
 
@@ -336,5 +322,5 @@ fn sleep_before_request(name: Str, delay: Duration) -> Bool {
 }
 
 fn Fetcher.failure(self, period: Period, page: Int, reason: Str) -> FetchFailure {
-  FetchFailure { distributor: @name, period, page, reason }
+  FetchFailure { distributor: @source.name, period, page, reason }
 }
