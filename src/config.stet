@@ -47,7 +47,8 @@ pub type Name = Text
 // At most `requests` in any window of `seconds`.
 pub data Limit { requests: RequestCount, seconds: WindowSeconds }
 
-// rate_limit supports this many requests, and a window of up to a year.
+// rate_limit supports this many requests, and a window of up to 366 days. The pacer adds a margin
+// to each window, so a config's is a day shorter. See `pacing.longest_window`.
 pub type RequestCount = Int where 1 <= it <= 0x7fff_ffff
 pub type WindowSeconds = Int where 1 <= it <= 365 * 24 * 60 * 60
 

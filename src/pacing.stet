@@ -11,7 +11,8 @@ import time
 // both of its ends, or its clock is coarser than ours.
 pub const margin = 20ms
 
-// A later run may have any limit, so a request is remembered for as long as a window can be.
+// A later run may have any limit, so a request is remembered for as long as a window can be. That's
+// the config's 365 days and then `margin`, rounded up to a whole day.
 pub const longest_window = 366 * 24h
 
 // The usage is saved for each request, so it has to stay small. This many of the latest requests
@@ -59,7 +60,12 @@ fn Stamp.is_restarted_since(self, earlier: Stamp) -> Bool {
 pub data Usage { stamp: Stamp, bursts: List<Burst> = [], pause: time.Milliseconds = 0s }
 pub Usage is Json { is_saved = true }
 
-// Some requests, the last of which ended `age` ago. That's negative if one is yet to end.
+// Some requests, the last of which ended `age` before a certain time. The age is negative if it
+// ends after that time.
+// - In a Usage that time is its stamp, so only a request that was about to be sent has a negative
+//   age.
+// - In a Pacer it's when the run started, so this run's own requests have negative ages. They then
+//   needn't be changed as time passes.
 pub data Burst { age: time.Milliseconds, requests: Size }
 
 // Returns how long a request that a killed run left under way may still take to arrive.
@@ -82,13 +88,13 @@ pub spec fn requests_within(bursts: [Burst], span: Int) -> Int {
   bursts.sum(burst => if burst.age.micros() < span { burst.requests } else { 0 })
 }
 
-// `window` has the requests that count toward this run's limit, and `log` has all that may count
-// toward a later run's. The ages in `log` and `inherited` are as of `started`. `ends` has the end
-// of each of this run's requests.
+// `window` has the requests that count toward this run's limit, and `remembered` has all that may
+// count toward a later run's. For the proofs, `inherited` has the earlier runs' requests, and
+// `ends` has the end of each of this run's. The ages are as of `started`.
 pub type Pacer {
   pub readonly limit: WindowLimit,
   window: Window,
-  log: List<Burst>,
+  remembered: List<Burst>,
   pub readonly paused_until: MonotonicTime,
   pub readonly started: MonotonicTime,
   inherited: ProofOnly<List<Burst>>,
@@ -104,9 +110,9 @@ pub type Pacer {
     }
   }
 
-  // The log has every request, whatever the limit, and makes none look older than it is.
+  // Every request is remembered, whatever the limit, and none is made to look older than it is.
   claim every instant: Int {
-    @ended_after(instant) <= requests_within(@log, micros_of(@started) - instant)
+    @ended_after(instant) <= requests_within(@remembered, micros_of(@started) - instant)
   }
 
 // How many requests ended after this reading of the clock, in microseconds.
@@ -136,14 +142,14 @@ pub fn Pacer.new(allowed: WindowLimit, usage: Usage, stamp: Stamp, now: Monotoni
 
   limit = WindowLimit { ..allowed, per: allowed.per + margin }
   elapsed = stamp.since(usage.stamp)
-  log = aged(usage.bursts, elapsed).filter(burst => burst.age < longest_window)
+  remembered = aged(usage.bursts, elapsed).filter(burst => burst.age < longest_window)
   Pacer {
     limit,
-    window: window_holding(still_counting(log, limit), limit, now),
-    log,
+    window: window_holding(still_counting(remembered, limit), limit, now),
+    remembered,
     paused_until: now + (usage.pause - elapsed),
     started: now,
-    inherited: proof_only(log),
+    inherited: proof_only(remembered),
     ends: proof_only([]),
   }
 }
@@ -183,7 +189,8 @@ fn count(edit window: Window, limit: WindowLimit, end: MonotonicTime, requests: 
   proof rate_limit.take_keeps_well_formed(old window, window, limit, end, requests)
 }
 
-// Any request that a killed run left under way has been waited for, so no age is negative.
+// Returns the bursts with their ages as of `elapsed` later. Every request has ended by then, even
+// one that a killed run left under way, so no age in the result is negative.
 fn aged(bursts: [Burst], elapsed: Duration) -> List<Burst> {
   claim every burst in result { burst.age >= 0s }
   claim every span: Int {
@@ -235,7 +242,7 @@ fn still_counting(bursts: [Burst], limit: WindowLimit) -> List<Burst> {
   kept.reversed()
 }
 
-// Joins old bursts that are close together. `elapsed` is the time since their ages were taken.
+// Joins old bursts that are close together. Their ages are as of `elapsed` ago.
 fn thinned(bursts: [Burst], elapsed: Duration) -> List<Burst> {
   // No request is lost, or made to look older than it is.
   claim every span: Int {
@@ -286,7 +293,7 @@ pub fn Pacer.usage(self, stamp: Stamp, now: MonotonicTime, next_timeout: Duratio
 
   claim result.stamp == stamp and result.pause == max(@paused_until - now, 0s)
 
-  var bursts = aged(@log, now - @started)
+  var bursts = aged(@remembered, now - @started)
   if next_timeout is some(timeout) { bursts.push(Burst { age: -timeout, requests: 1 }) }
   Usage { stamp, bursts, pause: max(@paused_until - now, 0s) }
 }
@@ -326,17 +333,17 @@ pub fn Pacer.count_request(edit self, now: MonotonicTime) {
   claim @limit == old @limit and @paused_until == old @paused_until and @started == old @started
 
   count(edit @window, @limit, now, 1)
-  @log.push(Burst { age: @started - now, requests: 1 })
-  spec whole = @log
-  @log = thinned(@log, now - @started)
+  @remembered.push(Burst { age: @started - now, requests: 1 })
+  spec whole = @remembered
+  @remembered = thinned(@remembered, now - @started)
   @ends = proof_only(@ends + [now])
   prove every instant: Int {
-    @ended_after(instant) <= requests_within(@log, micros_of(@started) - instant)
+    @ended_after(instant) <= requests_within(@remembered, micros_of(@started) - instant)
   } by {
     span = micros_of(@started) - instant
-    prove (old self).ended_after(instant) <= requests_within(old @log, span)
+    prove (old self).ended_after(instant) <= requests_within(old @remembered, span)
     prove (@started - now).micros() == micros_of(@started) - micros_of(now)
-    prove requests_within(@log, span) >= requests_within(whole, span)
+    prove requests_within(@remembered, span) >= requests_within(whole, span)
   }
 }
 

@@ -2,7 +2,7 @@
 // however they end.
 //
 // The program doesn't use this module. It drives the real Pacer in the order that the claims in
-// fetching.stet require, and keeps the log that the distributor would.
+// fetching.stet require, and keeps the requests as the distributor really received them.
 import rate_limit { micros_of }
 import ./config { Limit }
 import ./pacing { Pacer, Stamp, Usage, requests_within }
@@ -16,7 +16,7 @@ pub data Request { start: Micros, end: Micros, back_off: Micros, allowed: Limit 
 
 pub type World {
   pub readonly allowed: Limit,
-  pub readonly log: List<Request>,
+  pub readonly received: List<Request>,
   now: Micros,
   clock_start: Micros,  // when this run's monotonic clock read zero
   pacer: Pacer,
@@ -25,12 +25,12 @@ pub type World {
 }
   // No request takes the distributor over the limit of the run that sends it, whatever limits the
   // earlier ones were sent under.
-  claim every at in 0..@log.size { has_room(@log[..at], @log[at]) }
+  claim every at in 0..@received.size { has_room(@received[..at], @received[at]) }
 
   // No request is sent until every earlier one has ended, and its back-off is over.
-  claim every later in 0..@log.size {
+  claim every later in 0..@received.size {
     every earlier in 0..later {
-      @log[later].start >= @log[earlier].end + @log[earlier].back_off
+      @received[later].start >= @received[earlier].end + @received[earlier].back_off
     }
   }
 
@@ -39,20 +39,20 @@ pub type World {
     and @pacer.limit.per == 1s * @allowed.seconds + pacing.margin
   claim @saved_at <= @now and @pacer.latest() <= @now - @clock_start
   claim micros_of(@pacer.started) <= @now - @clock_start
-  claim every request in @log { request.end <= @now }
+  claim every request in @received { request.end <= @now }
   claim every span: Int {
     if 0 < span <= pacing.longest_window.micros() {
-      ended_after(@log, @now - span) <= @pacer.ended_after(@now - @clock_start - span)
+      ended_after(@received, @now - span) <= @pacer.ended_after(@now - @clock_start - span)
     }
   }
 
   claim every span: Int {
     if span <= pacing.longest_window.micros() {
-      ended_after(@log, @saved_at - span) <= requests_within(@saved.bursts, span)
+      ended_after(@received, @saved_at - span) <= requests_within(@saved.bursts, span)
     }
   }
 
-  claim every request in @log {
+  claim every request in @received {
     request.back_off == 0
       or (request.end + request.back_off <= max(@now, @clock_start + micros_of(@pacer.paused_until))
         and request.end + request.back_off <= @saved_at + @saved.pause.micros())
@@ -65,8 +65,8 @@ spec fn has_room(earlier: [Request], request: Request) -> Bool {
   earlier.count(each => each.end >= opens) < request.allowed.requests
 }
 
-spec fn ended_after(log: [Request], instant: Int) -> Int {
-  log.count(request => request.end > instant)
+spec fn ended_after(requests: [Request], instant: Int) -> Int {
+  requests.count(request => request.end > instant)
 }
 
 // What the World assumes of its stamps is so, unless the machine was restarted and its date set
@@ -90,23 +90,27 @@ pub proof fn stamps_tell_the_time(
   claim if are_ids_known and date_set_by == 0 { later.since(earlier).micros() == passed }
 }
 
+// A MonotonicTime can't be made from a number, so `clock_at` counts up from the earliest that there
+// is. That's this many microseconds before the clock reads zero.
+const micros_before_zero = 1 << 59
+
 fn clock_at(now: Micros, clock_start: Micros) -> MonotonicTime {
   claim micros_of(result) == now - clock_start
 
-  MonotonicTime.distant_past() + 1us * ((1 << 59) + now - clock_start)
+  MonotonicTime.distant_past() + 1us * (micros_before_zero + now - clock_start)
 }
 
 pub fn World.new(allowed: Limit, stamp: Stamp) -> World {
   saved = Usage { stamp }
   pacer = Pacer.new(allowed.window_limit(), saved, stamp, clock_at(0, 0))
-  World { allowed, log: [], now: 0, clock_start: 0, pacer, saved, saved_at: 0 }
+  World { allowed, received: [], now: 0, clock_start: 0, pacer, saved, saved_at: 0 }
 }
 
 pub fn World.delay(self) -> Duration { @pacer.delay(clock_at(@now, @clock_start)) }
 
 pub fn World.wait(edit self, micros: Micros) {
   prove every span: Int {
-    ended_after(@log, @now + micros - span) == ended_after(@log, @now - (span - micros))
+    ended_after(@received, @now + micros - span) == ended_after(@received, @now - (span - micros))
   }
 
   @now += micros
@@ -116,10 +120,10 @@ pub fn World.wait(edit self, micros: Micros) {
 pub fn World.request(edit self, takes: Micros, back_off: Micros, stamp: Stamp) {
   if @delay() > 0s { return }
 
-  spec before = @log
+  spec before = @received
   spec start = @now
   prove ended_after(before, start - @pacer.limit.per.micros()) < @allowed.requests
-  @log.push(Request { start: @now, end: @now + takes, back_off, allowed: @allowed })
+  @received.push(Request { start: @now, end: @now + takes, back_off, allowed: @allowed })
   @now += takes
   clock = clock_at(@now, @clock_start)
   @pacer.count_request(clock)
@@ -161,10 +165,10 @@ pub fn World.die_in_request(
 
   @saved = @pacer.usage(stamp, clock_at(@now, @clock_start), 1us * timeout)
   @saved_at = @now
-  @log.push(Request { start: @now, end: @now + takes, back_off: 0, allowed: @allowed })
+  @received.push(Request { start: @now, end: @now + takes, back_off: 0, allowed: @allowed })
   prove every span: Int {
     if span <= pacing.longest_window.micros() {
-      ended_after(@log, @saved_at - span) <= requests_within(@saved.bursts, span)
+      ended_after(@received, @saved_at - span) <= requests_within(@saved.bursts, span)
     }
   }
 
@@ -177,6 +181,6 @@ pub fn World.die_in_request(
   @pacer = Pacer.new(allowed.window_limit(), @saved, settled_stamp, clock_at(@now, clock_start))
   spec elapsed = settled_stamp.since(@saved.stamp).micros()
   prove every span: Int {
-    ended_after(@log, @now - span) <= ended_after(@log, @saved_at - (span - elapsed))
+    ended_after(@received, @now - span) <= ended_after(@received, @saved_at - (span - elapsed))
   }
 }

@@ -58,10 +58,10 @@ test "however runs end, and whatever their limits, every request gets its turn" 
     }
   }
 
-  log = world.log
-  expect log.size == steps.count(step => step is :request(_, _) | :die_in_request(_, _, _))
-  for at, request in log {
-    if log.get(at - request.allowed.requests) is some(earlier) {
+  received = world.received
+  expect received.size == steps.count(step => step is :request(_, _) | :die_in_request(_, _, _))
+  for at, request in received {
+    if received.get(at - request.allowed.requests) is some(earlier) {
       expect request.start - earlier.end > request.allowed.seconds * second
     }
   }
