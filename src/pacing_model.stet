@@ -14,12 +14,17 @@ pub type Micros = Int where 0 <= it <= 1 << 56
 // `allowed` is the limit in the config of the run that sent it.
 pub data Request { start: Micros, end: Micros, back_off: Micros, allowed: Limit }
 
+// What a run starts with. Its monotonic clock read zero at `clock_start`, and it takes `stamp` as
+// it makes its pacer.
+pub data Launch { allowed: Limit, clock_start: Micros, stamp: Stamp }
+
+// What's lost when a run ends.
+data Run { allowed: Limit, clock_start: Micros, pacer: Pacer }
+
 pub type World {
-  pub readonly allowed: Limit,
   pub readonly received: List<Request>,
   now: Micros,
-  clock_start: Micros,  // when this run's monotonic clock read zero
-  pacer: Pacer,
+  run: Run,
   saved: Usage,
   saved_at: Micros,
 }
@@ -35,14 +40,14 @@ pub type World {
   }
 
   // The rest says why: neither the pacer nor its file ever forgets a request or a back-off.
-  claim @pacer.limit.n == @allowed.requests
-    and @pacer.limit.per == 1s * @allowed.seconds + pacing.margin
-  claim @saved_at <= @now and @pacer.latest() <= @now - @clock_start
-  claim micros_of(@pacer.started) <= @now - @clock_start
+  claim @run.pacer.limit.n == @run.allowed.requests
+    and @run.pacer.limit.per == 1s * @run.allowed.seconds + pacing.margin
+  claim @saved_at <= @now and @run.pacer.latest() <= @now - @run.clock_start
+  claim micros_of(@run.pacer.started) <= @now - @run.clock_start
   claim every request in @received { request.end <= @now }
   claim every span: Int {
     if 0 < span <= pacing.longest_window.micros() {
-      ended_after(@received, @now - span) <= @pacer.ended_after(@now - @clock_start - span)
+      ended_after(@received, @now - span) <= @run.pacer.ended_after(@now - @run.clock_start - span)
     }
   }
 
@@ -54,7 +59,8 @@ pub type World {
 
   claim every request in @received {
     request.back_off == 0
-      or (request.end + request.back_off <= max(@now, @clock_start + micros_of(@pacer.paused_until))
+      or (request.end + request.back_off
+          <= max(@now, @run.clock_start + micros_of(@run.pacer.paused_until))
         and request.end + request.back_off <= @saved_at + @saved.pause.micros())
   }
 
@@ -100,13 +106,21 @@ fn clock_at(now: Micros, clock_start: Micros) -> MonotonicTime {
   MonotonicTime.distant_past() + 1us * (micros_before_zero + now - clock_start)
 }
 
+// Starts a run with only the file to go on, and moves `now` on to when that is.
+fn Launch.resume(self, saved: Usage, saved_at: Micros, edit now: Micros) -> Run {
+  // This assumes that the stamps don't overstate the time. See `stamps_tell_the_time`.
+  now = max(now, saved_at + @stamp.since(saved.stamp).micros())
+  pacer = Pacer.new(@allowed.window_limit(), saved, @stamp, clock_at(now, @clock_start))
+  Run { allowed: @allowed, clock_start: @clock_start, pacer }
+}
+
 pub fn World.new(allowed: Limit, stamp: Stamp) -> World {
   saved = Usage { stamp }
   pacer = Pacer.new(allowed.window_limit(), saved, stamp, clock_at(0, 0))
-  World { allowed, received: [], now: 0, clock_start: 0, pacer, saved, saved_at: 0 }
+  World { received: [], now: 0, run: Run { allowed, clock_start: 0, pacer }, saved, saved_at: 0 }
 }
 
-pub fn World.delay(self) -> Duration { @pacer.delay(clock_at(@now, @clock_start)) }
+pub fn World.delay(self) -> Duration { @run.pacer.delay(clock_at(@now, @run.clock_start)) }
 
 pub fn World.wait(edit self, micros: Micros) {
   prove every span: Int {
@@ -122,64 +136,54 @@ pub fn World.request(edit self, takes: Micros, back_off: Micros, stamp: Stamp) {
 
   spec before = @received
   spec start = @now
-  prove ended_after(before, start - @pacer.limit.per.micros()) < @allowed.requests
-  @received.push(Request { start: @now, end: @now + takes, back_off, allowed: @allowed })
+  prove ended_after(before, start - @run.pacer.limit.per.micros()) < @run.allowed.requests
+  @received.push(Request { start: @now, end: @now + takes, back_off, allowed: @run.allowed })
   @now += takes
-  clock = clock_at(@now, @clock_start)
-  @pacer.count_request(clock)
-  if back_off > 0 { @pacer.pause(1us * back_off, clock) }
-  @saved = @pacer.usage(stamp, clock, none)
+  clock = clock_at(@now, @run.clock_start)
+  @run.pacer.count_request(clock)
+  if back_off > 0 { @run.pacer.pause(1us * back_off, clock) }
+  @saved = @run.pacer.usage(stamp, clock, none)
   @saved_at = @now
 }
 
 // Saves without a request, as a run does if another distributor fails it while it's waiting.
 pub fn World.save(edit self, stamp: Stamp) {
-  @saved = @pacer.usage(stamp, clock_at(@now, @clock_start), none)
+  @saved = @run.pacer.usage(stamp, clock_at(@now, @run.clock_start), none)
   @saved_at = @now
 }
 
-// Starts another run, with a limit and a monotonic clock of its own, and only the file to go on.
-pub fn World.restart(edit self, allowed: Limit, stamp: Stamp, clock_start: Micros) {
-  // This assumes that the stamps don't overstate the time. See `stamps_tell_the_time`.
-  @now = max(@now, @saved_at + stamp.since(@saved.stamp).micros())
-  @allowed = allowed
-  @clock_start = clock_start
-  @pacer = Pacer.new(allowed.window_limit(), @saved, stamp, clock_at(@now, clock_start))
-}
+pub fn World.restart(edit self, next: Launch) { @run = next.resume(@saved, @saved_at, edit @now) }
+
+// The request that a run is killed in. It's saved at `stamp`, and arrives within `takes`.
+pub data LastRequest { stamp: Stamp, timeout: Micros, takes: Micros } where takes <= timeout
 
 // Makes a request if the pacer allows one, and is killed before it can save what came of it. The
-// next run may start while the request is still on its way.
-pub fn World.die_in_request(
-  edit self,
-  timeout: Micros,
-  takes: Micros,
-  stamp: Stamp,
-  allowed: Limit,
-  next_stamp: Stamp,
-  settled_stamp: Stamp,
-  clock_start: Micros,
-) {
-  require takes <= timeout
-
+// next run reads the file at `reopened`, when the request may still be on its way, and waits for
+// it.
+pub fn World.die_in_request(edit self, request: LastRequest, reopened: Stamp, next: Launch) {
   if @delay() > 0s { return }
 
-  @saved = @pacer.usage(stamp, clock_at(@now, @clock_start), 1us * timeout)
+  @saved = @run.pacer.usage(request.stamp, clock_at(@now, @run.clock_start), 1us * request.timeout)
   @saved_at = @now
-  @received.push(Request { start: @now, end: @now + takes, back_off: 0, allowed: @allowed })
+  @received.push(Request {
+    start: @now,
+    end: @now + request.takes,
+    back_off: 0,
+    allowed: @run.allowed,
+  })
+
   prove every span: Int {
     if span <= pacing.longest_window.micros() {
       ended_after(@received, @saved_at - span) <= requests_within(@saved.bursts, span)
     }
   }
 
-  // The dead run's pacer never heard of that request, so the World is only whole again after this.
-  @now = max(@now, @saved_at + next_stamp.since(@saved.stamp).micros())
-  @now += @saved.time_to_settle(next_stamp).micros()
-  @now = max(@now, @saved_at + settled_stamp.since(@saved.stamp).micros())
-  @allowed = allowed
-  @clock_start = clock_start
-  @pacer = Pacer.new(allowed.window_limit(), @saved, settled_stamp, clock_at(@now, clock_start))
-  spec elapsed = settled_stamp.since(@saved.stamp).micros()
+  // The dead run's pacer never heard of that request, so the World breaks its claims until the next
+  // run has started. That's why this can't call `restart`.
+  @now = max(@now, @saved_at + reopened.since(@saved.stamp).micros())
+  @now += @saved.time_to_settle(reopened).micros()
+  @run = next.resume(@saved, @saved_at, edit @now)
+  spec elapsed = next.stamp.since(@saved.stamp).micros()
   prove every span: Int {
     ended_after(@received, @now - span) <= ended_after(@received, @saved_at - (span - elapsed))
   }

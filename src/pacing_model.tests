@@ -35,24 +35,22 @@ test "however runs end, and whatever their limits, every request gets its turn" 
     match step {
       :wait(seconds) => world.wait(seconds * second)
       :save => world.save(world.stamp_in(0))
-      :restart(next, clock_start) =>
-        world.restart(next.limit(), world.stamp_in(0), clock_start * second)
+      :restart(next, clock_start) => world.restart(Launch {
+        allowed: next.limit(),
+        clock_start: clock_start * second,
+        stamp: world.stamp_in(0),
+      })
       :request(takes, back_off) => {
         world.wait_for_turn()
         world.request(takes * second, back_off * second, world.stamp_in(takes * second))
       }
       :die_in_request(takes, restarts_after, next) => {
         world.wait_for_turn()
-        (at_save, at_restart) = (world.stamp_in(0), world.stamp_in(restarts_after * second))
-        settled = world.stamp_in(90 * second)
+        timeout = 90 * second
         world.die_in_request(
-          90 * second,
-          takes * second,
-          at_save,
-          next.limit(),
-          at_restart,
-          settled,
-          0,
+          LastRequest { stamp: world.stamp_in(0), timeout, takes: takes * second },
+          world.stamp_in(restarts_after * second),
+          Launch { allowed: next.limit(), clock_start: 0, stamp: world.stamp_in(timeout) },
         )
       }
     }
