@@ -1,9 +1,8 @@
 // Compares the statements that were fetched with what's remembered of them.
 import ./config { Config }
 import ./history { History }
-import ./matching { Entry, Line, Scope }
-import ./period { Period }
-import ./statement { Statement }
+import ./matching { Entry, Line, statement_of }
+import ./statement { Scope, Statement, StatementId }
 import ./valuing
 
 // Returns the report's entries, and remembers the statements that were served as they are now.
@@ -42,19 +41,15 @@ pub fn compare(statements: [Statement], label: Config, edit remembered: History)
 // Returns the statements whose lines were remembered with other details than the config now names.
 // Those lines can't be matched one by one.
 fn under_other_names(earlier: [Line], label: Config) -> Scope {
-  claim every distributor: Text {
-    every period: Period {
-      result.has((distributor, period)) == any line in earlier {
-        line.subject.distributor == distributor
-          and line.subject.period == period
-          and has_other_names(line, label)
-      }
+  claim every id: StatementId {
+    result.has(id) == any line in earlier {
+      statement_of(line.subject) == id and has_other_names(line, label)
     }
   }
 
   var scope = Scope()
   for line in earlier {
-    if has_other_names(line, label) { scope.add((line.subject.distributor, line.subject.period)) }
+    if has_other_names(line, label) { scope.add(line.subject.statement()) }
   }
 
   scope
@@ -70,42 +65,38 @@ fn has_other_names(line: Line, label: Config) -> Bool {
 // Whether the line's distributor served a statement for its quarter, even an empty one.
 spec fn is_served(line: Line, statements: [Statement]) -> Bool {
   any statement in statements {
-    statement.items is not none
-      and statement.distributor == line.subject.distributor
-      and statement.period == line.subject.period
+    statement.items is not none and statement.id == statement_of(line.subject)
   }
 }
 
 fn served(statements: [Statement]) -> Scope {
   claim every line: Line {
-    result.has((line.subject.distributor, line.subject.period)) == is_served(line, statements)
+    result.has(statement_of(line.subject)) == is_served(line, statements)
   }
 
   var scope = Scope()
   for statement in statements {
-    if statement.items is not none { scope.add((statement.distributor, statement.period)) }
+    if statement.items is not none { scope.add(statement.id) }
   }
 
   scope
 }
 
 // A statement that wasn't served, with the number of its remembered lines and their converted sum.
-pub data Absent { distributor: Text, period: Period, lines: Size = 0, minor: i128 = 0 }
+pub data Absent { id: StatementId, lines: Size = 0, minor: i128 = 0 }
 
 // Returns the statements that weren't served, in order.
 pub fn absent(statements: [Statement], remembered: History) -> List<Absent> {
-  var found = Map<(Text, Period), Absent>()
-  for Statement { distributor, period, items } in statements {
-    if items is none {
-      found[(distributor, period)] = Absent { distributor, period }
-    }
+  var found = Map<StatementId, Absent>()
+  for Statement { id, items } in statements {
+    if items is none { found[id] = Absent { id } }
   }
 
   for line in remembered.lines {
-    edit statement = found.get((line.subject.distributor, line.subject.period)) else continue
+    edit statement = found.get(line.subject.statement()) else continue
     statement.lines += 1
     statement.minor += line.minor
   }
 
-  found.values().sorted_by(statement => (statement.distributor[..], statement.period))
+  found.values().sorted_by(statement => statement.id)
 }

@@ -1,6 +1,7 @@
 // These tests compare two runs of generated lines, each under any names.
 import ./details { Detail }
 import ./money { Amount }
+import ./period { Period }
 import ./report { Report }
 import ./statement { Item }
 import ./totals
@@ -38,8 +39,7 @@ fn Run.label(self) -> Config {
 
 fn Run.statements(self) -> List<Statement> {
   periods.map(period => Statement {
-    distributor: "north",
-    period,
+    id: StatementId { distributor: "north", period },
     items: @drafts.filter(draft => draft.quarter == period.quarter).map(draft => Item {
       recording: "{draft.recording}",
       amount: Amount.units(draft.mills * 100_000),

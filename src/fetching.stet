@@ -9,7 +9,7 @@ import ./pacing { Pacer, Usage }
 import ./page { Page }
 import ./period { Period }
 import ./setback { setback_in }
-import ./statement { Item, Statement }
+import ./statement { Item, Statement, StatementId }
 import ./usage_file { stamp }
 
 const request_timeout = 60s
@@ -33,10 +33,16 @@ pub data Source {
   detail_names: List<Text> = [],
 }
 
-pub data FetchFailure { distributor: Text, period: Period, page: Int, reason: Text }
+fn Source.statement(self, period: Period) -> StatementId {
+  StatementId { distributor: @name, period }
+}
+
+pub data FetchFailure { statement: StatementId, page: Int, reason: Text }
 
 pub FetchFailure is Shown {
-  fn text(self) -> Text { "{@distributor}, {@period}, page {@page}: {@reason}" }
+  fn text(self) -> Text {
+    "{@statement.distributor}, {@statement.period}, page {@page}: {@reason}"
+  }
 }
 
 // Returns every source's statement for every period. Each source has a task of its own, so that
@@ -45,11 +51,7 @@ pub fn fetch_statements(sources: [Source], periods: [Period]) -> List<Statement>
   boot_id = usage_file.read_boot_id()
   by_source = tasks.map(sources, source => {
     var fetcher = Fetcher.new(source, boot_id)
-    periods.map(period => Statement {
-      distributor: source.name,
-      period,
-      items: fetcher.items(period),
-    })
+    periods.map(period => Statement { id: source.statement(period), items: fetcher.items(period) })
   })
 
   var statements = List<Statement>()
@@ -322,5 +324,5 @@ fn sleep_before_request(name: Str, delay: Duration) -> Bool {
 }
 
 fn Fetcher.failure(self, period: Period, page: Int, reason: Str) -> FetchFailure {
-  FetchFailure { distributor: @source.name, period, page, reason }
+  FetchFailure { statement: @source.statement(period), page, reason }
 }

@@ -57,8 +57,8 @@ fn fetch(limit: rate_limit.WindowLimit = generous, script: fn(Arrival) -> List<S
 }
 
 fn describe(statement: Statement) -> Text {
-  items = statement.items else return "{statement.distributor} none"
-  "{statement.distributor} {items.map(item => item.recording).join(",")}"
+  items = statement.items else return "{statement.id.distributor} none"
+  "{statement.id.distributor} {items.map(item => item.recording).join(",")}"
 }
 
 // Each page has one line, whose recording is the page's number.

@@ -1,21 +1,18 @@
 // Remembers each statement's lines as they were when it was last reported.
 import io
 import json { Json }
-import ./matching { Line, Scope }
+import ./matching { Line, statement_of }
 import ./money { Currency }
+import ./statement { Scope }
 import ./valuing
 
 pub data History { currency: Currency, lines: List<Line> }
 pub History is Json { is_saved = true }
 
-fn is_in(line: Line, scope: Scope) -> Bool {
-  scope.has((line.subject.distributor, line.subject.period))
-}
+fn is_in(line: Line, scope: Scope) -> Bool { scope.has(line.subject.statement()) }
 
 // This is kept apart from `is_in`, so that a slip there can't change the claims too.
-spec fn is_covered(line: Line, scope: Scope) -> Bool {
-  scope.has((line.subject.distributor, line.subject.period))
-}
+spec fn is_covered(line: Line, scope: Scope) -> Bool { scope.has(statement_of(line.subject)) }
 
 // Puts `fetched` in place of the lines of the statements in `scope`, and returns the lines that it
 // replaced.

@@ -1,5 +1,6 @@
 import ./matching
 import ./period { Period }
+import ./statement { StatementId }
 
 // Each line is written as its distributor, its quarter and its cents, as in "north 1 50".
 fn lines_of(drafts: [Str]) -> List<Line> {
@@ -21,7 +22,8 @@ test "replacing a statement hands back all of its lines, and touches no other's"
     lines: lines_of(["north 1 5", "south 1 5", "north 2 5", "north 1 5", "south 1 5"]),
   }
 
-  scope = Scope.of([("north", Period { year: 2026, quarter: 1 })])
+  scope =
+    Scope.of([StatementId { distributor: "north", period: Period { year: 2026, quarter: 1 } }])
   fetched = lines_of(["north 1 7", "north 1 7"])
   expect remembered.replace(scope, fetched) == lines_of(["north 1 5", "north 1 5"])
   expect remembered.lines == lines_of(["south 1 5", "north 2 5", "south 1 5"]) + fetched

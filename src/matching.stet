@@ -3,8 +3,10 @@ import json { Json }
 import ./details { Detail }
 import ./money { Amount, Currency }
 import ./period { Period }
+import ./statement { Scope, StatementId }
 
-// What a line is matched by. Its details are in order of name.
+// What a line is matched by. Its details are in order of name. It's saved with these fields, so it
+// doesn't hold a StatementId.
 pub data Subject { distributor: Text, period: Period, recording: Text, details: List<Detail> = [] }
 
 // A line item. `amount` and `currency` are as the distributor stated them, and `minor` is their
@@ -16,8 +18,14 @@ pub Subject is Json { omits_defaults = true }
 Line is Ordered
 pub Line is Json
 
-// Statements, each named by its distributor and period.
-pub type Scope = Set<(Text, Period)>
+pub fn Subject.statement(self) -> StatementId {
+  StatementId { distributor: @distributor, period: @period }
+}
+
+// This is kept apart from `Subject.statement`, so that a slip there can't change the claims too.
+pub spec fn statement_of(subject: Subject) -> StatementId {
+  StatementId { distributor: subject.distributor, period: subject.period }
+}
 
 // All the lines about one subject, from this run and from the last. A pooled entry has all of a
 // recording's lines in one statement, whatever their details, and its subject has none.
@@ -173,7 +181,7 @@ pub fn match_lines(fetched: [Line], earlier: [Line], pooled: Scope) -> List<Entr
 spec fn has_a_line(entry: Entry) -> Bool { entry.fetched.size + entry.earlier.size > 0 }
 
 spec fn matched_by(line: Line, pooled: Scope) -> Subject {
-  if pooled.has((line.subject.distributor, line.subject.period)) {
+  if pooled.has(statement_of(line.subject)) {
     Subject { ..line.subject, details: [] }
   } else {
     line.subject
@@ -181,7 +189,7 @@ spec fn matched_by(line: Line, pooled: Scope) -> Subject {
 }
 
 spec fn is_on_subject(entry: Entry, pooled: Scope) -> Bool {
-  entry.is_pooled == pooled.has((entry.subject.distributor, entry.subject.period))
+  entry.is_pooled == pooled.has(statement_of(entry.subject))
     and entry.fetched.all(line => matched_by(line, pooled) == entry.subject)
     and entry.earlier.all(line => matched_by(line, pooled) == entry.subject)
 }
@@ -219,7 +227,7 @@ fn merge(fetched: [Line], earlier: [Line], pooled: Scope) -> List<Entry> {
       next_fetched == next_earlier and every entry in entries { entry.fetched == entry.earlier }
     }
 
-    is_pooled = pooled.has((first.distributor, first.period))
+    is_pooled = pooled.has(first.statement())
     subject = if is_pooled { Subject { ..first, details: [] } } else { first }
     fetched_end = run_end(fetched, next_fetched, subject, is_pooled)
     earlier_end = run_end(earlier, next_earlier, subject, is_pooled)

@@ -76,23 +76,26 @@ test "matches a slow model" (
 ) {
   fetched = fetched_drafts.map(draft => draft.line())
   earlier = earlier_drafts.map(draft => draft.line())
-  pooled = Scope.of(pooled_drafts.first_items(2).map(draft => statement_of(draft.line().subject)))
+  pooled = Scope.of(pooled_drafts.first_items(2).map(draft => id_of(draft.line().subject)))
   subjects = Set.of((fetched + earlier).map(line => group_of(line, pooled))).keys().sorted()
   expected = subjects.map(subject => Entry {
     subject,
     fetched: fetched.filter(line => group_of(line, pooled) == subject).sorted(),
     earlier: earlier.filter(line => group_of(line, pooled) == subject).sorted(),
-    is_pooled: pooled.has(statement_of(subject)),
+    is_pooled: pooled.has(id_of(subject)),
   })
 
   expect match_lines(fetched, earlier, pooled) == expected
   expect match_lines(fetched.reversed(), earlier.reversed(), pooled) == expected
 }
 
-fn statement_of(subject: Subject) -> (Text, Period) { (subject.distributor, subject.period) }
+// The model doesn't call `Subject.statement`, so that a slip there can't change it too.
+fn id_of(subject: Subject) -> StatementId {
+  StatementId { distributor: subject.distributor, period: subject.period }
+}
 
 fn group_of(line: Line, pooled: Scope) -> Subject {
-  if pooled.has(statement_of(line.subject)) {
+  if pooled.has(id_of(line.subject)) {
     Subject { ..line.subject, details: [] }
   } else {
     line.subject

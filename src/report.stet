@@ -88,8 +88,8 @@ fn Report.statement_totals(self) -> Text {
   for total in @totals {
     change = total.now - total.before
     rows.push([
-      total.account.distributor,
-      "{total.account.period}",
+      total.account.statement.distributor,
+      "{total.account.statement.period}",
       total.account.currency,
       money.format_sum(total.before),
       money.format_sum(total.now),
@@ -106,7 +106,7 @@ fn Report.statement_totals(self) -> Text {
 }
 
 fn Report.absent_row(self, statement: Absent) -> Text {
-  name = "{statement.distributor} {statement.period}"
+  name = "{statement.id.distributor} {statement.id.period}"
   if statement.lines == 0 { return name }
 
   count = if statement.lines == 1 { "1 line" } else { "{statement.lines} lines" }

@@ -1,3 +1,5 @@
+import ./statement { Scope }
+
 type Repeats = Int where 1 <= it <= 400
 
 data Draft {
@@ -29,7 +31,7 @@ test "every line has a row with its whole code and details, and no other line ma
   entries = matching.match_lines(
     drafts.filter(draft => not draft.is_earlier).map(draft => draft.line()),
     drafts.filter(draft => draft.is_earlier).map(draft => draft.line()),
-    matching.Scope(),
+    Scope(),
   )
   period = Period { year: 2026, quarter: 1 }
   text = Report {

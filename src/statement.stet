@@ -4,8 +4,15 @@ import ./details { Detail }
 import ./money { Amount, Currency }
 import ./period { Period }
 
+// Which statement something is about.
+pub data StatementId { distributor: Text, period: Period }
+
+StatementId is Ordered
+
+pub type Scope = Set<StatementId>
+
 // `items` is none if the distributor has no statement for the period.
-pub data Statement { distributor: Text, period: Period, items: List<Item>? }
+pub data Statement { id: StatementId, items: List<Item>? }
 
 // A line item as the distributor sent it.
 pub data Item {

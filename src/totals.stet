@@ -1,12 +1,12 @@
 // Adds up each statement exactly, so that the report can be tied to the payment.
 import messages
 import ./config { Config }
-import ./matching { Entry, Line }
+import ./matching { Entry, Line, statement_of }
 import ./money { Currency }
-import ./period { Period }
+import ./statement { StatementId }
 
 // The lines of one statement that are stated in one currency.
-pub data Account { distributor: Text, period: Period, currency: Currency }
+pub data Account { statement: StatementId, currency: Currency }
 
 Account is Ordered
 
@@ -57,9 +57,7 @@ pub fn add_up(entries: [Entry], label: Config) -> List<Total> {
 
 // This is kept apart from `account_of`, so that a slip there can't change the claims too.
 spec fn is_in(line: Line, account: Account) -> Bool {
-  line.subject.distributor == account.distributor
-    and line.subject.period == account.period
-    and line.currency == account.currency
+  statement_of(line.subject) == account.statement and line.currency == account.currency
 }
 
 spec fn has_a_line(lines: [Line], account: Account) -> Bool {
@@ -76,7 +74,7 @@ spec fn minor_sum(lines: [Line], account: Account) -> Int {
 
 spec fn is_converted_once(total: Total, label: Config) -> Bool {
   if total.now == 0 { return total.converted == 0 }
-  rate = label.rate(total.account.period, total.account.currency) else return false
+  rate = label.rate(total.account.statement.period, total.account.currency) else return false
   money.is_nearest(total.converted, total.now, rate, messages.decimal_places(label.currency))
 }
 
@@ -129,11 +127,7 @@ fn sum_accounts(entries: [Entry]) -> Map<Account, Sums> {
 }
 
 fn account_of(line: Line) -> Account {
-  Account {
-    distributor: line.subject.distributor,
-    period: line.subject.period,
-    currency: line.currency,
-  }
+  Account { statement: line.subject.statement(), currency: line.currency }
 }
 
 fn total_of(account: Account, sums: Sums, label: Config) -> Total {
@@ -143,7 +137,7 @@ fn total_of(account: Account, sums: Sums, label: Config) -> Total {
   converted: i128 = if sums.now == 0 {
     0
   } else {
-    rate = label.rate(account.period, account.currency)
+    rate = label.rate(account.statement.period, account.currency)
       else panic("this run's lines were converted at that rate")
     money.convert_sum(sums.now, rate, messages.decimal_places(label.currency))
       else panic("each line's converted amount fits in an Int")

@@ -2,10 +2,10 @@
 import messages
 import ./config { Config }
 import ./details { Detail }
-import ./matching { Line, Subject }
+import ./matching { Line, Subject, statement_of }
 import ./money
 import ./period { Period }
-import ./statement { Item, Statement }
+import ./statement { Item, Statement, StatementId }
 
 pub type ValuingFailure = no_rates(List<(Period, Text)>) | too_large(Subject)
 
@@ -59,10 +59,10 @@ pub fn value_statements(statements: [Statement], label: Config) -> List<Line> {
       }
 
       prove all_items(statements).has(items_of(statement)[done])
-      if label.rate(statement.period, item.currency) is some(rate) {
-        lines.push(value_item(statement, item, rate, label.currency))
+      if label.rate(statement.id.period, item.currency) is some(rate) {
+        lines.push(value_item(statement.id, item, rate, label.currency))
       } else {
-        needed.add((statement.period, item.currency))
+        needed.add((statement.id.period, item.currency))
       }
     }
   }
@@ -76,7 +76,7 @@ spec fn item_count(statement: Statement) -> Int {
 }
 
 // An item, and the statement that it was in.
-pub spec data StatedItem { distributor: Text, period: Period, item: Item }
+pub spec data StatedItem { statement: StatementId, item: Item }
 
 pub spec fn all_items(statements: [Statement]) -> [StatedItem] {
   statements.flat_map(statement => items_of(statement))
@@ -84,11 +84,7 @@ pub spec fn all_items(statements: [Statement]) -> [StatedItem] {
 
 spec fn items_of(statement: Statement) -> [StatedItem] {
   items = statement.items else return []
-  items.map(item => StatedItem {
-    distributor: statement.distributor,
-    period: statement.period,
-    item,
-  })
+  items.map(item => StatedItem { statement: statement.id, item })
 }
 
 pub spec fn are_lines_for(lines: [Line], items: [StatedItem], label: Config) -> Bool {
@@ -96,8 +92,7 @@ pub spec fn are_lines_for(lines: [Line], items: [StatedItem], label: Config) -> 
 }
 
 spec fn is_line_for(line: Line, stated: StatedItem, label: Config) -> Bool {
-  line.subject.distributor == stated.distributor
-    and line.subject.period == stated.period
+  statement_of(line.subject) == stated.statement
     and canonical_recording(stated.item.recording) returns _
     and line.subject.recording == canonical_recording(stated.item.recording)
     and trimmed(stated.item.details) returns _
@@ -112,13 +107,13 @@ spec fn value_of(stated: StatedItem, label: Config) -> Int? {
   rate: money.Rate = if stated.item.currency == label.currency {
     1
   } else {
-    try (try label.rates.get(stated.period)).get(stated.item.currency)
+    try (try label.rates.get(stated.statement.period)).get(stated.item.currency)
   }
 
   money.convert(stated.item.amount, rate, messages.decimal_places(label.currency))
 }
 
-fn value_item(statement: Statement, item: Item, rate: money.Rate, into: money.Currency) -> Line {
+fn value_item(statement: StatementId, item: Item, rate: money.Rate, into: money.Currency) -> Line {
   subject = Subject {
     distributor: statement.distributor,
     period: statement.period,

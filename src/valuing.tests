@@ -11,13 +11,17 @@ fn label_in(currency: money.Currency) -> Config {
   Config { currency, rates, distributors: [config.Distributor { name: "north", url: "", limit }] }
 }
 
+fn statement_from(distributor: Str, period: Period, items: List<Item>?) -> Statement {
+  Statement { id: StatementId { distributor, period }, items }
+}
+
 test "equal items stay apart, and each takes its own statement's name and rate" {
   item = Item { recording: "A", amount: 1.25, currency: "USD" }
   statements = [
-    Statement { distributor: "south", period: second_quarter, items: [item, item] },
-    Statement { distributor: "south", period: first_quarter, items: none },
-    Statement { distributor: "north", period: second_quarter, items: [] },
-    Statement { distributor: "north", period: first_quarter, items: [item] },
+    statement_from("south", second_quarter, [item, item]),
+    statement_from("south", first_quarter, none),
+    statement_from("north", second_quarter, []),
+    statement_from("north", first_quarter, [item]),
   ]
 
   (currency, first, second) = each(("EUR", 112, 100), ("JPY", 1, 1), ("KWD", 1125, 1000))
