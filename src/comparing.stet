@@ -13,7 +13,7 @@ pub fn compare(statements: [Statement], label: Config, edit remembered: History)
   claim if valuing.value_statements(statements, label) returns fetched {
     // Every fetched line is compared, and only with what's remembered of the served statements.
     succeeds
-      and result == matching.match_lines(fetched, compared, under_other_names(compared, label))
+      and result == matching.match_lines(fetched, compared, compared_by_recording(compared, label))
       and remembered.lines == before.filter(line => not is_served(line, statements)) + fetched
   }
 
@@ -35,12 +35,12 @@ pub fn compare(statements: [Statement], label: Config, edit remembered: History)
       .filter(line => not is_served(line, statements))
       .filter(line => is_served(line, statements)).size
     == 0
-  matching.match_lines(fetched, earlier, under_other_names(earlier, label))
+  matching.match_lines(fetched, earlier, compared_by_recording(earlier, label))
 }
 
 // Returns the statements whose lines were remembered with other details than the config now names.
 // Those lines can't be matched one by one.
-fn under_other_names(earlier: [Line], label: Config) -> Scope {
+fn compared_by_recording(earlier: [Line], label: Config) -> Scope {
   claim every id: StatementId {
     result.has(id) == any line in earlier {
       statement_of(line.subject) == id and has_other_names(line, label)

@@ -27,9 +27,10 @@ pub spec fn statement_of(subject: Subject) -> StatementId {
   StatementId { distributor: subject.distributor, period: subject.period }
 }
 
-// All the lines about one subject, from this run and from the last. A pooled entry has all of a
-// recording's lines in one statement, whatever their details, and its subject has none.
-pub data Entry { subject: Subject, fetched: List<Line>, earlier: List<Line>, is_pooled: Bool }
+// All the lines about one subject, from this run and from the last. If its statement is compared by
+// recording, an entry has all of a recording's lines, whatever their details, and its subject has
+// none.
+pub data Entry { subject: Subject, fetched: List<Line>, earlier: List<Line>, is_by_recording: Bool }
 
 pub type Category = restated | duplicated | new | missing | matched
 
@@ -105,7 +106,7 @@ spec fn has_a_repeat(lines: [Line]) -> Bool {
 fn Entry.has_duplicates(self) -> Bool {
   claim result == has_a_repeat(@fetched)
 
-  // These two settle any entry that isn't pooled, with no need for a set.
+  // These two settle any entry that isn't by recording, with no need for a set.
   if @fetched.size <= 1 { return false }
   if @fetched[0].subject == @fetched[1].subject { return true }
 
@@ -155,14 +156,14 @@ pub fn Entry.category(self) -> Category {
 }
 
 // Returns an entry for each subject that either run has, in order of subject. The statements in
-// `pooled` get one for each recording instead.
-pub fn match_lines(fetched: [Line], earlier: [Line], pooled: Scope) -> List<Entry> {
+// `by_recording` get one for each recording instead.
+pub fn match_lines(fetched: [Line], earlier: [Line], by_recording: Scope) -> List<Entry> {
   // No line is lost, repeated or made up.
   claim is_permutation(result.flat_map(entry => entry.fetched), fetched)
   claim is_permutation(result.flat_map(entry => entry.earlier), earlier)
 
   // Two lines are in the same entry exactly when they're matched by the same subject.
-  claim every entry in result { is_on_subject(entry, pooled) }
+  claim every entry in result { is_on_subject(entry, by_recording) }
   claim every i in 1..result.size { result[i - 1].subject < result[i].subject }
 
   // No entry is made up, so one that's called missing really had a line in the last run.
@@ -175,34 +176,34 @@ pub fn match_lines(fetched: [Line], earlier: [Line], pooled: Scope) -> List<Entr
 
   prove if identical(fetched, earlier) { identical(fetched.sorted(), earlier.sorted()) }
   prove if identical(fetched, earlier) { fetched.sorted() == earlier.sorted() }
-  merge(fetched.sorted(), earlier.sorted(), pooled)
+  merge(fetched.sorted(), earlier.sorted(), by_recording)
 }
 
 spec fn has_a_line(entry: Entry) -> Bool { entry.fetched.size + entry.earlier.size > 0 }
 
-spec fn matched_by(line: Line, pooled: Scope) -> Subject {
-  if pooled.has(statement_of(line.subject)) {
+spec fn matched_by(line: Line, by_recording: Scope) -> Subject {
+  if by_recording.has(statement_of(line.subject)) {
     Subject { ..line.subject, details: [] }
   } else {
     line.subject
   }
 }
 
-spec fn is_on_subject(entry: Entry, pooled: Scope) -> Bool {
-  entry.is_pooled == pooled.has(statement_of(entry.subject))
-    and entry.fetched.all(line => matched_by(line, pooled) == entry.subject)
-    and entry.earlier.all(line => matched_by(line, pooled) == entry.subject)
+spec fn is_on_subject(entry: Entry, by_recording: Scope) -> Bool {
+  entry.is_by_recording == by_recording.has(statement_of(entry.subject))
+    and entry.fetched.all(line => matched_by(line, by_recording) == entry.subject)
+    and entry.earlier.all(line => matched_by(line, by_recording) == entry.subject)
 }
 
 spec fn is_by_subject(lines: [Line]) -> Bool {
   every i in 1..lines.size { lines[i - 1].subject <= lines[i].subject }
 }
 
-fn merge(fetched: [Line], earlier: [Line], pooled: Scope) -> List<Entry> {
+fn merge(fetched: [Line], earlier: [Line], by_recording: Scope) -> List<Entry> {
   proved require is_by_subject(fetched), is_by_subject(earlier)
   claim result.flat_map(entry => entry.fetched) == fetched
   claim result.flat_map(entry => entry.earlier) == earlier
-  claim every entry in result { is_on_subject(entry, pooled) }
+  claim every entry in result { is_on_subject(entry, by_recording) }
   claim every i in 1..result.size { result[i - 1].subject < result[i].subject }
   claim every entry in result { has_a_line(entry) }
   claim if fetched == earlier {
@@ -215,11 +216,11 @@ fn merge(fetched: [Line], earlier: [Line], pooled: Scope) -> List<Entry> {
     invariant entries.flat_map(entry => entry.fetched) == fetched[..next_fetched]
     invariant entries.flat_map(entry => entry.earlier) == earlier[..next_earlier]  // likewise
     invariant if entries.last() is some(last) and next_fetched < fetched.size {
-      last.subject < matched_by(fetched[next_fetched], pooled)
+      last.subject < matched_by(fetched[next_fetched], by_recording)
     }
 
     invariant if entries.last() is some(last) and next_earlier < earlier.size {
-      last.subject < matched_by(earlier[next_earlier], pooled)
+      last.subject < matched_by(earlier[next_earlier], by_recording)
     }
 
     // Equal lists are passed in step.
@@ -227,15 +228,15 @@ fn merge(fetched: [Line], earlier: [Line], pooled: Scope) -> List<Entry> {
       next_fetched == next_earlier and every entry in entries { entry.fetched == entry.earlier }
     }
 
-    is_pooled = pooled.has(first.statement())
-    subject = if is_pooled { Subject { ..first, details: [] } } else { first }
-    fetched_end = run_end(fetched, next_fetched, subject, is_pooled)
-    earlier_end = run_end(earlier, next_earlier, subject, is_pooled)
+    is_by_recording = by_recording.has(first.statement())
+    subject = if is_by_recording { Subject { ..first, details: [] } } else { first }
+    fetched_end = run_end(fetched, next_fetched, subject, is_by_recording)
+    earlier_end = run_end(earlier, next_earlier, subject, is_by_recording)
     entries.push(Entry {
       subject,
       fetched: copy fetched[next_fetched..fetched_end],
       earlier: copy earlier[next_earlier..earlier_end],
-      is_pooled,
+      is_by_recording,
     })
 
     next_fetched = fetched_end
@@ -253,28 +254,28 @@ fn first_subject(fetched: [Line], earlier: [Line]) -> Subject? {
 }
 
 // Returns where the lines about `subject` that begin at `start` end.
-fn run_end(lines: [Line], start: Int, subject: Subject, is_pooled: Bool) -> Int {
+fn run_end(lines: [Line], start: Int, subject: Subject, is_by_recording: Bool) -> Int {
   var end = start
-  while end < lines.size and is_about(lines[end], subject, is_pooled) { end += 1 }
+  while end < lines.size and is_about(lines[end], subject, is_by_recording) { end += 1 }
   end
 }
 
-fn is_about(line: Line, subject: Subject, is_pooled: Bool) -> Bool {
+fn is_about(line: Line, subject: Subject, is_by_recording: Bool) -> Bool {
   line.subject.distributor == subject.distributor
     and line.subject.period == subject.period
     and line.subject.recording == subject.recording
-    and (is_pooled or line.subject.details == subject.details)
+    and (is_by_recording or line.subject.details == subject.details)
 }
 
 pub proof fn arrival_order_is_ignored(
   one_order: [Line],
   another: [Line],
   earlier: [Line],
-  pooled: Scope,
+  by_recording: Scope,
 ) {
   require is_permutation(one_order, another)
 
-  claim match_lines(one_order, earlier, pooled) == match_lines(another, earlier, pooled)
+  claim match_lines(one_order, earlier, by_recording) == match_lines(another, earlier, by_recording)
 
   sort_alike(one_order, another)
 }
@@ -284,11 +285,11 @@ pub proof fn earlier_order_is_ignored(
   fetched: [Line],
   one_order: [Line],
   another: [Line],
-  pooled: Scope,
+  by_recording: Scope,
 ) {
   require is_permutation(one_order, another)
 
-  claim match_lines(fetched, one_order, pooled) == match_lines(fetched, another, pooled)
+  claim match_lines(fetched, one_order, by_recording) == match_lines(fetched, another, by_recording)
 
   sort_alike(one_order, another)
 }
@@ -350,8 +351,8 @@ proof fn neighbors_order_all(lines: [Line]) {
 }
 
 // Statements that haven't changed never send the accountant looking for a change.
-pub proof fn unchanged_lines_raise_no_alarm(lines: [Line], pooled: Scope) {
-  claim every entry in match_lines(lines, lines, pooled) {
+pub proof fn unchanged_lines_raise_no_alarm(lines: [Line], by_recording: Scope) {
+  claim every entry in match_lines(lines, lines, by_recording) {
     if entry.category() returns category {
       category is :matched | :duplicated and entry.change() == 0
     }
@@ -363,19 +364,19 @@ pub proof fn unchanged_lines_raise_no_alarm(lines: [Line], pooled: Scope) {
 pub proof fn a_changed_sum_is_never_wholly_matched(
   fetched: [Line],
   earlier: [Line],
-  pooled: Scope,
+  by_recording: Scope,
   recording: Subject,
   currency: Currency,
 ) {
-  claim if match_lines(fetched, earlier, pooled) returns entries {
+  claim if match_lines(fetched, earlier, by_recording) returns entries {
     if is_wholly_matched(recording, entries) {
       fetched.sum(line => share_of(line, recording, currency))
         == earlier.sum(line => share_of(line, recording, currency))
     }
   } by {
-    if match_lines(fetched, earlier, pooled) returns entries {
+    if match_lines(fetched, earlier, by_recording) returns entries {
       if is_wholly_matched(recording, entries) {
-        entries_keep_the_sum(entries, pooled, recording, currency)
+        entries_keep_the_sum(entries, by_recording, recording, currency)
       }
     }
   }
@@ -406,11 +407,11 @@ spec fn share_of(line: Line, recording: Subject, currency: Currency) -> Int {
 
 proof fn entries_keep_the_sum(
   entries: [Entry],
-  pooled: Scope,
+  by_recording: Scope,
   recording: Subject,
   currency: Currency,
 ) {
-  require every entry in entries { is_on_subject(entry, pooled) }
+  require every entry in entries { is_on_subject(entry, by_recording) }
   require every entry in entries {
     if is_same_recording(entry.subject, recording) { has_same_sums(entry) }
   }
@@ -419,7 +420,7 @@ proof fn entries_keep_the_sum(
     == entries.flat_map(entry => entry.earlier).sum(line => share_of(line, recording, currency))
 
   if entries.last() is some(last) {
-    entries_keep_the_sum(entries[..entries.size - 1], pooled, recording, currency)
+    entries_keep_the_sum(entries[..entries.size - 1], by_recording, recording, currency)
     shares_of_one_recording(last.fetched, last.subject, recording, currency)
     shares_of_one_recording(last.earlier, last.subject, recording, currency)
   }

@@ -72,21 +72,22 @@ test category_of_stated {
 test "matches a slow model" (
   fetched_drafts: List<Draft>,
   earlier_drafts: List<Draft>,
-  pooled_drafts: List<Draft>,
+  by_recording_drafts: List<Draft>,
 ) {
   fetched = fetched_drafts.map(draft => draft.line())
   earlier = earlier_drafts.map(draft => draft.line())
-  pooled = Scope.of(pooled_drafts.first_items(2).map(draft => id_of(draft.line().subject)))
-  subjects = Set.of((fetched + earlier).map(line => group_of(line, pooled))).keys().sorted()
+  by_recording =
+    Scope.of(by_recording_drafts.first_items(2).map(draft => id_of(draft.line().subject)))
+  subjects = Set.of((fetched + earlier).map(line => group_of(line, by_recording))).keys().sorted()
   expected = subjects.map(subject => Entry {
     subject,
-    fetched: fetched.filter(line => group_of(line, pooled) == subject).sorted(),
-    earlier: earlier.filter(line => group_of(line, pooled) == subject).sorted(),
-    is_pooled: pooled.has(id_of(subject)),
+    fetched: fetched.filter(line => group_of(line, by_recording) == subject).sorted(),
+    earlier: earlier.filter(line => group_of(line, by_recording) == subject).sorted(),
+    is_by_recording: by_recording.has(id_of(subject)),
   })
 
-  expect match_lines(fetched, earlier, pooled) == expected
-  expect match_lines(fetched.reversed(), earlier.reversed(), pooled) == expected
+  expect match_lines(fetched, earlier, by_recording) == expected
+  expect match_lines(fetched.reversed(), earlier.reversed(), by_recording) == expected
 }
 
 // The model doesn't call `Subject.statement`, so that a slip there can't change it too.
@@ -94,8 +95,8 @@ fn id_of(subject: Subject) -> StatementId {
   StatementId { distributor: subject.distributor, period: subject.period }
 }
 
-fn group_of(line: Line, pooled: Scope) -> Subject {
-  if pooled.has(id_of(line.subject)) {
+fn group_of(line: Line, by_recording: Scope) -> Subject {
+  if by_recording.has(id_of(line.subject)) {
     Subject { ..line.subject, details: [] }
   } else {
     line.subject

@@ -122,8 +122,8 @@ fn Report.line_table(self, entries: [Entry]) -> Text {
     ],
   ]
   for entry in entries {
-    // A pooled entry's lines have different details, so no two of them share a row.
-    first_fetched_row = if entry.is_pooled { entry.earlier.size } else { 0 }
+    // Lines that are compared by recording have different details, so no two share a row.
+    first_fetched_row = if entry.is_by_recording { entry.earlier.size } else { 0 }
     height = max(entry.earlier.size, first_fetched_row + entry.fetched.size)
     code = entry.subject.recording
     is_aligned = code.size <= max_aligned_code_bytes

@@ -213,7 +213,7 @@ test "an older version's last run opens once there are details" {
   })
 }
 
-test "under other names, all of a recording's lines go in one category" {
+test "when a statement is compared by recording, all of a recording's lines go in one category" {
   with_details(`["store"]`, () => {
     publish("north 2026-Q1", ["A 1 EUR|x", "B 1 EUR|y", "B 2 EUR|x", "D 0.004 EUR|x"])
     _ = report_for("2026-Q1 2026-Q1")
