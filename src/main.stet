@@ -10,7 +10,8 @@ import ./comparing
 import ./config { Config }
 import ./copies
 import ./fetching { Source }
-import ./history
+import ./history { History }
+import ./money { Currency }
 import ./pacing
 import ./period { Period }
 import ./report { Report }
@@ -45,7 +46,7 @@ claim never uses fetching.Fetcher.send_in_turn except [fetching.Fetcher.get]
 claim never uses pacing.Pacer.new except [fetching.Fetcher.new]
 
 // No run is remembered except by `run`, which keeps its report first.
-claim never uses history.History.save except [run]
+claim never uses History.save except [run]
 
 // Nor is a copy kept anywhere else, so what `run` claims of trials covers the whole program.
 claim never uses copies.keep except [run]
@@ -56,14 +57,16 @@ claim never uses files except [
   io.make_folders,
   io.lock,
   copies.keep,
-  history.History.save,
+  History.save,
   fetching.Fetcher.save_usage,
 ]
 
 fn load_config() -> Config {
   settings.load(() => {
     settings.read_json<Config>(cli.given<Options>().config?.path() else "reconcile.json")
-  })
+  }) catch e {
+    fail Failure { cause: :setup, message: "{e}" }
+  }
 }
 
 fn source_for(distributor: config.Distributor, folder: Path) -> Source {
@@ -89,6 +92,36 @@ fn source_for(distributor: config.Distributor, folder: Path) -> Source {
   }
 }
 
+// Runs take turns, so that each knows of the lines and the requests of the one before it. A trial
+// takes its turn too, since its requests count toward the same limits.
+fn lock_folder(folder: Path) -> io.Lock {
+  io.make_folders(folder)
+  io.lock("{folder}/")
+}
+
+// Returns a history with no lines if no run is remembered.
+fn load_last_run(folder: Path, currency: Currency) -> History {
+  last_run = history.load(folder, currency) catch history.LoadFailure(e) {
+    fail Failure { cause: if e is :damaged(_) { :local_io } else { :setup }, message: "{e}" }
+  }
+
+  if take last_run is some(saved) { return saved }
+
+  // This may be the wrong folder, which would hide restatements and earlier requests.
+  name = system.unquoted_line("{folder}")
+  Log.line("reconcile: no earlier run in {name}, so there's nothing to compare with")
+  History { currency, lines: [] }
+}
+
+fn make_reports_folder(folder: Path) -> Path {
+  reports: Path = "{folder}/reports"
+  io.make_folders(reports) catch e {
+    fail Failure { cause: :local_io, message: "{reports} can't be made: {e.reason}" }
+  }
+
+  reports
+}
+
 fn fetch(sources: [Source], periods: [Period]) -> List<Statement> {
   fetching.fetch_statements(sources, periods) catch e {
     fail match e {
@@ -99,16 +132,57 @@ fn fetch(sources: [Source], periods: [Period]) -> List<Statement> {
   }
 }
 
+// Fetches and compares the statements, and returns the report. `remembered` then has this run's
+// lines, but isn't saved.
+fn reconcile(options: Options, label: Config, sources: [Source], edit remembered: History) -> Text {
+  statements = fetch(sources, options.first.through(options.last))
+  entries = comparing.compare(statements, label, edit remembered) catch e {
+    fail Failure { cause: if e is :no_rates(_) { :setup } else { :distributor }, message: "{e}" }
+  }
+
+  outcome = Report {
+    first: options.first,
+    last: options.last,
+    currency: label.currency,
+    totals: totals.add_up(entries, label),
+    entries,
+    absent: comparing.absent(statements, remembered),
+  }
+
+  outcome.render()
+}
+
+fn print_report(rendered: Str) {
+  io.write_stdout(rendered) catch e {
+    fail Failure { cause: :local_io, message: "the report is incomplete: {e.text()}" }
+  }
+}
+
+fn keep_copy(reports: Path, rendered: Str) {
+  copies.keep(reports, rendered) catch e { fail not_saved("its copy", e) }
+}
+
+fn remember(folder: Path, remembered: History) {
+  remembered.save(folder) catch e { fail not_saved("this run", e) }
+}
+
+fn not_saved(what: Str, reason: io.Error) -> Failure {
+  Failure {
+    cause: :local_io,
+    message: "the report is whole, but saving {what} failed: {reason.text()}",
+  }
+}
+
 fn run(options: Options) {
   // A run is only remembered once its whole report has been printed.
-  claim before history.History.save(_, _) {
+  claim before History.save(_, _) {
     any Report.render(_) returned text {
       any io.write_stdout(printed) returned _ { printed == text.bytes }
     }
   }
 
   // It may be that nobody read that, so all of the report has to be in a new file too.
-  claim before history.History.save(_, _) {
+  claim before History.save(_, _) {
     any Report.render(_) returned text {
       any io.save_new(_, kept, _) returned _ { kept == text.bytes }
     }
@@ -120,12 +194,10 @@ fn run(options: Options) {
   }
 
   // A real run that succeeds has been remembered.
-  claim if succeeds and not options.trial { history.History.save returned _ }
+  claim if succeeds and not options.trial { History.save returned _ }
 
   // A trial isn't remembered and leaves no copy, however it ends.
-  claim if options.trial {
-    history.History.save never called and copies.keep never called
-  }
+  claim if options.trial { History.save never called and copies.keep never called }
 
   // A run prints one report, which is marked just if it's a trial's.
   claim Report.render.calls.size <= 1 and io.write_stdout.calls.size <= 1
@@ -155,73 +227,31 @@ fn run(options: Options) {
     }
   }
 
-  claim before history.History.save(saved, _) {
+  claim before History.save(saved, _) {
     any comparing.compare(_, _, updated) returned _ { updated == saved }
   }
 
-  label = load_config() catch e { fail Failure { cause: :setup, message: "{e}" } }
+  label = load_config()
   folder: Path = options.data?.path() else "reconcile-data"
   sources = label.distributors.map(distributor => source_for(distributor, folder))
+  _lock = lock_folder(folder)
+  var remembered = load_last_run(folder, label.currency)
 
-  // Runs take turns, so that each knows of the lines and the requests of the one before it.
-  // A trial takes its turn too, since its requests count toward the same limits.
-  io.make_folders(folder)
-  _lock = io.lock("{folder}/")
-  last_run = history.load(folder, label.currency) catch history.LoadFailure(e) {
-    fail Failure { cause: if e is :damaged(_) { :local_io } else { :setup }, message: "{e}" }
+  if options.trial {
+    var rendered = reconcile(options, label, sources, edit remembered)
+    report.mark_as_trial(edit rendered)
+    print_report(rendered)
+    return
   }
 
-  // This may be the wrong folder, which would hide restatements and earlier requests.
-  if last_run is none {
-    name = system.unquoted_line("{folder}")
-    Log.line("reconcile: no earlier run in {name}, so there's nothing to compare with")
-  }
+  // This comes first, so that no request is spent on a report that has nowhere to be kept.
+  reports = make_reports_folder(folder)
+  rendered = reconcile(options, label, sources, edit remembered)
+  print_report(rendered)
+  keep_copy(reports, rendered)
 
-  var remembered = last_run else history.History { currency: label.currency, lines: [] }
-
-  // No request is spent on a report that has nowhere to be kept.
-  reports: Path = "{folder}/reports"
-  if not options.trial {
-    io.make_folders(reports) catch e {
-      fail Failure { cause: :local_io, message: "{reports} can't be made: {e.reason}" }
-    }
-  }
-
-  statements = fetch(sources, options.first.through(options.last))
-  entries = comparing.compare(statements, label, edit remembered) catch e {
-    fail Failure { cause: if e is :no_rates(_) { :setup } else { :distributor }, message: "{e}" }
-  }
-
-  outcome = Report {
-    first: options.first,
-    last: options.last,
-    currency: label.currency,
-    totals: totals.add_up(entries, label),
-    entries,
-    absent: comparing.absent(statements, remembered),
-  }
-
-  var rendered = outcome.render()
-  if options.trial { report.mark_as_trial(edit rendered) }
-  io.write_stdout(rendered) catch e {
-    fail Failure { cause: :local_io, message: "the report is incomplete: {e.text()}" }
-  }
-
-  if options.trial { return }
-
-  copies.keep(reports, rendered) catch e {
-    fail Failure {
-      cause: :local_io,
-      message: "the report is whole, but saving its copy failed: {e.text()}",
-    }
-  }
-
-  remembered.save(folder) catch e {
-    fail Failure {
-      cause: :local_io,
-      message: "the report is whole, but saving this run failed: {e.text()}",
-    }
-  }
+  // This comes last, since no later report shows this run's restatements once it's remembered.
+  remember(folder, remembered)
 }
 
 fn main() -> u8 {
