@@ -1,6 +1,6 @@
 // The fields, such as a store and a territory, that tell one recording's lines apart.
 import json
-import unicode
+import ./spelling { trim_invisible }
 
 pub data Detail { name: Text, value: Text }
 
@@ -12,8 +12,8 @@ pub type Names = List<Text>
     not (it.has("recording") or it.has("amount") or it.has("currency")),
     "can't name recording, amount or currency"
 
-pub fn trim_invisible(text: Str) -> Str {
-  unicode.trim_where(text, each => each.is_space() or unicode.is_default_ignorable(each))
+pub fn trimmed(sent: [Detail]) -> List<Detail> {
+  sent.map(detail => Detail { name: detail.name, value: trim_invisible(detail.value) })
 }
 
 pub data Unreadable { reason: Text }

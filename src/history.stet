@@ -3,8 +3,8 @@ import io
 import json { Json }
 import ./matching { Line, statement_of }
 import ./money { Currency }
+import ./spelling
 import ./statement { Scope }
-import ./valuing
 
 pub data History { currency: Currency, lines: List<Line> }
 pub History is Json { is_saved = true }
@@ -62,7 +62,7 @@ pub fn load(folder: Path, currency: Currency) -> History? {
 
   // An earlier version may have kept a spelling that this one doesn't.
   for edit line in saved.lines {
-    line.subject.recording = valuing.canonical_recording(line.subject.recording)
+    line.subject.recording = spelling.canonical_recording(line.subject.recording)
   }
 
   saved

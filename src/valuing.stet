@@ -1,10 +1,11 @@
 // Turns the statements' items into lines in the label's currency.
 import messages
 import ./config { Config }
-import ./details { Detail }
+import ./details
 import ./matching { Line, Subject, statement_of }
 import ./money
 import ./period { Period }
+import ./spelling { canonical_recording }
 import ./statement { Item, Statement, StatementId }
 
 pub type ValuingFailure = no_rates(List<(Period, Text)>) | too_large(Subject)
@@ -95,8 +96,8 @@ spec fn is_line_for(line: Line, stated: StatedItem, label: Config) -> Bool {
   statement_of(line.subject) == stated.statement
     and canonical_recording(stated.item.recording) returns _
     and line.subject.recording == canonical_recording(stated.item.recording)
-    and trimmed(stated.item.details) returns _
-    and line.subject.details == trimmed(stated.item.details)
+    and details.trimmed(stated.item.details) returns _
+    and line.subject.details == details.trimmed(stated.item.details)
     and line.amount == stated.item.amount
     and line.currency == stated.item.currency
     and value_of(stated, label) == line.minor
@@ -118,40 +119,12 @@ fn value_item(statement: StatementId, item: Item, rate: money.Rate, into: money.
     distributor: statement.distributor,
     period: statement.period,
     recording: canonical_recording(item.recording),
-    details: trimmed(item.details),
+    details: details.trimmed(item.details),
   }
 
   minor = money.convert(item.amount, rate, messages.decimal_places(into))
     else fail ValuingFailure.too_large(subject)
   Line { subject, currency: item.currency, amount: item.amount, minor }
-}
-
-fn trimmed(sent: [Detail]) -> List<Detail> {
-  sent.map(detail => Detail { name: detail.name, value: details.trim_invisible(detail.value) })
-}
-
-// An ISRC is the same with or without its hyphens, and in either case. Any other code is the
-// distributor's own, so it's only trimmed of what can't be seen.
-pub fn canonical_recording(code: Str) -> Text {
-  visible = details.trim_invisible(code)
-  read_isrc(visible) else visible
-}
-
-// A single hyphen may follow the country, the registrant and the year, as in GB-AAA-26-00001.
-fn read_isrc(code: Str) -> Text? {
-  var compact = code.upper_ascii()
-  for at in [2, 5, 7] {
-    if compact.get(at) == '-' { compact = compact[..at] + compact[at + 1..] }
-  }
-
-  if is_isrc(compact.bytes) { compact } else { none }
-}
-
-fn is_isrc(code: [u8]) -> Bool {
-  code.size == 12
-    and code[..2].all(byte => byte.is_letter())
-    and code[2..5].all(byte => byte.is_letter() or byte.is_digit())
-    and code[5..].all(byte => byte.is_digit())
 }
 
 // However the statements and their items are ordered, they give the same lines.
