@@ -17,12 +17,6 @@ spec fn is_covered(line: Line, scope: Scope) -> Bool { scope.has(statement_of(li
 // Puts `fetched` in place of the lines of the statements in `scope`, and returns the lines that it
 // replaced.
 pub fn History.replace(edit self, scope: Scope, fetched: [Line]) -> List<Line> {
-  // A line that was remembered is either handed back for comparison or still remembered.
-  claim every line in (old self).lines { result.has(line) or @lines.has(line) }
-
-  // All that was fetched is remembered.
-  claim every line in fetched { @lines.has(line) }
-
   // Just those statements' lines are handed back and forgotten, and the rest are left as they were.
   claim result == (old @lines).filter(line => is_covered(line, scope))
   claim @lines == (old @lines).filter(line => not is_covered(line, scope)) + fetched

@@ -26,10 +26,6 @@ pub ValuingFailure is Shown {
 
 // Returns a line for each item of each statement.
 pub fn value_statements(statements: [Statement], label: Config) -> List<Line> {
-  claim if succeeds {
-    result.size == statements.sum(statement => item_count(statement))
-  }
-
   // Each item becomes its own line, in order.
   claim if succeeds { are_lines_for(result, all_items(statements), label) }
 
@@ -41,7 +37,6 @@ pub fn value_statements(statements: [Statement], label: Config) -> List<Line> {
   // Fetching again can be slow, so every rate that's lacking is named at once.
   var lines = List<Line>(), needed = Set<(Period, Text)>()
   for at, statement in statements {
-    invariant if needed.is_empty() { lines.size == statements[..at].sum(each => item_count(each)) }
     invariant if needed.is_empty() {
       are_lines_for(lines, all_items(statements[..at]), label)
     } else {
@@ -49,10 +44,6 @@ pub fn value_statements(statements: [Statement], label: Config) -> List<Line> {
     }
 
     for done, item in statement.items else continue {
-      invariant if needed.is_empty() {
-        lines.size == statements[..at].sum(each => item_count(each)) + done
-      }
-
       invariant if needed.is_empty() {
         are_lines_for(lines, all_items(statements[..at]) + items_of(statement)[..done], label)
       } else {
@@ -70,10 +61,6 @@ pub fn value_statements(statements: [Statement], label: Config) -> List<Line> {
 
   if not needed.is_empty() { fail ValuingFailure.no_rates(needed.keys().sorted()) }
   lines
-}
-
-spec fn item_count(statement: Statement) -> Int {
-  if statement.items is some(items) { items.size } else { 0 }
 }
 
 // An item, and the statement that it was in.
