@@ -18,7 +18,7 @@
 ## Other rules
 
 ### What's compared
-- A first run lists its lines as new. A remembered run counts as an earlier one even if it had no lines, but trials, failed runs and copies in `reports/` don't.
+- A remembered run counts as an earlier one even if it had no lines, but trials, failed runs and copies in `reports/` don't.
 - "The last run" is kept for each statement. A run leaves alone what's remembered of other quarters, and of distributors that are no longer in the config. Renaming a distributor makes its lines new.
 - A statement that was last served with no lines is treated like one that never came, both when it's taken down and when its details' names change.
 - If the last run had duplicates, this run's line is compared with their total. So withdrawing a duplicate shows as a restatement.
@@ -30,6 +30,7 @@
 ### The config
 - Two distributors can't have the same url, even with another scheme, case of host, escaping or spare slashes. Two names for one host aren't noticed.
 - A detail's name is taken exactly as it's written, and is blank if it has only spaces and invisible characters. A line that has a named field twice makes its page unreadable.
+- A config that's inside the `--data` folder can't be read, and the run exits with 2.
 - A currency that ISO 4217 doesn't list has two decimal places. Changing the label's currency needs a new `--data` folder.
 
 ### Failures and the folder
@@ -41,13 +42,15 @@
 ### Requests and waits
 - A distributor is sent one request at a time, with no sign-in, and it has 60 seconds to finish. Redirects aren't followed. There's no largest page, so an endless response can use up the memory.
 - After a back-off, a 408, a 5xx or a broken connection, the wait is 1 second, doubling up to 60, or `Retry-After` if that's longer. One page is given up after 20 back-offs or 5 other such faults.
-- Of several `Retry-After` values the longest counts, up to 31 years. A date there is by the response's `Date`, which is read in the same forms, or by this machine's clock if it has none that can be read. An ISO date with no offset, a date that ends in a name such as `EST`, and a list with anything in it but seconds and blanks are among the values that can't be read. Those are still back-offs, even on a 408 or 5xx.
+- `Retry-After` may be a number of seconds, a list of them such as `2,4`, an HTTP date, a date that ends in `UTC` or in an offset such as `+0100`, or an ISO date and time with `Z` or an offset. Of several the longest counts, up to 31 years. A date is by the response's `Date`, which is read in the same forms, or by this machine's clock if it has none that can be read. An ISO date with no offset, a date that ends in a name such as `EST`, and a list with anything in it but seconds and blanks are among the values that can't be read. Those are still back-offs, even on a 408 or 5xx. A 403 is never one, whatever its `Retry-After`.
 - A back-off is saved once its response has ended. It's lost if the run is killed or its disk fails before that, if it comes after the request's 60 seconds, or if its headers can't be read. The request itself still counts.
 - A run that's failing waits for the requests that are under way, in case one is answered with a back-off, so it can take 60 seconds to end. If a run is killed during a request, the next sends that distributor nothing until the request's 60 seconds are up, since it may still be on its way.
 - Every request counts for an extra 20 ms. If a limit is over 64 requests, a request may count for a 64th of a window longer than it has to, or about a 32nd if an earlier run made it.
 - Runs with different `--data` folders don't know of each other's requests.
 
 ### Clocks and earlier versions
-- Setting the date back between runs can lengthen a wait, but not beyond what was left of it when it was saved.
-- A boot id that's blank, or can't be read for any reason, counts as none. A `--data` folder that was last used on another machine counts as restarted, so the two machines' dates have to agree.
+- After a restart, the time that has passed is what the date says. Without one, setting the date forward shortens no wait. Setting it back between runs can lengthen a wait, but not beyond what was left of it when it was saved.
+- A restart is noticed by the boot id in `/proc/sys/kernel/random/boot_id`. If that's blank or can't be read, as on a Mac or Windows, or a usage file is an earlier version's, a restart is only noticed if the uptime is lower than when that file was saved. Otherwise just the difference in uptime counts, so a run may wait out a window or a back-off that's already over.
+- A `--data` folder that was last used on another machine counts as restarted, so the two machines' dates have to agree.
 - A usage file that an earlier version saved only has the requests that counted toward its last run's limit, and each run's are dated at that run's end.
+- If an earlier version remembered a distributor's own code without its hyphens, one report may have it as Missing and New.
