@@ -232,6 +232,10 @@ fn merge(fetched: [Line], earlier: [Line], by_recording: Scope) -> List<Entry> {
     subject = if is_by_recording { Subject { ..first, details: [] } } else { first }
     fetched_end = run_end(fetched, next_fetched, subject, is_by_recording)
     earlier_end = run_end(earlier, next_earlier, subject, is_by_recording)
+
+    // Neither list's next line belongs in this entry or an earlier one.
+    prove if fetched_end < fetched.size { subject < matched_by(fetched[fetched_end], by_recording) }
+    prove if earlier_end < earlier.size { subject < matched_by(earlier[earlier_end], by_recording) }
     entries.push(Entry {
       subject,
       fetched: copy fetched[next_fetched..fetched_end],
